@@ -1,0 +1,13 @@
+# Notes
+
+## Open questions
+- **What does the budget count?** SPEC.md doesn't say. Here it limits how many rules completion adds, and how long each may be. It doesn't count time, since completion could then stop with no disagreement to show.
+- **What is a symbol, and what is alphabetical?** Here a symbol is a Unicode code point, and symbols are ordered by their numbers, so "Z" comes before "a".
+
+## Rules that must always hold
+1. Every rewrite makes a text shorter, or keeps its length and moves it earlier in order, so normalizing always ends.
+2. With a finished normalizer, both sides of each of my equations have the same normal form, whatever is around them.
+3. With a finished normalizer, the result doesn't depend on which rule runs first, or where.
+4. Two texts never get the same form unless my equations make them equal.
+5. Running out of budget is never reported as success, and the budget is never overspent.
+6. If completion doesn't finish, I'm shown an overlap where the rules really disagree, and the partial rules say just what my equations said.
