@@ -1,12 +1,31 @@
 // A set of rewrite rules, and rewriting with it.
 import ./index { Index }
 import ./pairs { Pair, oriented }
-import ./words { Word }
+import ./words { Word, is_simpler }
 
 // The index has each rule's left side, under the rule's position.
 pub type RuleSet { pub readonly rules: List<Pair>, pub readonly index: Index }
 
 pub fn RuleSet.new() -> RuleSet { RuleSet { rules: [], index: Index.new() } }
+
+// Returns rules that say just what the equations say, in which no rule can rewrite a side of
+// another. They're in order of their left sides, and don't depend on how the equations were listed.
+pub fn RuleSet.simplified(equations: [Pair]) -> RuleSet {
+  var rules = equations.filter_map(equation => oriented(equation.left, equation.right))
+  loop {
+    // A rule can only apply within a side that's no simpler than its left. So in this order, each
+    // rule meets all that could rewrite it, unless one of them changes on the way.
+    rules.sort_with(comes_before)
+    var set = RuleSet.new()
+    for rule in rules { set.equate(rule.left, rule.right) }
+    if set.rules == rules { return set }
+    rules = set.rules
+  }
+}
+
+fn comes_before(a: Pair, b: Pair) -> Bool {
+  if a.left == b.left { is_simpler(a.right, b.right) } else { is_simpler(a.left, b.left) }
+}
 
 // Makes two words equal by adding a rule between their reduced forms, unless those are the same.
 pub fn RuleSet.equate(edit self, take a: Word, take b: Word) {

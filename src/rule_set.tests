@@ -1,5 +1,4 @@
-import ./samples { Letter, Sample, word_of }
-import ./words { is_simpler }
+import ./samples { Letter, Sample, pairs_from, pairs_of, word_of }
 
 fn equated(equations: [(Str, Str)]) -> RuleSet {
   var set = RuleSet.new()
@@ -25,4 +24,30 @@ test "a reduced word has no left side in it" (equations: [(Sample, Sample)], tex
   form = set.reduce(word_of(text))
   expect not is_simpler(word_of(text), form)
   expect not set.rules.any(rule => Text.from_chars(form).contains(Text.from_chars(rule.left)))
+}
+
+test "simplifying goes on while a rule that changed can rewrite another" {
+  set = RuleSet.simplified(pairs_from([("", "a".repeat(35)), ("a".repeat(21), "")]))
+  expect set.rules == pairs_from([("aaaaaaa", "")])
+}
+
+test "two rules for one left side become rules for the simplest word" {
+  set = RuleSet.simplified(pairs_from([("c", "b"), ("c", "a")]))
+  expect set.rules == pairs_from([("b", "a"), ("c", "a")])
+}
+
+test "no simplified rule can rewrite a side of another" (equations: [(Sample, Sample)]) {
+  rules = RuleSet.simplified(pairs_of(equations)).rules
+  for i, rule in rules {
+    left = Text.from_chars(rule.left)
+    for j, other in rules {
+      expect Text.from_chars(other.left).contains(left) == (i == j)
+      expect not Text.from_chars(other.right).contains(left)
+    }
+  }
+}
+
+test "it doesn't matter how the equations are listed" (equations: [(Sample, Sample)]) {
+  turned = equations.reversed().map(((left, right)) => (right, left))
+  expect RuleSet.simplified(pairs_of(turned)).rules == RuleSet.simplified(pairs_of(equations)).rules
 }

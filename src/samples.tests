@@ -1,4 +1,5 @@
 // Small words for generated tests. They have few letters, so that they often overlap.
+import ./pairs { Pair }
 import ./words { Word }
 
 pub type Letter = a | b | c
@@ -7,3 +8,11 @@ pub type Sample = List<Letter> where it.size <= 5
 pub fn spelled(letters: [Letter]) -> Text { letters.map(letter => letter.name).join("") }
 
 pub fn word_of(letters: [Letter]) -> Word { spelled(letters).char_list() }
+
+pub fn pairs_of(samples: [(Sample, Sample)]) -> List<Pair> {
+  samples.map(((left, right)) => Pair { left: word_of(left), right: word_of(right) })
+}
+
+pub fn pairs_from(texts: [(Str, Str)]) -> List<Pair> {
+  texts.map(((left, right)) => Pair { left: left.char_list(), right: right.char_list() })
+}
