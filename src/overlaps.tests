@@ -1,0 +1,35 @@
+import ./samples { pairs_from }
+
+// Describes each conflict as its word and its two forms. The rules aren't simplified.
+fn conflicts(equations: [(Str, Str)]) -> List<Text> {
+  var set = RuleSet.new(), found = List<Text>()
+  for pair in pairs_from(equations) { set.equate(pair.left, pair.right) }
+  for second in 0..set.rules.size {
+    for overlap in overlaps_into(set, second) {
+      expect overlap.size(set) == overlap.word(set).size
+      conflict = overlap.conflict(set) else continue
+      words = [overlap.word(set), conflict.first_form, conflict.second_form]
+      found.push(words.map(word => Text.from_chars(word)).join(" "))
+    }
+  }
+
+  found
+}
+
+test "the end of one left side is the start of another" {
+  expect conflicts([("ab", "x"), ("bc", "y")]) == ["abc xc ay"]
+}
+
+test "one left side is at the start, middle or end of another" {
+  expect conflicts([("abc", "x"), ("a", "")]) == ["abc bc x"]
+  expect conflicts([("abc", "x"), ("b", "")]) == ["abc ac x"]
+  expect conflicts([("abc", "x"), ("c", "")]) == ["abc ab x", "abc x ab"]
+}
+
+test "a rule overlaps itself in several ways" {
+  expect conflicts([("aaa", "b")]) == ["aaaaa baa aab", "aaaa ba ab"]
+}
+
+test "rules that overlap but agree have no conflict" {
+  expect conflicts([("ba", "ab"), ("ca", "ac"), ("cb", "bc")]).is_empty()
+}
