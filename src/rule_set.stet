@@ -17,7 +17,7 @@ pub fn RuleSet.simplified(equations: [Pair]) -> RuleSet {
     // rule meets all that could rewrite it, unless one of them changes on the way.
     rules.sort_with(comes_before)
     var set = RuleSet.new()
-    for rule in rules { set.equate(rule.left, rule.right) }
+    for rule in rules { _ = set.equate(rule.left, rule.right) }
     if set.rules == rules { return set }
     rules = set.rules
   }
@@ -28,10 +28,12 @@ fn comes_before(a: Pair, b: Pair) -> Bool {
 }
 
 // Makes two words equal by adding a rule between their reduced forms, unless those are the same.
-pub fn RuleSet.equate(edit self, take a: Word, take b: Word) {
-  rule = oriented(@reduce(a), @reduce(b)) else return
+// Returns whether it added one.
+pub fn RuleSet.equate(edit self, take a: Word, take b: Word) -> Bool {
+  rule = oriented(@reduce(a), @reduce(b)) else return false
   @index.add(rule.left)
   @rules.push(rule)
+  true
 }
 
 // Rewrites a word until no rule applies.

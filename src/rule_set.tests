@@ -2,7 +2,7 @@ import ./samples { Letter, Sample, pairs_from, pairs_of, word_of }
 
 fn equated(equations: [(Str, Str)]) -> RuleSet {
   var set = RuleSet.new()
-  for (a, b) in equations { set.equate(a.char_list(), b.char_list()) }
+  for (a, b) in equations { _ = set.equate(a.char_list(), b.char_list()) }
   set
 }
 
@@ -19,7 +19,7 @@ test "an equation that the rules already settle adds nothing" {
 
 test "a reduced word has no left side in it" (equations: [(Sample, Sample)], text: [Letter]) {
   var set = RuleSet.new()
-  for (a, b) in equations { set.equate(word_of(a), word_of(b)) }
+  for (a, b) in equations { _ = set.equate(word_of(a), word_of(b)) }
 
   form = set.reduce(word_of(text))
   expect not is_simpler(word_of(text), form)
