@@ -1,0 +1,49 @@
+fn finished(equations: [(Str, Str)]) -> Normalizer {
+  :finished(normalizer) = complete(equations) else panic("completion didn't finish")
+  normalizer
+}
+
+fn unfinished(equations: [(Str, Str)], budget: Budget) -> Partial {
+  :unfinished(partial) = complete(equations, budget) else panic("completion finished")
+  partial
+}
+
+test "replacements that interfere are reconciled" {
+  tidy = finished([("  ", " "), (" ,", ","), (", and", " &")])
+  expect tidy.normalize("salt ,  and pepper") == "salt & pepper"
+  expect tidy.are_equivalent("salt  & pepper", "salt, and pepper")
+  expect not tidy.are_equivalent("salt & pepper", "salt and pepper")
+}
+
+test "with no equations, or only trivial ones, every text is its own form" (text: Text) {
+  expect finished([]).normalize(text) == text
+  expect finished([("", ""), ("a", "a")]).normalize(text) == text
+}
+
+test "a string can be equal to nothing" {
+  expect finished([("", "-")]).normalize("-a--b-") == "ab"
+  expect finished([("", "-")]).normalize("") == ""
+}
+
+test "a symbol is a character, however many bytes it takes" {
+  expect finished([("...", "…"), ("🙂", ":)")]).normalize("so... :)") == "so… 🙂"
+}
+
+test "the rules point toward the simpler side, and are listed in order" {
+  rules = finished([("color", "colour"), ("gray", "grey")]).rules()
+  expect rules == [Rule { from: "grey", to: "gray" }, Rule { from: "colour", to: "color" }]
+}
+
+test "running out of budget shows the overlap that's left" {
+  partial = unfinished([("ab", "x"), ("bc", "y")], Budget { added_rules: 0 })
+  expect partial.limit == :added_rules
+  expect partial.rules == [Rule { from: "ab", to: "x" }, Rule { from: "bc", to: "y" }]
+  expect "{partial.overlap}" == `"abc" becomes "xc" by "ab" -> "x", but "ay" by "bc" -> "y"`
+}
+
+test "completion can carry on from partial rules" {
+  equations = [("xxx", ""), ("yyy", ""), ("xyxyxy", "")]
+  partial = unfinished(equations, Budget { added_rules: 1 })
+  resumed = finished(partial.rules.map(rule => (rule.from, rule.to)))
+  expect resumed.rules() == finished(equations).rules()
+}
