@@ -32,14 +32,26 @@ pub fn Overlap.word(self, set: RuleSet) -> Word {
 
 pub fn Overlap.size(self, set: RuleSet) -> Int { @overhang(set) + set.rules[@second].left.size }
 
+// Whether a third left side lies strictly inside the word, across the part that the two share. If
+// both rules agree with that one on their shorter overlaps, they agree with each other here.
+fn Overlap.is_bridged(self, set: RuleSet) -> Bool {
+  if @overhang(set) == 0 { return false }
+  word = @word(set)
+  for end in set.rules[@first].left.size + 1..word.size {
+    if set.index.find_ending(word[1..end]) is not none { return true }
+  }
+
+  false
+}
+
 // Applies each rule to the overlap's word, and returns a conflict unless the results reduce to the
-// same form.
+// same form, or the overlap can be left to shorter ones.
 pub fn Overlap.conflict(self, set: RuleSet) -> Conflict? {
   first = set.rules[@first]
   second = set.rules[@second]
   by_first = second.left[..max(@end - first.left.size, 0)] + first.right + second.left[@end..]
   by_second = first.left[..@overhang(set)] + second.right
-  if by_first == by_second { return none }
+  if by_first == by_second or @is_bridged(set) { return none }
 
   first_form = set.reduce(by_first)
   second_form = set.reduce(by_second)

@@ -27,7 +27,11 @@ test "one left side is at the start, middle or end of another" {
 }
 
 test "a rule overlaps itself in several ways" {
-  expect conflicts([("aaa", "b")]) == ["aaaaa baa aab", "aaaa ba ab"]
+  expect conflicts([("aabaa", "c")]) == ["aabaaabaa cabaa aabac", "aabaabaa cbaa aabc"]
+}
+
+test "an overlap with a left side inside it is left to the shorter ones" {
+  expect conflicts([("aaa", "b")]) == ["aaaa ba ab"]
 }
 
 test "rules that overlap but agree have no conflict" {
