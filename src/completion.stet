@@ -2,7 +2,7 @@
 import ./overlaps { Conflict }
 import ./pairs { Pair }
 import ./rule_set { RuleSet }
-import ./search { shortest_conflicts }
+import ./search { Search }
 
 // How many rules completion may add, and how many characters a side of one may have. The equations
 // themselves are free, but an added rule counts even if a later one makes it unnecessary.
@@ -17,9 +17,9 @@ pub data Stop { conflict: Conflict, limit: Limit }
 pub data Completion { set: RuleSet, added_rules: Size, stop: Stop? }
 
 pub fn run(equations: [Pair], budget: Budget) -> Completion {
-  var set = RuleSet.simplified(equations), added_rules: Size = 0
+  var set = RuleSet.simplified(equations), search = Search.new(), added_rules: Size = 0
   loop {
-    conflicts = shortest_conflicts(set)
+    conflicts = search.next(set)
     next = conflicts.first() else return Completion { set, added_rules, stop: none }
     if budget.refusal(added_rules, next) is some(limit) {
       return Completion { set, added_rules, stop: Stop { conflict: next, limit } }

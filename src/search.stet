@@ -2,14 +2,44 @@
 // and often settle the longer conflicts at no cost to the budget.
 import ./overlaps { Conflict, overlaps_into }
 import ./rule_set { RuleSet }
+import ./words { Word }
 
-// Returns the conflicts whose overlaps are the shortest. It's empty only if there are none at all.
-pub fn shortest_conflicts(set: RuleSet) -> List<Conflict> {
+// The most conflicts to hold at once, since n rules can have n * n. The rest are found again later.
+const batch_size = 10_000
+
+// For each left side, the size up to which its overlaps have been tried. That's only a hint, since
+// the rules keep changing, so it never decides that there are no conflicts.
+pub type Search { tried: Map<Word, Int> = Map() }
+
+pub fn Search.new() -> Search { Search {} }
+
+// Returns some short conflicts. It's empty only if there are none at all.
+pub fn Search.next(edit self, set: RuleSet) -> List<Conflict> {
+  tried = set.rules.map(rule => @tried.get(rule.left) else 0)
+  var conflicts = shortest_conflicts(set, tried)
+  if conflicts.is_empty() and tried.any(size => size != 0) {
+    conflicts = shortest_conflicts(set, List.filled(set.rules.size, 0))
+  }
+
+  if conflicts.first() is some(conflict) {
+    reached = conflict.overlap.size(set) - Int(conflicts.size == batch_size)
+    @tried = Map()
+    for at, rule in set.rules { @tried[rule.left] = max(tried[at], reached) }
+  }
+
+  conflicts
+}
+
+// Returns the conflicts whose overlaps are the shortest, of those that haven't been tried.
+fn shortest_conflicts(set: RuleSet, tried: [Int]) -> List<Conflict> {
   var conflicts = List<Conflict>(), shortest = 0
   for second in 0..set.rules.size {
     for overlap in overlaps_into(set, second) {
       size = overlap.size(set)
-      if not conflicts.is_empty() and size > shortest { continue }
+      if size <= min(tried[overlap.first], tried[second]) { continue }
+      has_room = size == shortest and conflicts.size < batch_size
+      if not (conflicts.is_empty() or size < shortest or has_room) { continue }
+
       conflict = overlap.conflict(set) else continue
       if size < shortest { conflicts.clear() }
       conflicts.push(conflict)
