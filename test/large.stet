@@ -1,0 +1,60 @@
+// Runs large tables and texts through a built program, and checks the answers that are known.
+import canonical { Budget, Limit, Normalizer, Outcome }
+
+type Table = List<(Text, Text)>
+
+fn timed(name: Str, table: Table, budget: Budget = Budget {}) -> Outcome {
+  start = Clock.monotonic()
+  outcome = canonical.complete(table.map(((a, b)) => (a[..], b[..])), budget)
+  Console.print("{name}: {Clock.monotonic() - start}")
+  outcome
+}
+
+fn finishes(outcome: Outcome, rule_count: Int) -> Normalizer {
+  :finished(normalizer) = outcome else panic("completion didn't finish")
+  if normalizer.rules().size != rule_count { panic("it has {normalizer.rules().size} rules") }
+  normalizer
+}
+
+fn stops(outcome: Outcome, limit: Limit) {
+  :unfinished(partial) = outcome else panic("completion finished")
+  if partial.limit != limit { panic("it was stopped by {partial.limit}") }
+}
+
+fn letter(number: Int) -> Text {
+  "{Char.of(u32(0x100 + number)) else panic("not a character")}"
+}
+
+// The ways to shuffle `count` things by swapping neighbors. That takes count^2 - 3 count + 3 rules.
+fn shuffles(count: Int) -> Table {
+  var table = Table()
+  for i in 1..count {
+    table.push((letter(i).repeat(2), ""))
+    for j in 1..i {
+      table.push(((letter(i) + letter(j)).repeat(if j == i - 1 { 3 } else { 2 }), ""))
+    }
+  }
+
+  table
+}
+
+// Half of these end with "a" and half start with it, so they have count^2 / 4 conflicts.
+fn crossed(count: Int) -> Table {
+  List.filled_by(count, i => {
+    (if i % 2 == 0 { letter(i) + "a" } else { "a" + letter(i) }, letter(count + i))
+  })
+}
+
+fn main() {
+  _ = finishes(timed("shuffles of 20", shuffles(20), Budget { added_rules: 10_000 }), 343)
+  _ = finishes(timed("one long side", [("a".repeat(5000), "")]), 1)
+  stops(timed("an endless completion", [("aba", "bab")]), :rule_size)
+  stops(timed("25 million conflicts", crossed(10_000)), :added_rules)
+
+  spellings = List.filled_by(100_000, i => ("<word {i}>", "[{i}]"))
+  normalizer = finishes(timed("100,000 equations", spellings), 100_000)
+  start = Clock.monotonic()
+  form = normalizer.normalize("some <word 12345> and <word 7>. ".repeat(1_000_000))
+  Console.print("32 MB of text: {Clock.monotonic() - start}")
+  if form != "some [12345] and [7]. ".repeat(1_000_000) { panic("the long text's form is wrong") }
+}
