@@ -3,13 +3,60 @@
 // Lengths and positions count characters, so a text's encoding has no say in what's shorter.
 pub type Word = List<Char>
 
-// Whether `a` is shorter than `b`, or is as long and alphabetically earlier. This is the shortlex
-// order, in which only finitely many words come before any other.
+// The shortlex order: `a` is shorter than `b`, or is as long and alphabetically earlier.
+pub spec fn precedes(a: [Char], b: [Char]) -> Bool {
+  a.size < b.size
+    or (a.size == b.size and any at in 0..a.size { a[..at] == b[..at] and a[at] < b[at] })
+}
+
 pub fn is_simpler(a: [Char], b: [Char]) -> Bool {
+  claim result == precedes(a, b)
+  claim result or a == b or precedes(b, a)
+
   if a.size != b.size { return a.size < b.size }
   for at, symbol in a {
+    invariant a[..at] == b[..at]
+
     if symbol != b[at] { return symbol < b[at] }
   }
 
   false
+}
+
+// Reads a word as a number with one digit for each symbol. A simpler word has a lower rank, so
+// nothing can get simpler forever.
+pub spec fn rank(word: [Char]) -> Int {
+  claim result >= 0
+
+  last = word.last() else return 0
+  rank(word[..word.size - 1]) * 0x11_0000 + Int(last) + 1
+}
+
+pub proof fn simpler_has_lower_rank(a: [Char], b: [Char]) {
+  require precedes(a, b)
+  decreases a.size
+  claim rank(a) < rank(b)
+
+  if a.size > 0 and a[..a.size - 1] != b[..b.size - 1] {
+    simpler_has_lower_rank(a[..a.size - 1], b[..b.size - 1])
+  }
+}
+
+pub proof fn simpler_in_context(before: [Char], a: [Char], b: [Char], after: [Char]) {
+  require precedes(a, b)
+  claim precedes(before + a + after, before + b + after)
+  claim rank(before + a + after) < rank(before + b + after)
+
+  x = before + a + after
+  y = before + b + after
+  if a.size == b.size {
+    prove every at in 0..a.size {
+      if a[..at] == b[..at] and a[at] < b[at] { precedes(x, y) }
+    } by {
+      prove x[..before.size + at] == y[..before.size + at]
+      prove x[before.size + at] < y[before.size + at]
+    }
+  }
+
+  simpler_has_lower_rank(x, y)
 }
