@@ -1,24 +1,70 @@
 // Finds words by how they end. It's a trie that spells each word backward, so a search takes one
 // step for each symbol that matches, however many words there are.
+import ./words { ends_with }
 
 // A node stands for the ending that leads to it. It lists the words that are just that ending, and
 // those that have more in front of it.
 type Node { whole: List<Size> = [], longer: List<Size> = [] }
 
+type Edges = Map<(Size, Char), Size>
+
 // Words are numbered from 0, in the order they were added.
-pub type Index { nodes: List<Node>, edges: Map<(Size, Char), Size>, size: Size }
+pub type Index {
+  nodes: List<Node>,
+  edges: Edges,
+  size: Size,
+  pub readonly words: ProofOnly<List<List<Char>>>,
+  endings: ProofOnly<List<List<Char>>>,
+}
+  claim @words.size == @size
+  claim spells(@nodes.size, @edges, @endings)
+  claim lists_rightly(@nodes, @endings, @words)
+  claim every number in 0..@size { @nodes[root].lists(number) }
+  claim every at, node in @nodes {
+    every number in node.longer {
+      goes_on(@nodes, @edges, @endings, at, @words[number], number)
+    }
+  }
 
 // The node for the empty ending.
 const root: Size = 0
 
-pub fn Index.new() -> Index { Index { nodes: [Node {}], edges: Map(), size: 0 } }
+pub fn Index.new() -> Index {
+  claim result.words.is_empty()
+
+  Index {
+    nodes: [Node {}],
+    edges: Map(),
+    size: 0,
+    words: proof_only([]),
+    endings: proof_only([[]]),
+  }
+}
 
 pub fn Index.add(edit self, word: [Char]) {
+  claim @words == old @words + [word]
+
+  @words = proof_only(@words + [word])
   var node = root
-  for symbol in reverse word {
+  for read, symbol in reverse word {
+    invariant spells(@nodes.size, @edges, @endings)
+    invariant node < @nodes.size and @endings[node] == word[read..]
+    invariant lists_rightly(@nodes, @endings, @words)
+    invariant every number in 0..@size { @nodes[root].lists(number) }
+    invariant node == root or @nodes[root].lists(@size)
+    invariant every at, each in @nodes {
+      every number in each.longer {
+        goes_on(@nodes, @edges, @endings, at, @words[number], number)
+          or (number == @size and next_node(@edges, @endings, at, word) == node)
+      }
+    }
+
     @nodes[node].longer.push(@size)
     node = @edges.get_or_insert((node, symbol), @nodes.size)
-    if node == @nodes.size { @nodes.push(Node {}) }
+    if node == @nodes.size {
+      @nodes.push(Node {})
+      @endings = proof_only(@endings + [word[read..]])
+    }
   }
 
   @nodes[node].whole.push(@size)
@@ -27,8 +73,18 @@ pub fn Index.add(edit self, word: [Char]) {
 
 // Returns a word that `text` ends with, if there is one.
 pub fn Index.find_ending(self, text: [Char]) -> Size? {
+  claim if result is some(number) { number < @words.size and ends_with(text, @words[number]) }
+  claim if result is none {
+    every word in @words { not ends_with(text, word) }
+  }
+
   var node = root
-  for symbol in reverse text {
+  for read, symbol in reverse text {
+    invariant node < @nodes.size and @endings[node] == text[read..]
+    invariant every number, word in @words {
+      if ends_with(text, word) { @nodes[node].lists(number) }
+    }
+
     if not @nodes[node].whole.is_empty() { break }
     node = try @edges.get((node, symbol))
   }
@@ -38,11 +94,68 @@ pub fn Index.find_ending(self, text: [Char]) -> Size? {
 
 // Returns each word that `text` ends with, and each word that ends with `text`.
 pub fn Index.aligned_with(self, text: [Char]) -> List<Size> {
+  claim every number in result { number < @words.size and are_aligned(text, @words[number]) }
+  claim every number, word in @words {
+    if are_aligned(text, word) { result.has(number) }
+  }
+
   var node = root, found = List<Size>()
-  for symbol in reverse text {
+  for read, symbol in reverse text {
+    invariant node < @nodes.size and @endings[node] == text[read..]
+    invariant every number in found { number < @words.size and ends_with(text, @words[number]) }
+    invariant every number, word in @words {
+      if are_aligned(text, word) { found.has(number) or @nodes[node].lists(number) }
+    }
+
     found.extend(@nodes[node].whole)
     node = @edges.get((node, symbol)) else return found
   }
 
   found + @nodes[node].whole + @nodes[node].longer
+}
+
+pub spec fn are_aligned(a: [Char], b: [Char]) -> Bool { ends_with(a, b) or ends_with(b, a) }
+
+spec fn Node.lists(self, number: Int) -> Bool { @whole.has(number) or @longer.has(number) }
+
+// Following an edge puts its symbol in front of the ending.
+spec fn spells(node_count: Int, edges: Edges, endings: [List<Char>]) -> Bool {
+  endings.size == node_count
+    and node_count > 0
+    and endings[root].is_empty()
+    and every key, child in edges {
+      key.0 < node_count and child < node_count and endings[child] == [key.1] + endings[key.0]
+    }
+}
+
+// A node only lists words that have its ending.
+spec fn lists_rightly(nodes: [Node], endings: [List<Char>], words: [List<Char>]) -> Bool {
+  endings.size == nodes.size and every at, node in nodes {
+    (every number in node.whole { number < words.size and words[number] == endings[at] })
+      and every number in node.longer {
+        number < words.size
+          and words[number].size > endings[at].size
+          and ends_with(words[number], endings[at])
+      }
+  }
+}
+
+// Where the path that spells a word goes from this node.
+spec fn next_node(edges: Edges, endings: [List<Char>], at: Int, word: [Char]) -> Size? {
+  ending = try endings.get(at)
+  edges.get((at, try word.get(word.size - ending.size - 1)))
+}
+
+// The next node on a word's path lists it too.
+spec fn goes_on(
+  nodes: [Node],
+  edges: Edges,
+  endings: [List<Char>],
+  at: Int,
+  word: [Char],
+  number: Int,
+) -> Bool {
+  next_node(edges, endings, at, word) is some(child)
+    and child < nodes.size
+    and nodes[child].lists(number)
 }

@@ -60,3 +60,7 @@ pub proof fn simpler_in_context(before: [Char], a: [Char], b: [Char], after: [Ch
 
   simpler_has_lower_rank(x, y)
 }
+
+pub spec fn ends_with(word: [Char], part: [Char]) -> Bool {
+  part.size <= word.size and word[word.size - part.size..] == part
+}
