@@ -1,0 +1,106 @@
+// What it means to rewrite one word into another. The claims are written in these terms, and none
+// of this is compiled.
+import ./pairs { Pair }
+import ./words { precedes, rank, simpler_in_context }
+
+// One use of a pair, which replaces its left side with its right somewhere in a word.
+pub spec data Step { before: List<Char>, pair: Pair, after: List<Char> }
+
+pub spec fn Step.source(self) -> [Char] { @before + @pair.left + @after }
+
+pub spec fn Step.target(self) -> [Char] { @before + @pair.right + @after }
+
+pub spec data Route { steps: List<Step> }
+
+// Whether these steps, taken in turn, rewrite `from` to `to` by these pairs.
+pub spec fn is_route(pairs: [Pair], steps: [Step], from: [Char], to: [Char]) -> Bool {
+  decreases steps.size
+
+  step = steps.first() else return from == to
+  pairs.has(step.pair) and step.source() == from and is_route(pairs, steps[1..], step.target(), to)
+}
+
+// Whether any number of steps, in any order, can rewrite `from` to `to`.
+pub spec fn leads_to(pairs: [Pair], from: [Char], to: [Char]) -> Bool {
+  opaque
+  any route: Route { is_route(pairs, route.steps, from, to) }
+}
+
+pub spec fn occurs_at(part: [Char], word: [Char], at: Int) -> Bool {
+  0 <= at and at + part.size <= word.size and word[at..at + part.size] == part
+}
+
+// No rule applies anywhere in the word.
+pub spec fn is_reduced(rules: [Pair], word: [Char]) -> Bool {
+  every rule in rules {
+    every at in 0..word.size + 1 { not occurs_at(rule.left, word, at) }
+  }
+}
+
+// Each pair points toward its simpler side.
+pub spec fn are_rules(pairs: [Pair]) -> Bool {
+  every pair in pairs { precedes(pair.right, pair.left) }
+}
+
+pub proof fn step_is_simpler(rules: [Pair], step: Step) {
+  require are_rules(rules), rules.has(step.pair)
+  claim precedes(step.target(), step.source()) and rank(step.target()) < rank(step.source())
+
+  simpler_in_context(step.before, step.pair.right, step.pair.left, step.after)
+}
+
+proof fn route_leads(pairs: [Pair], route: Route, from: [Char], to: [Char]) {
+  require is_route(pairs, route.steps, from, to)
+  claim leads_to(pairs, from, to)
+
+  unfold leads_to(pairs, from, to)
+}
+
+pub proof fn leads_to_itself(pairs: [Pair], word: [Char]) {
+  claim leads_to(pairs, word, word)
+
+  route_leads(pairs, Route { steps: [] }, word, word)
+}
+
+pub proof fn step_leads(pairs: [Pair], step: Step) {
+  require pairs.has(step.pair)
+  claim leads_to(pairs, step.source(), step.target())
+
+  route_leads(pairs, Route { steps: [step] }, step.source(), step.target())
+}
+
+pub proof fn leads_on(pairs: [Pair], a: [Char], b: [Char], c: [Char]) {
+  require leads_to(pairs, a, b), leads_to(pairs, b, c)
+  claim leads_to(pairs, a, c)
+
+  unfold leads_to(pairs, a, b)
+  unfold leads_to(pairs, b, c)
+  prove every first: Route {
+    every second: Route {
+      if is_route(pairs, first.steps, a, b) and is_route(pairs, second.steps, b, c) {
+        leads_to(pairs, a, c)
+      }
+    }
+  } by {
+    routes_join(pairs, first.steps, second.steps, a, b, c)
+    route_leads(pairs, Route { steps: first.steps + second.steps }, a, c)
+  }
+}
+
+proof fn routes_join(
+  pairs: [Pair],
+  first: [Step],
+  second: [Step],
+  a: [Char],
+  b: [Char],
+  c: [Char],
+) {
+  require is_route(pairs, first, a, b), is_route(pairs, second, b, c)
+  decreases first.size
+  claim is_route(pairs, first + second, a, c)
+
+  if first.size > 0 {
+    routes_join(pairs, first[1..], second, first[0].target(), b, c)
+    prove (first + second)[1..] == first[1..] + second
+  }
+}
