@@ -104,3 +104,41 @@ proof fn routes_join(
     prove (first + second)[1..] == first[1..] + second
   }
 }
+
+pub proof fn leads_in_context(pairs: [Pair], before: [Char], a: [Char], b: [Char], after: [Char]) {
+  require leads_to(pairs, a, b)
+  claim leads_to(pairs, before + a + after, before + b + after)
+
+  unfold leads_to(pairs, a, b)
+  prove every route: Route {
+    if is_route(pairs, route.steps, a, b) {
+      leads_to(pairs, before + a + after, before + b + after)
+    }
+  } by {
+    route_in_context(pairs, route.steps, before, a, b, after)
+  }
+}
+
+proof fn route_in_context(
+  pairs: [Pair],
+  steps: [Step],
+  before: [Char],
+  a: [Char],
+  b: [Char],
+  after: [Char],
+) {
+  require is_route(pairs, steps, a, b)
+  decreases steps.size
+  claim leads_to(pairs, before + a + after, before + b + after)
+
+  if steps.first() is some(step) {
+    wider = Step { before: before + step.before, pair: step.pair, after: step.after + after }
+    prove wider.source() == before + a + after
+    prove wider.target() == before + step.target() + after
+    step_leads(pairs, wider)
+    route_in_context(pairs, steps[1..], before, step.target(), b, after)
+    leads_on(pairs, wider.source(), wider.target(), before + b + after)
+  } else {
+    leads_to_itself(pairs, before + a + after)
+  }
+}

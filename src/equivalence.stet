@@ -1,0 +1,134 @@
+// What it means for equations to make two words equal. None of this is compiled.
+import ./pairs { Pair }
+import ./rewriting
+import ./rewriting { Route, Step, is_route, leads_to }
+
+pub spec fn flipped(pair: Pair) -> Pair { Pair { left: pair.right, right: pair.left } }
+
+pub spec fn both_ways(pairs: [Pair]) -> [Pair] { pairs + pairs.map(pair => flipped(pair)) }
+
+// Whether `a` can be turned into `b` by replacing either side of a pair with the other, anywhere
+// and any number of times.
+pub spec fn are_equivalent(pairs: [Pair], a: [Char], b: [Char]) -> Bool {
+  leads_to(both_ways(pairs), a, b)
+}
+
+pub spec fn follow_from(pairs: [Pair], others: [Pair]) -> Bool {
+  every pair in pairs { are_equivalent(others, pair.left, pair.right) }
+}
+
+// Two such lists make just the same words equal.
+pub spec fn say_the_same(pairs: [Pair], others: [Pair]) -> Bool {
+  follow_from(pairs, others) and follow_from(others, pairs)
+}
+
+pub proof fn pair_holds(pairs: [Pair], pair: Pair) {
+  require pairs.has(pair)
+  claim are_equivalent(pairs, pair.left, pair.right)
+    and are_equivalent(pairs, pair.right, pair.left)
+
+  rewriting.step_leads(both_ways(pairs), Step { before: [], pair, after: [] })
+  rewriting.step_leads(both_ways(pairs), Step { before: [], pair: flipped(pair), after: [] })
+}
+
+pub proof fn part_follows(part: [Pair], pairs: [Pair]) {
+  require every pair in part { pairs.has(pair) }
+  claim follow_from(part, pairs)
+
+  prove every pair in part { are_equivalent(pairs, pair.left, pair.right) } by {
+    pair_holds(pairs, pair)
+  }
+}
+
+pub proof fn rewriting_is_sound(rules: [Pair], a: [Char], b: [Char]) {
+  require leads_to(rules, a, b)
+  claim are_equivalent(rules, a, b) and are_equivalent(rules, b, a)
+
+  prove every rule in rules { holds_both_ways(rules, rule) } by { pair_holds(rules, rule) }
+
+  carries_over(rules, rules, a, b)
+}
+
+pub proof fn is_symmetric(pairs: [Pair], a: [Char], b: [Char]) {
+  require are_equivalent(pairs, a, b)
+  claim are_equivalent(pairs, b, a)
+
+  prove every pair in pairs { holds_both_ways(pairs, pair) } by { pair_holds(pairs, pair) }
+
+  carries_over(both_ways(pairs), pairs, a, b)
+}
+
+pub proof fn is_transitive(pairs: [Pair], a: [Char], b: [Char], c: [Char]) {
+  require are_equivalent(pairs, a, b), are_equivalent(pairs, b, c)
+  claim are_equivalent(pairs, a, c)
+
+  rewriting.leads_on(both_ways(pairs), a, b, c)
+}
+
+// What some pairs make equal, so do any that they follow from.
+pub proof fn is_inherited(pairs: [Pair], others: [Pair], a: [Char], b: [Char]) {
+  require follow_from(pairs, others), are_equivalent(pairs, a, b)
+  claim are_equivalent(others, a, b)
+
+  prove every pair in pairs { holds_both_ways(others, pair) } by {
+    is_symmetric(others, pair.left, pair.right)
+  }
+
+  carries_over(both_ways(pairs), others, a, b)
+}
+
+pub proof fn follow_in_turn(first: [Pair], second: [Pair], third: [Pair]) {
+  require follow_from(first, second), follow_from(second, third)
+  claim follow_from(first, third)
+
+  prove every pair in first { are_equivalent(third, pair.left, pair.right) } by {
+    is_inherited(second, third, pair.left, pair.right)
+  }
+}
+
+pub proof fn same_in_turn(first: [Pair], second: [Pair], third: [Pair]) {
+  require say_the_same(first, second), say_the_same(second, third)
+  claim say_the_same(first, third)
+
+  follow_in_turn(first, second, third)
+  follow_in_turn(third, second, first)
+}
+
+spec fn holds_both_ways(equations: [Pair], pair: Pair) -> Bool {
+  are_equivalent(equations, pair.left, pair.right)
+    and are_equivalent(equations, pair.right, pair.left)
+}
+
+// Rewriting with pairs that the equations imply never leads to a word that isn't equivalent.
+proof fn carries_over(pairs: [Pair], equations: [Pair], a: [Char], b: [Char]) {
+  require every pair in pairs { holds_both_ways(equations, pair) }
+  require leads_to(pairs, a, b)
+  claim are_equivalent(equations, a, b) and are_equivalent(equations, b, a)
+
+  unfold leads_to(pairs, a, b)
+  prove every route: Route {
+    if is_route(pairs, route.steps, a, b) {
+      are_equivalent(equations, a, b) and are_equivalent(equations, b, a)
+    }
+  } by {
+    route_carries_over(pairs, equations, route.steps, a, b)
+  }
+}
+
+proof fn route_carries_over(pairs: [Pair], equations: [Pair], steps: [Step], a: [Char], b: [Char]) {
+  require every pair in pairs { holds_both_ways(equations, pair) }
+  require is_route(pairs, steps, a, b)
+  decreases steps.size
+  claim are_equivalent(equations, a, b) and are_equivalent(equations, b, a)
+
+  if steps.first() is some(step) {
+    pair = step.pair
+    rewriting.leads_in_context(both_ways(equations), step.before, pair.left, pair.right, step.after)
+    rewriting.leads_in_context(both_ways(equations), step.before, pair.right, pair.left, step.after)
+    route_carries_over(pairs, equations, steps[1..], step.target(), b)
+    is_transitive(equations, a, step.target(), b)
+    is_transitive(equations, b, step.target(), a)
+  } else {
+    rewriting.leads_to_itself(both_ways(equations), a)
+  }
+}
