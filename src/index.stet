@@ -1,6 +1,6 @@
 // Finds words by how they end. It's a trie that spells each word backward, so a search takes one
 // step for each symbol that matches, however many words there are.
-import ./words { ends_with }
+import ./words { are_aligned, ends_with }
 
 // A node stands for the ending that leads to it. It lists the words that are just that ending, and
 // those that have more in front of it.
@@ -113,8 +113,6 @@ pub fn Index.aligned_with(self, text: [Char]) -> List<Size> {
 
   found + @nodes[node].whole + @nodes[node].longer
 }
-
-pub spec fn are_aligned(a: [Char], b: [Char]) -> Bool { ends_with(a, b) or ends_with(b, a) }
 
 spec fn Node.lists(self, number: Int) -> Bool { @whole.has(number) or @longer.has(number) }
 

@@ -64,3 +64,6 @@ pub proof fn simpler_in_context(before: [Char], a: [Char], b: [Char], after: [Ch
 pub spec fn ends_with(word: [Char], part: [Char]) -> Bool {
   part.size <= word.size and word[word.size - part.size..] == part
 }
+
+// The words agree as far as both go, if they're lined up at their ends.
+pub spec fn are_aligned(a: [Char], b: [Char]) -> Bool { ends_with(a, b) or ends_with(b, a) }
