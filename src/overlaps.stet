@@ -1,4 +1,8 @@
 // The places where two rules compete for the same symbols. Only there can their order matter.
+import ./confluence { can_meet, has_rule_inside, is_complete, is_settled, overlap_at }
+import ./pairs { Pair }
+import ./rewriting
+import ./rewriting { Step, are_rules, is_reduced, leads_to, occurs_at }
 import ./rule_set { RuleSet }
 import ./words { Word }
 
@@ -11,9 +15,22 @@ pub data Conflict { overlap: Overlap, first_form: Word, second_form: Word }
 
 // Returns the overlaps in which this rule is the second, including those with itself.
 pub fn overlaps_into(set: RuleSet, second: Size) -> List<Overlap> {
+  require second < set.rules.size
+  claim every overlap in result { overlap.second == second and overlap.is_real(set.rules) }
+  claim every overlap: Overlap {
+    if overlap.second == second and overlap.is_real(set.rules) { result.has(overlap) }
+  }
+
   left = set.rules[second].left
   var overlaps = List<Overlap>()
   for end in 1..left.size + 1 {
+    invariant every overlap in overlaps { overlap.second == second and overlap.is_real(set.rules) }
+    invariant every overlap: Overlap {
+      if overlap.second == second and overlap.end < end and overlap.is_real(set.rules) {
+        overlaps.has(overlap)
+      }
+    }
+
     for first in set.index.aligned_with(left[..end]) {
       overlaps.push(Overlap { first, second, end })
     }
@@ -35,10 +52,18 @@ pub fn Overlap.size(self, set: RuleSet) -> Int { @overhang(set) + set.rules[@sec
 // Whether a third left side lies strictly inside the word, across the part that the two share. If
 // both rules agree with that one on their shorter overlaps, they agree with each other here.
 fn Overlap.is_bridged(self, set: RuleSet) -> Bool {
+  proved require @is_real(set.rules)
+  claim if result { @is_settled(set.rules) }
+
+  proof unfold is_settled(set.rules, set.rules[@first], set.rules[@second], @end)
   if @overhang(set) == 0 { return false }
   word = @word(set)
   for end in set.rules[@first].left.size + 1..word.size {
-    if set.index.find_ending(word[1..end]) is not none { return true }
+    if set.index.find_ending(word[1..end]) is some(third) {
+      prove occurs_at(set.rules[third].left, word, end - set.rules[third].left.size)
+      prove has_rule_inside(set.rules, word)
+      return true
+    }
   }
 
   false
@@ -47,14 +72,76 @@ fn Overlap.is_bridged(self, set: RuleSet) -> Bool {
 // Applies each rule to the overlap's word, and returns a conflict unless the results reduce to the
 // same form, or the overlap can be left to shorter ones.
 pub fn Overlap.conflict(self, set: RuleSet) -> Conflict? {
+  proved require @is_real(set.rules)
+  claim if result is none { @is_settled(set.rules) }
+  claim if result is some(conflict) { conflict.overlap == self and conflict.is_real(set.rules) }
+
   first = set.rules[@first]
   second = set.rules[@second]
   by_first = second.left[..max(@end - first.left.size, 0)] + first.right + second.left[@end..]
   by_second = first.left[..@overhang(set)] + second.right
+  proof unfold is_settled(set.rules, first, second, @end)
+  proof rewriting.leads_to_itself(set.rules, by_first)
+  prove @first_step(set.rules).target() == by_first
+    and @second_step(set.rules).target() == by_second
   if by_first == by_second or @is_bridged(set) { return none }
 
   first_form = set.reduce(by_first)
   second_form = set.reduce(by_second)
   if first_form == second_form { return none }
   Conflict { overlap: self, first_form, second_form }
+}
+
+pub spec fn Overlap.is_real(self, rules: [Pair]) -> Bool {
+  @first < rules.size and @second < rules.size and overlap_at(rules[@first], rules[@second], @end)
+}
+
+pub spec fn Overlap.is_settled(self, rules: [Pair]) -> Bool {
+  @is_real(rules) and is_settled(rules, rules[@first], rules[@second], @end)
+}
+
+pub spec fn Overlap.first_step(self, rules: [Pair]) -> Step {
+  require @is_real(rules)
+
+  around = rules[@second].left
+  pair = rules[@first]
+  Step { before: around[..max(@end - pair.left.size, 0)], pair, after: around[@end..] }
+}
+
+pub spec fn Overlap.second_step(self, rules: [Pair]) -> Step {
+  require @is_real(rules)
+  claim result.source() == @first_step(rules).source()
+
+  other = rules[@first].left
+  Step { before: other[..max(other.size - @end, 0)], pair: rules[@second], after: [] }
+}
+
+pub spec fn Conflict.is_real(self, rules: [Pair]) -> Bool {
+  @overlap.is_real(rules)
+    and leads_to(rules, @overlap.first_step(rules).target(), @first_form)
+    and leads_to(rules, @overlap.second_step(rules).target(), @second_form)
+    and is_reduced(rules, @first_form)
+    and is_reduced(rules, @second_form)
+    and @first_form != @second_form
+}
+
+pub proof fn settled_is_complete(rules: [Pair]) {
+  require are_rules(rules), rules.size <= 1 << 48
+  require every overlap: Overlap {
+    if overlap.is_real(rules) { overlap.is_settled(rules) }
+  }
+
+  claim is_complete(rules)
+
+  prove every first in 0..rules.size {
+    every second in 0..rules.size {
+      every end in 1..rules[second].left.size + 1 {
+        if overlap_at(rules[first], rules[second], end) {
+          is_settled(rules, rules[first], rules[second], end)
+        }
+      }
+    }
+  } by {
+    prove Overlap { first, second, end }.is_settled(rules)
+  }
 }
