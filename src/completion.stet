@@ -28,7 +28,7 @@ pub fn run(equations: [Pair], budget: Budget) -> Completion {
     for conflict in conflicts {
       // This isn't the end yet, since the rules that were just added may settle all that's left.
       if budget.refusal(added_rules, conflict) is not none { break }
-      if set.equate(conflict.first_form, conflict.second_form) { added_rules += 1 }
+      if set.equate(conflict.equation()) { added_rules += 1 }
     }
 
     set = RuleSet.simplified(set.rules)

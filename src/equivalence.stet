@@ -31,15 +31,6 @@ pub proof fn pair_holds(pairs: [Pair], pair: Pair) {
   rewriting.step_leads(both_ways(pairs), Step { before: [], pair: flipped(pair), after: [] })
 }
 
-pub proof fn part_follows(part: [Pair], pairs: [Pair]) {
-  require every pair in part { pairs.has(pair) }
-  claim follow_from(part, pairs)
-
-  prove every pair in part { are_equivalent(pairs, pair.left, pair.right) } by {
-    pair_holds(pairs, pair)
-  }
-}
-
 pub proof fn rewriting_is_sound(rules: [Pair], a: [Char], b: [Char]) {
   require leads_to(rules, a, b)
   claim are_equivalent(rules, a, b) and are_equivalent(rules, b, a)
@@ -92,6 +83,67 @@ pub proof fn same_in_turn(first: [Pair], second: [Pair], third: [Pair]) {
 
   follow_in_turn(first, second, third)
   follow_in_turn(third, second, first)
+}
+
+// The pair is in the list, one way around or the other, or else says nothing.
+pub spec fn is_among(pair: Pair, pairs: [Pair]) -> Bool {
+  pairs.has(pair) or pairs.has(flipped(pair)) or pair.left == pair.right
+}
+
+pub proof fn same_if_turned(pairs: [Pair], others: [Pair]) {
+  require every pair in pairs { is_among(pair, others) }
+  require every pair in others { is_among(pair, pairs) }
+  claim say_the_same(pairs, others)
+
+  prove every pair in pairs { holds_both_ways(others, pair) } by { holds_if_among(pair, others) }
+  prove every pair in others { holds_both_ways(pairs, pair) } by { holds_if_among(pair, pairs) }
+}
+
+proof fn holds_if_among(pair: Pair, pairs: [Pair]) {
+  require is_among(pair, pairs)
+  claim holds_both_ways(pairs, pair)
+
+  if pairs.has(pair) { pair_holds(pairs, pair) }
+  if pairs.has(flipped(pair)) { pair_holds(pairs, flipped(pair)) }
+  rewriting.leads_to_itself(both_ways(pairs), pair.left)
+}
+
+// Adding an equation's reduced form to some rules says the same as adding the equation.
+pub proof fn same_if_reduced(rules: [Pair], equation: Pair, reduced: Pair, grown: [Pair]) {
+  require leads_to(rules, equation.left, reduced.left),
+    leads_to(rules, equation.right, reduced.right)
+  require is_among(reduced, grown)
+  require grown == rules or grown == rules + [reduced] or grown == rules + [flipped(reduced)]
+  claim say_the_same(grown, rules + [equation])
+
+  pair_holds(rules + [equation], equation)
+  hold_together(rules, rules + [equation], equation, reduced)
+  holds_if_among(reduced, grown)
+  hold_together(rules, grown, equation, reduced)
+}
+
+proof fn hold_together(rules: [Pair], more: [Pair], equation: Pair, reduced: Pair) {
+  require leads_to(rules, equation.left, reduced.left),
+    leads_to(rules, equation.right, reduced.right)
+  require every rule in rules { more.has(rule) }
+  require holds_both_ways(more, equation) or holds_both_ways(more, reduced)
+  claim follow_from(rules, more)
+    and holds_both_ways(more, equation)
+    and holds_both_ways(more, reduced)
+
+  prove every rule in rules { holds_both_ways(more, rule) } by { pair_holds(more, rule) }
+
+  carries_over(rules, more, equation.left, reduced.left)
+  carries_over(rules, more, equation.right, reduced.right)
+  if holds_both_ways(more, equation) {
+    is_transitive(more, reduced.left, equation.left, equation.right)
+    is_transitive(more, reduced.left, equation.right, reduced.right)
+    is_symmetric(more, reduced.left, reduced.right)
+  } else {
+    is_transitive(more, equation.left, reduced.left, reduced.right)
+    is_transitive(more, equation.left, reduced.right, equation.right)
+    is_symmetric(more, equation.left, equation.right)
+  }
 }
 
 spec fn holds_both_ways(equations: [Pair], pair: Pair) -> Bool {

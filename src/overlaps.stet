@@ -13,6 +13,8 @@ pub data Overlap { first: Size, second: Size, end: Size }
 // An overlap whose two rewrites lead to different forms, which no rule can take further.
 pub data Conflict { overlap: Overlap, first_form: Word, second_form: Word }
 
+pub fn Conflict.equation(self) -> Pair { Pair { left: @first_form, right: @second_form } }
+
 // Returns the overlaps in which this rule is the second, including those with itself.
 pub fn overlaps_into(set: RuleSet, second: Size) -> List<Overlap> {
   require second < set.rules.size

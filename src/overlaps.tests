@@ -3,7 +3,7 @@ import ./samples { pairs_from }
 // Describes each conflict as its word and its two forms. The rules aren't simplified.
 fn conflicts(equations: [(Str, Str)]) -> List<Text> {
   var set = RuleSet.new(), found = List<Text>()
-  for pair in pairs_from(equations) { _ = set.equate(pair.left, pair.right) }
+  for pair in pairs_from(equations) { _ = set.equate(pair) }
   for second in 0..set.rules.size {
     for overlap in overlaps_into(set, second) {
       expect overlap.size(set) == overlap.word(set).size

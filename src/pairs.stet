@@ -16,3 +16,8 @@ pub fn oriented(take a: Word, take b: Word) -> Pair? {
   if is_simpler(a, b) { return Pair { left: b, right: a } }
   none
 }
+
+// No side has more symbols than this.
+pub spec fn fit(pairs: [Pair], limit: Int) -> Bool {
+  every pair in pairs { pair.left.size <= limit and pair.right.size <= limit }
+}

@@ -1,6 +1,8 @@
 // A set of rewrite rules, and rewriting with it.
+import ./equivalence
+import ./equivalence { flipped, follow_from, say_the_same }
 import ./index { Index }
-import ./pairs { Pair, oriented }
+import ./pairs { Pair, fit, oriented }
 import ./rewriting
 import ./rewriting { Step, are_rules, is_reduced, leads_to, occurs_at }
 import ./words { Word, ends_with, is_simpler, rank }
@@ -11,39 +13,124 @@ pub type RuleSet { pub readonly rules: List<Pair>, pub readonly index: Index }
   claim @index.words.size == @rules.size
     and every at, rule in @rules { @index.words[at] == rule.left }
 
-pub fn RuleSet.new() -> RuleSet { RuleSet { rules: [], index: Index.new() } }
+pub fn RuleSet.new() -> RuleSet {
+  claim result.rules.is_empty()
+
+  RuleSet { rules: [], index: Index.new() }
+}
 
 // Returns rules that say just what the equations say, in which no rule can rewrite a side of
 // another. They're in order of their left sides, and don't depend on how the equations were listed.
 pub fn RuleSet.simplified(equations: [Pair]) -> RuleSet {
+  claim say_the_same(result.rules, equations)
+  claim result.rules.size <= equations.size
+  claim every limit: Size {
+    if fit(equations, limit) { fit(result.rules, limit) }
+  }
+
+  claim terminates
+
   var rules = equations.filter_map(equation => oriented(equation.left, equation.right))
+  proof equivalence.same_if_turned(rules, equations)
   loop {
+    invariant are_rules(rules) and say_the_same(rules, equations) and rules.size <= equations.size
+    invariant every limit: Size {
+      if fit(equations, limit) { fit(rules, limit) }
+    }
+
+    decreases weight(rules)
+
     // A rule can only apply within a side that's no simpler than its left. So in this order, each
     // rule meets all that could rewrite it, unless one of them changes on the way.
+    spec unsorted = rules
     rules.sort_with(comes_before)
-    var set = RuleSet.new()
-    for rule in rules { _ = set.equate(rule.left, rule.right) }
+    set = RuleSet.in_turn(rules)
+    proof {
+      equivalence.same_if_turned(rules, unsorted)
+      equivalence.same_in_turn(rules, unsorted, equations)
+      equivalence.same_in_turn(set.rules, rules, equations)
+    }
+
     if set.rules == rules { return set }
     rules = set.rules
   }
+}
+
+// Adds each rule after reducing it by those before it.
+fn RuleSet.in_turn(rules: [Pair]) -> RuleSet {
+  proved require are_rules(rules)
+  claim say_the_same(result.rules, rules)
+  claim result.rules.size <= rules.size
+  claim every limit: Size {
+    if fit(rules, limit) { fit(result.rules, limit) }
+  }
+
+  claim result.rules == rules or weight(result.rules) < weight(rules)
+
+  var set = RuleSet.new()
+  for at, rule in rules {
+    invariant follow_from(set.rules, rules) and follow_from(rules[..at], set.rules)
+    invariant set.rules.size <= at
+    invariant every limit: Size {
+      if fit(rules, limit) { fit(set.rules, limit) }
+    }
+
+    invariant set.rules == rules[..at] or weight(set.rules) < weight(rules[..at])
+
+    spec earlier = set.rules
+    _ = set.equate(rule)
+    proof {
+      equivalence.pair_holds(rules, rule)
+      equivalence.follow_in_turn(set.rules, earlier + [rule], rules)
+      equivalence.follow_in_turn(rules[..at], earlier, set.rules)
+      prove rules[..at + 1] == rules[..at] + [rule]
+    }
+  }
+
+  set
 }
 
 fn comes_before(a: Pair, b: Pair) -> Bool {
   if a.left == b.left { is_simpler(a.right, b.right) } else { is_simpler(a.left, b.left) }
 }
 
-// Makes two words equal by adding a rule between their reduced forms, unless those are the same.
+// Adds a rule between the reduced forms of an equation's sides, unless those are the same.
 // Returns whether it added one.
-pub fn RuleSet.equate(edit self, take a: Word, take b: Word) -> Bool {
-  rule = oriented(@reduce(a), @reduce(b)) else return false
+pub fn RuleSet.equate(edit self, equation: Pair) -> Bool {
+  claim say_the_same(@rules, old @rules + [equation])
+  claim if result {
+    @rules.last() is some(rule)
+      and @rules == old @rules + [rule]
+      and rule.left.size <= max(equation.left.size, equation.right.size)
+      and (rule == equation or rule == flipped(equation) or weight([rule]) < weight([equation]))
+  } else {
+    @rules == old @rules
+  }
+
+  claim if is_reduced(old @rules, equation.left) and is_reduced(old @rules, equation.right) {
+    result == (equation.left != equation.right)
+  }
+
+  left = @reduce(equation.left)
+  right = @reduce(equation.right)
+  spec reduced = Pair { left, right }
+  spec earlier = @rules
+  rule = oriented(left, right) else {
+    proof equivalence.same_if_reduced(earlier, equation, reduced, earlier)
+    return false
+  }
+
   @index.add(rule.left)
   @rules.push(rule)
+  proof equivalence.same_if_reduced(earlier, equation, reduced, @rules)
   true
 }
 
 // Rewrites a word until no rule applies.
 pub fn RuleSet.reduce(self, take word: Word) -> Word {
   claim leads_to(@rules, word, result) and is_reduced(@rules, result)
+  claim result.size <= word.size and (result == word or rank(result) < rank(word))
+  claim if is_reduced(@rules, word) { result == word }
   claim terminates
   claim never panics
 
@@ -56,6 +143,9 @@ pub fn RuleSet.reduce(self, take word: Word) -> Word {
     invariant done <= next <= word.size
     invariant is_reduced(@rules, word[..done])
     invariant leads_to(@rules, old word, word[..done] + word[next..])
+    invariant word.size == old word.size
+    invariant word[..done] + word[next..] == old word
+      or (rank(word[..done] + word[next..]) < rank(old word) and not is_reduced(@rules, old word))
     decreases (rank(word[..done] + word[next..]), word.size - next)
 
     spec current = word[..done] + word[next..]
@@ -70,6 +160,7 @@ pub fn RuleSet.reduce(self, take word: Word) -> Word {
       rule = @rules[found]
       spec step = Step { before: word[..done - rule.left.size], pair: rule, after: word[next..] }
       prove step.source() == current
+      prove occurs_at(rule.left, current, step.before.size)
       proof {
         rewriting.step_is_simpler(@rules, step)
         rewriting.step_leads(@rules, step)
@@ -85,4 +176,11 @@ pub fn RuleSet.reduce(self, take word: Word) -> Word {
 
   word.truncate(done)
   word
+}
+
+// Simplifying ends because this falls whenever a rule changes.
+spec fn weight(pairs: [Pair]) -> Int {
+  claim result >= 0
+
+  pairs.sum(pair => 1 + rank(pair.left) + rank(pair.right))
 }

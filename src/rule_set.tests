@@ -2,7 +2,7 @@ import ./samples { Letter, Sample, pairs_from, pairs_of, word_of }
 
 fn equated(equations: [(Str, Str)]) -> RuleSet {
   var set = RuleSet.new()
-  for (a, b) in equations { _ = set.equate(a.char_list(), b.char_list()) }
+  for pair in pairs_from(equations) { _ = set.equate(pair) }
   set
 }
 
@@ -19,7 +19,7 @@ test "an equation that the rules already settle adds nothing" {
 
 test "a reduced word has no left side in it" (equations: [(Sample, Sample)], text: [Letter]) {
   var set = RuleSet.new()
-  for (a, b) in equations { _ = set.equate(word_of(a), word_of(b)) }
+  for pair in pairs_of(equations) { _ = set.equate(pair) }
 
   form = set.reduce(word_of(text))
   expect not is_simpler(word_of(text), form)

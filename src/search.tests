@@ -1,3 +1,4 @@
+import ./pairs { Pair }
 import ./samples { pairs_from }
 
 fn overlap_words(edit search: Search, set: RuleSet) -> List<Text> {
@@ -16,8 +17,8 @@ test "short conflicts come first, and one that was left open is found again" {
 test "a full batch doesn't count as having tried all overlaps of its size" {
   var set = RuleSet.new(), search = Search.new()
   for number in 0..101 {
-    _ = set.equate([Char(u8(128 + number)), 'a'], ['<'])
-    _ = set.equate(['a', Char(u8(128 + number))], ['>'])
+    _ = set.equate(Pair { left: [Char(u8(128 + number)), 'a'], right: ['<'] })
+    _ = set.equate(Pair { left: ['a', Char(u8(128 + number))], right: ['>'] })
   }
 
   expect search.next(set).size == batch_size
