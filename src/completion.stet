@@ -1,6 +1,10 @@
 // Knuth-Bendix completion, which adds a rule for each conflict until none is left.
+import ./confluence { is_complete }
+import ./equivalence
+import ./equivalence { say_the_same }
+import ./overlaps
 import ./overlaps { Conflict }
-import ./pairs { Pair }
+import ./pairs { Pair, fit }
 import ./rule_set { RuleSet }
 import ./search { Search }
 
@@ -17,21 +21,70 @@ pub data Stop { conflict: Conflict, limit: Limit }
 pub data Completion { set: RuleSet, added_rules: Size, stop: Stop? }
 
 pub fn run(equations: [Pair], budget: Budget) -> Completion {
+  claim say_the_same(result.set.rules, equations)
+  claim match result.stop {
+    none => is_complete(result.set.rules)
+    some(stop) => stop.conflict.is_real(result.set.rules) and match stop.limit {
+      :added_rules => result.added_rules == budget.added_rules
+      :rule_size =>
+        max(stop.conflict.first_form.size, stop.conflict.second_form.size) > budget.rule_size
+    }
+  }
+
+  claim result.added_rules <= budget.added_rules
+    and result.set.rules.size <= equations.size + result.added_rules
+  claim every limit: Size {
+    if limit >= budget.rule_size and fit(equations, limit) { fit(result.set.rules, limit) }
+  }
+
+  claim terminates
+
   var set = RuleSet.simplified(equations), search = Search.new(), added_rules: Size = 0
   loop {
+    invariant say_the_same(set.rules, equations)
+    invariant added_rules <= budget.added_rules and set.rules.size <= equations.size + added_rules
+    invariant every limit: Size {
+      if limit >= budget.rule_size and fit(equations, limit) { fit(set.rules, limit) }
+    }
+
+    decreases budget.added_rules - added_rules
+
     conflicts = search.next(set)
     next = conflicts.first() else return Completion { set, added_rules, stop: none }
     if budget.refusal(added_rules, next) is some(limit) {
       return Completion { set, added_rules, stop: Stop { conflict: next, limit } }
     }
 
-    for conflict in conflicts {
+    spec searched = set.rules
+    spec added_before = added_rules
+    for at, conflict in conflicts {
+      invariant say_the_same(set.rules, equations)
+      invariant added_rules <= budget.added_rules and set.rules.size <= equations.size + added_rules
+      invariant every limit: Size {
+        if limit >= budget.rule_size and fit(equations, limit) { fit(set.rules, limit) }
+      }
+
+      invariant if at == 0 {
+        set.rules == searched and added_rules == added_before
+      } else {
+        added_rules > added_before
+      }
+
       // This isn't the end yet, since the rules that were just added may settle all that's left.
       if budget.refusal(added_rules, conflict) is not none { break }
+      spec earlier = set.rules
       if set.equate(conflict.equation()) { added_rules += 1 }
+      proof {
+        overlaps.forms_are_equivalent(searched, conflict)
+        equivalence.is_inherited(searched, equations, conflict.first_form, conflict.second_form)
+        equivalence.same_with_consequence(earlier, conflict.equation(), equations)
+        equivalence.same_in_turn(set.rules, earlier + [conflict.equation()], equations)
+      }
     }
 
+    spec grown = set.rules
     set = RuleSet.simplified(set.rules)
+    proof equivalence.same_in_turn(set.rules, grown, equations)
   }
 }
 

@@ -85,6 +85,17 @@ pub proof fn same_in_turn(first: [Pair], second: [Pair], third: [Pair]) {
   follow_in_turn(third, second, first)
 }
 
+pub proof fn same_with_consequence(rules: [Pair], extra: Pair, equations: [Pair]) {
+  require say_the_same(rules, equations), are_equivalent(equations, extra.left, extra.right)
+  claim say_the_same(rules + [extra], equations)
+
+  prove every rule in rules { holds_both_ways(rules + [extra], rule) } by {
+    pair_holds(rules + [extra], rule)
+  }
+
+  follow_in_turn(equations, rules, rules + [extra])
+}
+
 // The pair is in the list, one way around or the other, or else says nothing.
 pub spec fn is_among(pair: Pair, pairs: [Pair]) -> Bool {
   pairs.has(pair) or pairs.has(flipped(pair)) or pair.left == pair.right

@@ -1,5 +1,7 @@
 // The places where two rules compete for the same symbols. Only there can their order matter.
 import ./confluence { can_meet, has_rule_inside, is_complete, is_settled, overlap_at }
+import ./equivalence
+import ./equivalence { are_equivalent }
 import ./pairs { Pair }
 import ./rewriting
 import ./rewriting { Step, are_rules, is_reduced, leads_to, occurs_at }
@@ -146,4 +148,20 @@ pub proof fn settled_is_complete(rules: [Pair]) {
   } by {
     prove Overlap { first, second, end }.is_settled(rules)
   }
+}
+
+// Both forms came from one word, so a rule between them says nothing new.
+pub proof fn forms_are_equivalent(rules: [Pair], conflict: Conflict) {
+  require conflict.is_real(rules)
+  claim are_equivalent(rules, conflict.first_form, conflict.second_form)
+
+  first = conflict.overlap.first_step(rules)
+  second = conflict.overlap.second_step(rules)
+  rewriting.step_leads(rules, first)
+  rewriting.step_leads(rules, second)
+  rewriting.leads_on(rules, first.source(), first.target(), conflict.first_form)
+  rewriting.leads_on(rules, first.source(), second.target(), conflict.second_form)
+  equivalence.rewriting_is_sound(rules, first.source(), conflict.first_form)
+  equivalence.rewriting_is_sound(rules, first.source(), conflict.second_form)
+  equivalence.is_transitive(rules, conflict.first_form, first.source(), conflict.second_form)
 }
