@@ -4,8 +4,17 @@
 pub module
 
 import ./src/completion
-import ./src/pairs { Pair }
+import ./src/confluence
+import ./src/confluence { is_complete }
+import ./src/equivalence
+import ./src/equivalence { are_equivalent, say_the_same }
+import ./src/normal_form
+import ./src/normal_form { normal }
+import ./src/pairs { Pair, fit }
+import ./src/rewriting { Step, are_rules, is_reduced, leads_to }
 import ./src/rule_set { RuleSet }
+import ./src/words
+import ./src/words { Word, precedes, symbols, text_of }
 
 pub type Budget = completion.Budget
 pub type Limit = completion.Limit
@@ -16,7 +25,8 @@ pub type Outcome = finished(Normalizer) | unfinished(Partial)
 pub data Rule { from: Text, to: Text }
 
 // Rules that agree wherever they overlap. Only `complete` can make one.
-pub type Normalizer { set: RuleSet }
+pub type Normalizer { set: RuleSet, equations: ProofOnly<List<Pair>> }
+  claim is_complete(@set.rules) and say_the_same(@set.rules, @equations)
 
 // What completion had when the budget ran out. The rules say just what the equations said, but
 // their result still depends on their order, as the overlap shows.
@@ -28,40 +38,114 @@ pub data Overlap { text: Text, first: Rule, first_form: Text, second: Rule, seco
 
 // Each equation is two strings that should count as equal wherever they appear in a text.
 pub fn complete(equations: [(Str, Str)], budget: Budget = Budget {}) -> Outcome {
+  spec given = equations_as_pairs(equations)
+  claim match result {
+    :finished(normalizer) => normalizer.equations == given
+    :unfinished(partial) => say_the_same(rules_as_pairs(partial.rules), given)
+      and are_rules(rules_as_pairs(partial.rules))
+      and partial.overlap.is_unresolved(rules_as_pairs(partial.rules))
+  }
+
+  // The budget is never overspent.
+  claim result.pairs().size <= equations.size + budget.added_rules
+  claim every limit: Size {
+    if limit >= budget.rule_size and fit(given, limit) { fit(result.pairs(), limit) }
+  }
+
+  claim terminates
+
   pairs = equations.map(((a, b)) => Pair { left: a.char_list(), right: b.char_list() })
+  prove pairs == given
   done = completion.run(pairs, budget)
   match done.stop {
-    none => :finished(Normalizer { set: done.set })
+    none => :finished(Normalizer { set: done.set, equations: proof_only(given) })
     some(stop) => :unfinished(partial_of(done.set, stop))
   }
 }
 
 // Returns the shortest text that the equations make equal to this one, and of those the earliest.
 pub fn Normalizer.normalize(self, text: Str) -> Text {
-  Text.from_chars(@set.reduce(text.char_list()))
+  claim symbols(result) == @form_of(symbols(text))
+
+  // It's the simplest text that's equivalent to this one.
+  claim are_equivalent(@equations, symbols(text), symbols(result))
+  claim every other: Word {
+    if are_equivalent(@equations, symbols(text), other) { not precedes(other, symbols(result)) }
+  } by {
+    @decides(symbols(text), other)
+    normal_form.leads_to_normal(@set.rules, other)
+    if precedes(other, symbols(result)) { words.simpler_has_lower_rank(other, symbols(result)) }
+  }
+
+  // Applying the rules in any other order ends there too.
+  claim every ending: Word {
+    if leads_to(@set.rules, symbols(text), ending) and is_reduced(@set.rules, ending) {
+      ending == symbols(result)
+    }
+  } by {
+    confluence.any_order_ends_alike(@set.rules, symbols(text), ending)
+  }
+
+  claim terminates
+  claim never panics
+
+  form = @set.reduce(text.char_list())
+  proof {
+    confluence.any_order_ends_alike(@set.rules, symbols(text), form)
+    normal_form.reduced_is_normal(@set.rules, form)
+    @decides(symbols(text), form)
+  }
+
+  text_of(form)
 }
 
 // Whether the equations make two texts equal.
-pub fn Normalizer.are_equivalent(self, a: Str, b: Str) -> Bool { @normalize(a) == @normalize(b) }
+pub fn Normalizer.are_equivalent(self, a: Str, b: Str) -> Bool {
+  claim result == are_equivalent(@equations, symbols(a), symbols(b))
+
+  proof @decides(symbols(a), symbols(b))
+  @normalize(a) == @normalize(b)
+}
 
 // The rules, with the simplest `from` first. They can be applied in any order, by any program.
-pub fn Normalizer.rules(self) -> List<Rule> { @set.rules.map(rule_of) }
+pub fn Normalizer.rules(self) -> List<Rule> {
+  claim rules_as_pairs(result) == @set.rules and are_rules(@set.rules)
+
+  rules_of(@set.rules)
+}
+
+fn rules_of(pairs: [Pair]) -> List<Rule> {
+  claim rules_as_pairs(result) == pairs
+
+  pairs.map(rule_of)
+}
 
 fn rule_of(pair: Pair) -> Rule {
-  Rule { from: Text.from_chars(pair.left), to: Text.from_chars(pair.right) }
+  claim result.pair() == pair
+
+  Rule { from: text_of(pair.left), to: text_of(pair.right) }
 }
 
 fn partial_of(set: RuleSet, stop: completion.Stop) -> Partial {
+  proved require stop.conflict.is_real(set.rules)
+  claim rules_as_pairs(result.rules) == set.rules and result.limit == stop.limit
+  claim result.overlap.is_unresolved(set.rules)
+
   conflict = stop.conflict
   overlap = Overlap {
-    text: Text.from_chars(conflict.overlap.word(set)),
+    text: text_of(conflict.overlap.word(set)),
     first: rule_of(set.rules[conflict.overlap.first]),
-    first_form: Text.from_chars(conflict.first_form),
+    first_form: text_of(conflict.first_form),
     second: rule_of(set.rules[conflict.overlap.second]),
-    second_form: Text.from_chars(conflict.second_form),
+    second_form: text_of(conflict.second_form),
   }
 
-  Partial { rules: set.rules.map(rule_of), overlap, limit: stop.limit }
+  prove overlap.branches(
+    set.rules,
+    conflict.overlap.first_step(set.rules),
+    conflict.overlap.second_step(set.rules),
+  )
+  Partial { rules: rules_of(set.rules), overlap, limit: stop.limit }
 }
 
 Rule is Shown {
@@ -72,4 +156,55 @@ Overlap is Shown {
   fn text(self) -> Text {
     "\"{@text}\" becomes \"{@first_form}\" by {@first}, but \"{@second_form}\" by {@second}"
   }
+}
+
+// The claims above are written in terms of these definitions, which are never compiled.
+
+internal spec fn equations_as_pairs(equations: [(Str, Str)]) -> [Pair] {
+  equations.map(equation => Pair { left: symbols(equation.0), right: symbols(equation.1) })
+}
+
+internal spec fn Rule.pair(self) -> Pair { Pair { left: symbols(@from), right: symbols(@to) } }
+
+internal spec fn rules_as_pairs(rules: [Rule]) -> [Pair] { rules.map(rule => rule.pair()) }
+
+spec fn Outcome.pairs(self) -> [Pair] {
+  match self {
+    :finished(normalizer) => normalizer.set.rules
+    :unfinished(partial) => rules_as_pairs(partial.rules)
+  }
+}
+
+internal spec fn Normalizer.form_of(self, word: [Char]) -> [Char] { normal(@set.rules, word) }
+
+// The two rules apply to the text where they share a symbol, and lead to different forms that no
+// rule applies to.
+internal spec fn Overlap.is_unresolved(self, rules: [Pair]) -> Bool {
+  @first_form != @second_form
+    and is_reduced(rules, symbols(@first_form))
+    and is_reduced(rules, symbols(@second_form))
+    and rules.has(@first.pair())
+    and rules.has(@second.pair())
+    and any first: Step {
+      any second: Step { @branches(rules, first, second) }
+    }
+}
+
+spec fn Overlap.branches(self, rules: [Pair], first: Step, second: Step) -> Bool {
+  first.pair == @first.pair()
+    and second.pair == @second.pair()
+    and first.source() == symbols(@text)
+    and second.source() == symbols(@text)
+    and max(first.before.size, second.before.size) + max(first.after.size, second.after.size)
+      < symbols(@text).size
+    and leads_to(rules, first.target(), symbols(@first_form))
+    and leads_to(rules, second.target(), symbols(@second_form))
+}
+
+internal proof fn Normalizer.decides(self, a: [Char], b: [Char]) {
+  claim (@form_of(a) == @form_of(b)) == are_equivalent(@equations, a, b)
+
+  confluence.normal_decides(@set.rules, a, b)
+  if are_equivalent(@equations, a, b) { equivalence.is_inherited(@equations, @set.rules, a, b) }
+  if are_equivalent(@set.rules, a, b) { equivalence.is_inherited(@set.rules, @equations, a, b) }
 }

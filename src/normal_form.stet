@@ -40,7 +40,7 @@ pub spec fn normal(rules: [Pair], word: [Char]) -> [Char] {
 pub proof fn leads_to_normal(rules: [Pair], word: [Char]) {
   require are_rules(rules)
   decreases rank(word)
-  claim leads_to(rules, word, normal(rules, word))
+  claim leads_to(rules, word, normal(rules, word)) and rank(normal(rules, word)) <= rank(word)
 
   unfold normal(rules, word)
   if first_step(rules, word) is some(step) {

@@ -3,6 +3,16 @@
 // Lengths and positions count characters, so a text's encoding has no say in what's shorter.
 pub type Word = List<Char>
 
+pub spec fn symbols(text: Str) -> [Char] { text.chars.remaining() }
+
+pub fn text_of(word: [Char]) -> Text {
+  claim symbols(result) == word
+
+  text = Text.from_chars(word)
+  prove text.char_list().map(symbol => Int(u32(symbol))) == word.map(symbol => Int(u32(symbol)))
+  text
+}
+
 // The shortlex order: `a` is shorter than `b`, or is as long and alphabetically earlier.
 pub spec fn precedes(a: [Char], b: [Char]) -> Bool {
   a.size < b.size
@@ -67,3 +77,12 @@ pub spec fn ends_with(word: [Char], part: [Char]) -> Bool {
 
 // The words agree as far as both go, if they're lined up at their ends.
 pub spec fn are_aligned(a: [Char], b: [Char]) -> Bool { ends_with(a, b) or ends_with(b, a) }
+
+pub proof fn symbols_join(a: Str, b: Str, joined: Str) {
+  require joined.bytes == a.bytes + b.bytes
+  claim symbols(joined) == symbols(a) + symbols(b)
+
+  utf8_chars_join(a, b)
+  prove joined.char_list().map(symbol => Int(u32(symbol)))
+    == (a.char_list() + b.char_list()).map(symbol => Int(u32(symbol)))
+}

@@ -1,0 +1,58 @@
+// Laws about several calls, in terms of texts alone. This file is only here for its proofs, and the
+// package's users can't import it.
+import ./canonical { Budget, Normalizer, equations_as_pairs }
+import ./src/equivalence
+import ./src/equivalence { both_ways }
+import ./src/rewriting
+import ./src/words
+import ./src/words { symbols }
+
+// When completion succeeds, both sides of every equation have the same normal form in any context.
+pub fn equation_holds_anywhere(
+  equations: [(Str, Str)],
+  budget: Budget,
+  chosen: Size,
+  before: Str,
+  after: Str,
+) -> Bool {
+  require chosen < equations.size
+  claim result
+
+  :finished(normalizer) = canonical.complete(equations, budget) else return true
+  (left, right) = equations[chosen]
+  spec pairs = equations_as_pairs(equations)
+  proof {
+    equivalence.pair_holds(pairs, pairs[chosen])
+    rewriting.leads_in_context(
+      both_ways(pairs),
+      symbols(before),
+      symbols(left),
+      symbols(right),
+      symbols(after),
+    )
+  }
+
+  a = surrounded(before, left, after)
+  b = surrounded(before, right, after)
+  proof normalizer.decides(symbols(a), symbols(b))
+  normalizer.normalize(a) == normalizer.normalize(b)
+}
+
+// Normalizing a second time changes nothing.
+pub fn normal_form_stays(normalizer: Normalizer, text: Str) -> Bool {
+  claim result
+
+  form = normalizer.normalize(text)
+  proof normalizer.decides(symbols(text), symbols(form))
+  normalizer.normalize(form) == form
+}
+
+fn surrounded(before: Str, text: Str, after: Str) -> Text {
+  claim symbols(result) == symbols(before) + symbols(text) + symbols(after)
+
+  front = before + text
+  whole = front + after
+  proof words.symbols_join(before, text, front)
+  proof words.symbols_join(front, after, whole)
+  whole
+}
