@@ -90,6 +90,8 @@ pub fn Normalizer.normalize(self, text: Str) -> Text {
   claim never panics
 
   form = @set.reduce(text.char_list())
+
+  // The rules are complete, so the order that `reduce` chose gives the one normal form.
   proof {
     confluence.any_order_ends_alike(@set.rules, symbols(text), form)
     normal_form.reduced_is_normal(@set.rules, form)
@@ -205,6 +207,10 @@ internal proof fn Normalizer.decides(self, a: [Char], b: [Char]) {
   claim (@form_of(a) == @form_of(b)) == are_equivalent(@equations, a, b)
 
   confluence.normal_decides(@set.rules, a, b)
+
+  // What the equations make equal, so do the rules.
   if are_equivalent(@equations, a, b) { equivalence.is_inherited(@equations, @set.rules, a, b) }
+
+  // And the rules make nothing else equal.
   if are_equivalent(@set.rules, a, b) { equivalence.is_inherited(@set.rules, @equations, a, b) }
 }

@@ -41,6 +41,7 @@ pub fn run(equations: [Pair], budget: Budget) -> Completion {
 
   var set = RuleSet.simplified(equations), search = Search.new(), added_rules: Size = 0
   loop {
+    // Each round changes the rules, but never what they make equal.
     invariant say_the_same(set.rules, equations)
     invariant added_rules <= budget.added_rules and set.rules.size <= equations.size + added_rules
     invariant every limit: Size {

@@ -73,6 +73,7 @@ pub proof fn normal_decides(rules: [Pair], a: [Char], b: [Char]) {
     }
   }
 
+  // Each word is equivalent to its normal form, so words that share one are equivalent.
   if normal(rules, a) == normal(rules, b) {
     normal_form.leads_to_normal(rules, a)
     normal_form.leads_to_normal(rules, b)
@@ -220,6 +221,8 @@ proof fn closes_on_overlap(rules: [Pair], word: [Char], a: Step, b: Step) {
   prove a.after == second.left[end..]
   prove is_settled(rules, first, second, end)
   unfold is_settled(rules, first, second, end)
+
+  // Either both results lead to one word, or a third step forks with each in a shorter word.
   if can_meet(rules, a.target(), b.target()) {
     rewriting.step_is_simpler(rules, a)
     rewriting.step_is_simpler(rules, b)

@@ -146,6 +146,8 @@ proof fn hold_together(rules: [Pair], more: [Pair], equation: Pair, reduced: Pai
 
   carries_over(rules, more, equation.left, reduced.left)
   carries_over(rules, more, equation.right, reduced.right)
+
+  // Each side is equivalent to its reduced form, so either pair gives the other.
   if holds_both_ways(more, equation) {
     is_transitive(more, reduced.left, equation.left, equation.right)
     is_transitive(more, reduced.left, equation.right, reduced.right)
@@ -184,6 +186,7 @@ proof fn route_carries_over(pairs: [Pair], equations: [Pair], steps: [Step], a: 
   decreases steps.size
   claim are_equivalent(equations, a, b) and are_equivalent(equations, b, a)
 
+  // The first step is an equivalence in its context, and so is the rest of the route.
   if steps.first() is some(step) {
     pair = step.pair
     rewriting.leads_in_context(both_ways(equations), step.before, pair.left, pair.right, step.after)

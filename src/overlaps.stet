@@ -157,11 +157,20 @@ pub proof fn forms_are_equivalent(rules: [Pair], conflict: Conflict) {
 
   first = conflict.overlap.first_step(rules)
   second = conflict.overlap.second_step(rules)
-  rewriting.step_leads(rules, first)
-  rewriting.step_leads(rules, second)
-  rewriting.leads_on(rules, first.source(), first.target(), conflict.first_form)
-  rewriting.leads_on(rules, first.source(), second.target(), conflict.second_form)
+
+  // The overlap's word leads to each form.
+  prove leads_to(rules, first.source(), conflict.first_form)
+      and leads_to(rules, first.source(), conflict.second_form) by {
+    rewriting.step_leads(rules, first)
+    rewriting.step_leads(rules, second)
+    rewriting.leads_on(rules, first.source(), first.target(), conflict.first_form)
+    rewriting.leads_on(rules, first.source(), second.target(), conflict.second_form)
+  }
+
+  // So it's equivalent to the first.
   equivalence.rewriting_is_sound(rules, first.source(), conflict.first_form)
+
+  // And to the second.
   equivalence.rewriting_is_sound(rules, first.source(), conflict.second_form)
   equivalence.is_transitive(rules, conflict.first_form, first.source(), conflict.second_form)
 }

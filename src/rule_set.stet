@@ -141,7 +141,11 @@ pub fn RuleSet.reduce(self, take word: Word) -> Word {
   var done: Size = 0, next: Size = 0
   while next < word.size {
     invariant done <= next <= word.size
+
+    // Any new match has to end at the symbol that's read next.
     invariant is_reduced(@rules, word[..done])
+
+    // The two parts, without the gap, are the word as it's been rewritten so far.
     invariant leads_to(@rules, old word, word[..done] + word[next..])
     invariant word.size == old word.size
     invariant word[..done] + word[next..] == old word
