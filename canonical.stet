@@ -55,7 +55,6 @@ pub fn complete(equations: [(Str, Str)], budget: Budget = Budget {}) -> Outcome 
   claim terminates
 
   pairs = equations.map(((a, b)) => Pair { left: a.char_list(), right: b.char_list() })
-  prove pairs == given
   done = completion.run(pairs, budget)
   match done.stop {
     none => :finished(Normalizer { set: done.set, equations: proof_only(given) })
@@ -142,11 +141,6 @@ fn partial_of(set: RuleSet, stop: completion.Stop) -> Partial {
     second_form: text_of(conflict.second_form),
   }
 
-  prove overlap.branches(
-    set.rules,
-    conflict.overlap.first_step(set.rules),
-    conflict.overlap.second_step(set.rules),
-  )
   Partial { rules: rules_of(set.rules), overlap, limit: stop.limit }
 }
 

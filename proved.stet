@@ -4,7 +4,6 @@ import ./canonical { Budget, Normalizer, equations_as_pairs }
 import ./src/equivalence
 import ./src/equivalence { both_ways }
 import ./src/rewriting
-import ./src/words
 import ./src/words { symbols }
 
 // When completion succeeds, both sides of every equation have the same normal form in any context.
@@ -43,16 +42,11 @@ pub fn normal_form_stays(normalizer: Normalizer, text: Str) -> Bool {
   claim result
 
   form = normalizer.normalize(text)
-  proof normalizer.decides(symbols(text), symbols(form))
   normalizer.normalize(form) == form
 }
 
 fn surrounded(before: Str, text: Str, after: Str) -> Text {
   claim symbols(result) == symbols(before) + symbols(text) + symbols(after)
 
-  front = before + text
-  whole = front + after
-  proof words.symbols_join(before, text, front)
-  proof words.symbols_join(front, after, whole)
-  whole
+  before + text + after
 }

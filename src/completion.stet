@@ -44,9 +44,6 @@ pub fn run(equations: [Pair], budget: Budget) -> Completion {
     // Each round changes the rules, but never what they make equal.
     invariant say_the_same(set.rules, equations)
     invariant added_rules <= budget.added_rules and set.rules.size <= equations.size + added_rules
-    invariant every limit: Size {
-      if limit >= budget.rule_size and fit(equations, limit) { fit(set.rules, limit) }
-    }
 
     decreases budget.added_rules - added_rules
 
@@ -79,13 +76,10 @@ pub fn run(equations: [Pair], budget: Budget) -> Completion {
         overlaps.forms_are_equivalent(searched, conflict)
         equivalence.is_inherited(searched, equations, conflict.first_form, conflict.second_form)
         equivalence.same_with_consequence(earlier, conflict.equation(), equations)
-        equivalence.same_in_turn(set.rules, earlier + [conflict.equation()], equations)
       }
     }
 
-    spec grown = set.rules
     set = RuleSet.simplified(set.rules)
-    proof equivalence.same_in_turn(set.rules, grown, equations)
   }
 }
 

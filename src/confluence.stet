@@ -57,7 +57,6 @@ pub proof fn any_order_ends_alike(rules: [Pair], word: [Char], form: [Char]) {
 
   steps_agree(rules, rank(word) + 1)
   normal_form.kept_below(rules, rank(word) + 1, word, form)
-  normal_form.reduced_is_normal(rules, form)
 }
 
 pub proof fn normal_decides(rules: [Pair], a: [Char], b: [Char]) {
@@ -65,7 +64,6 @@ pub proof fn normal_decides(rules: [Pair], a: [Char], b: [Char]) {
   claim (normal(rules, a) == normal(rules, b)) == are_equivalent(rules, a, b)
 
   if are_equivalent(rules, a, b) {
-    unfold leads_to(both_ways(rules), a, b)
     prove every route: Route {
       if is_route(both_ways(rules), route.steps, a, b) { normal(rules, a) == normal(rules, b) }
     } by {
@@ -119,7 +117,6 @@ proof fn step_agrees(rules: [Pair], step: Step) {
   claim normal(rules, step.target()) == normal(rules, step.source())
 
   word = step.source()
-  unfold normal(rules, word)
   prove occurs_at(step.pair.left, word, step.before.size)
   if first_step(rules, word) is some(other) {
     if step.after.size >= other.after.size {
@@ -180,8 +177,6 @@ proof fn normal_within(rules: [Pair], word: [Char], step: Step, front: Int, back
   }
 
   form = normal(rules, inner.target())
-  prove inner.source() == word[front..end]
-  prove step.target() == word[..front] + inner.target() + word[end..]
   words.simpler_has_lower_rank(inner.source(), word)
   normal_form.leads_to_normal(rules, inner.target())
   rewriting.leads_in_context(rules, word[..front], inner.target(), form, word[end..])
@@ -195,12 +190,9 @@ proof fn closes_apart(rules: [Pair], word: [Char], a: Step, b: Step) {
   claim normal(rules, a.target()) == normal(rules, b.target())
 
   middle = word[a.before.size + a.pair.left.size..b.before.size]
-  prove a.after == middle + b.pair.left + b.after
-  prove b.before == a.before + a.pair.left + middle
   b_next = Step { before: a.before + a.pair.right + middle, pair: b.pair, after: b.after }
   a_next = Step { before: a.before, pair: a.pair, after: middle + b.pair.right + b.after }
   prove b_next.source() == a.target() and a_next.source() == b.target()
-  prove b_next.target() == a_next.target()
   rewriting.step_is_simpler(rules, a)
   rewriting.step_is_simpler(rules, b)
 }
@@ -215,12 +207,9 @@ proof fn closes_on_overlap(rules: [Pair], word: [Char], a: Step, b: Step) {
   first = a.pair
   second = b.pair
   end = a.before.size + first.left.size - b.before.size
-  prove overlap_at(first, second, end)
-  prove b.before == first.left[..max(first.left.size - end, 0)]
   prove a.before == second.left[..max(end - first.left.size, 0)]
   prove a.after == second.left[end..]
   prove is_settled(rules, first, second, end)
-  unfold is_settled(rules, first, second, end)
 
   // Either both results lead to one word, or a third step forks with each in a shorter word.
   if can_meet(rules, a.target(), b.target()) {

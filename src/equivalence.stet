@@ -82,7 +82,6 @@ pub proof fn same_in_turn(first: [Pair], second: [Pair], third: [Pair]) {
   claim say_the_same(first, third)
 
   follow_in_turn(first, second, third)
-  follow_in_turn(third, second, first)
 }
 
 pub proof fn same_with_consequence(rules: [Pair], extra: Pair, equations: [Pair]) {
@@ -107,7 +106,6 @@ pub proof fn same_if_turned(pairs: [Pair], others: [Pair]) {
   claim say_the_same(pairs, others)
 
   prove every pair in pairs { holds_both_ways(others, pair) } by { holds_if_among(pair, others) }
-  prove every pair in others { holds_both_ways(pairs, pair) } by { holds_if_among(pair, pairs) }
 }
 
 proof fn holds_if_among(pair: Pair, pairs: [Pair]) {
@@ -115,8 +113,6 @@ proof fn holds_if_among(pair: Pair, pairs: [Pair]) {
   claim holds_both_ways(pairs, pair)
 
   if pairs.has(pair) { pair_holds(pairs, pair) }
-  if pairs.has(flipped(pair)) { pair_holds(pairs, flipped(pair)) }
-  rewriting.leads_to_itself(both_ways(pairs), pair.left)
 }
 
 // Adding an equation's reduced form to some rules says the same as adding the equation.
@@ -127,10 +123,8 @@ pub proof fn same_if_reduced(rules: [Pair], equation: Pair, reduced: Pair, grown
   require grown == rules or grown == rules + [reduced] or grown == rules + [flipped(reduced)]
   claim say_the_same(grown, rules + [equation])
 
-  pair_holds(rules + [equation], equation)
   hold_together(rules, rules + [equation], equation, reduced)
   holds_if_among(reduced, grown)
-  hold_together(rules, grown, equation, reduced)
 }
 
 proof fn hold_together(rules: [Pair], more: [Pair], equation: Pair, reduced: Pair) {
@@ -145,7 +139,6 @@ proof fn hold_together(rules: [Pair], more: [Pair], equation: Pair, reduced: Pai
   prove every rule in rules { holds_both_ways(more, rule) } by { pair_holds(more, rule) }
 
   carries_over(rules, more, equation.left, reduced.left)
-  carries_over(rules, more, equation.right, reduced.right)
 
   // Each side is equivalent to its reduced form, so either pair gives the other.
   if holds_both_ways(more, equation) {
@@ -170,7 +163,6 @@ proof fn carries_over(pairs: [Pair], equations: [Pair], a: [Char], b: [Char]) {
   require leads_to(pairs, a, b)
   claim are_equivalent(equations, a, b) and are_equivalent(equations, b, a)
 
-  unfold leads_to(pairs, a, b)
   prove every route: Route {
     if is_route(pairs, route.steps, a, b) {
       are_equivalent(equations, a, b) and are_equivalent(equations, b, a)

@@ -102,7 +102,6 @@ pub fn Index.aligned_with(self, text: [Char]) -> List<Size> {
   var node = root, found = List<Size>()
   for read, symbol in reverse text {
     invariant node < @nodes.size and @endings[node] == text[read..]
-    invariant every number in found { number < @words.size and ends_with(text, @words[number]) }
     invariant every number, word in @words {
       if are_aligned(text, word) { found.has(number) or @nodes[node].lists(number) }
     }

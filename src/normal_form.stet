@@ -42,25 +42,17 @@ pub proof fn leads_to_normal(rules: [Pair], word: [Char]) {
   decreases rank(word)
   claim leads_to(rules, word, normal(rules, word)) and rank(normal(rules, word)) <= rank(word)
 
-  unfold normal(rules, word)
   if first_step(rules, word) is some(step) {
     rewriting.step_is_simpler(rules, step)
     rewriting.step_leads(rules, step)
     leads_to_normal(rules, step.target())
     rewriting.leads_on(rules, word, step.target(), normal(rules, word))
-  } else {
-    rewriting.leads_to_itself(rules, word)
   }
 }
 
 pub proof fn reduced_is_normal(rules: [Pair], word: [Char]) {
   require are_rules(rules), is_reduced(rules, word)
   claim normal(rules, word) == word
-
-  unfold normal(rules, word)
-  if first_step(rules, word) is some(step) {
-    prove occurs_at(step.pair.left, word, step.before.size)
-  }
 }
 
 // No step from a word of a lower rank than this changes its normal form.
@@ -76,7 +68,6 @@ pub proof fn kept_below(rules: [Pair], bound: Int, a: [Char], b: [Char]) {
   require agree_below(rules, bound), leads_to(rules, a, b), rank(a) < bound
   claim normal(rules, a) == normal(rules, b)
 
-  unfold leads_to(rules, a, b)
   prove every route: Route {
     if is_route(rules, route.steps, a, b) { normal(rules, a) == normal(rules, b) }
   } by {

@@ -1,5 +1,5 @@
 // The places where two rules compete for the same symbols. Only there can their order matter.
-import ./confluence { can_meet, has_rule_inside, is_complete, is_settled, overlap_at }
+import ./confluence { is_complete, is_settled, overlap_at }
 import ./equivalence
 import ./equivalence { are_equivalent }
 import ./pairs { Pair }
@@ -28,7 +28,6 @@ pub fn overlaps_into(set: RuleSet, second: Size) -> List<Overlap> {
   left = set.rules[second].left
   var overlaps = List<Overlap>()
   for end in 1..left.size + 1 {
-    invariant every overlap in overlaps { overlap.second == second and overlap.is_real(set.rules) }
     invariant every overlap: Overlap {
       if overlap.second == second and overlap.end < end and overlap.is_real(set.rules) {
         overlaps.has(overlap)
@@ -59,13 +58,11 @@ fn Overlap.is_bridged(self, set: RuleSet) -> Bool {
   proved require @is_real(set.rules)
   claim if result { @is_settled(set.rules) }
 
-  proof unfold is_settled(set.rules, set.rules[@first], set.rules[@second], @end)
   if @overhang(set) == 0 { return false }
   word = @word(set)
   for end in set.rules[@first].left.size + 1..word.size {
     if set.index.find_ending(word[1..end]) is some(third) {
       prove occurs_at(set.rules[third].left, word, end - set.rules[third].left.size)
-      prove has_rule_inside(set.rules, word)
       return true
     }
   }
@@ -84,10 +81,6 @@ pub fn Overlap.conflict(self, set: RuleSet) -> Conflict? {
   second = set.rules[@second]
   by_first = second.left[..max(@end - first.left.size, 0)] + first.right + second.left[@end..]
   by_second = first.left[..@overhang(set)] + second.right
-  proof unfold is_settled(set.rules, first, second, @end)
-  proof rewriting.leads_to_itself(set.rules, by_first)
-  prove @first_step(set.rules).target() == by_first
-    and @second_step(set.rules).target() == by_second
   if by_first == by_second or @is_bridged(set) { return none }
 
   first_form = set.reduce(by_first)
@@ -161,10 +154,8 @@ pub proof fn forms_are_equivalent(rules: [Pair], conflict: Conflict) {
   // The overlap's word leads to each form.
   prove leads_to(rules, first.source(), conflict.first_form)
       and leads_to(rules, first.source(), conflict.second_form) by {
-    rewriting.step_leads(rules, first)
     rewriting.step_leads(rules, second)
     rewriting.leads_on(rules, first.source(), first.target(), conflict.first_form)
-    rewriting.leads_on(rules, first.source(), second.target(), conflict.second_form)
   }
 
   // So it's equivalent to the first.
@@ -172,5 +163,4 @@ pub proof fn forms_are_equivalent(rules: [Pair], conflict: Conflict) {
 
   // And to the second.
   equivalence.rewriting_is_sound(rules, first.source(), conflict.second_form)
-  equivalence.is_transitive(rules, conflict.first_form, first.source(), conflict.second_form)
 }

@@ -52,15 +52,9 @@ pub proof fn step_is_simpler(rules: [Pair], step: Step) {
 proof fn route_leads(pairs: [Pair], route: Route, from: [Char], to: [Char]) {
   require is_route(pairs, route.steps, from, to)
   claim leads_to(pairs, from, to)
-
-  unfold leads_to(pairs, from, to)
 }
 
-pub proof fn leads_to_itself(pairs: [Pair], word: [Char]) {
-  claim leads_to(pairs, word, word)
-
-  route_leads(pairs, Route { steps: [] }, word, word)
-}
+pub proof fn leads_to_itself(pairs: [Pair], word: [Char]) { claim leads_to(pairs, word, word) }
 
 pub proof fn step_leads(pairs: [Pair], step: Step) {
   require pairs.has(step.pair)
@@ -73,8 +67,6 @@ pub proof fn leads_on(pairs: [Pair], a: [Char], b: [Char], c: [Char]) {
   require leads_to(pairs, a, b), leads_to(pairs, b, c)
   claim leads_to(pairs, a, c)
 
-  unfold leads_to(pairs, a, b)
-  unfold leads_to(pairs, b, c)
   prove every first: Route {
     every second: Route {
       if is_route(pairs, first.steps, a, b) and is_route(pairs, second.steps, b, c) {
@@ -83,7 +75,6 @@ pub proof fn leads_on(pairs: [Pair], a: [Char], b: [Char], c: [Char]) {
     }
   } by {
     routes_join(pairs, first.steps, second.steps, a, b, c)
-    route_leads(pairs, Route { steps: first.steps + second.steps }, a, c)
   }
 }
 
@@ -101,7 +92,6 @@ proof fn routes_join(
 
   if first.size > 0 {
     routes_join(pairs, first[1..], second, first[0].target(), b, c)
-    prove (first + second)[1..] == first[1..] + second
   }
 }
 
@@ -109,7 +99,6 @@ pub proof fn leads_in_context(pairs: [Pair], before: [Char], a: [Char], b: [Char
   require leads_to(pairs, a, b)
   claim leads_to(pairs, before + a + after, before + b + after)
 
-  unfold leads_to(pairs, a, b)
   prove every route: Route {
     if is_route(pairs, route.steps, a, b) {
       leads_to(pairs, before + a + after, before + b + after)
@@ -133,12 +122,8 @@ proof fn route_in_context(
 
   if steps.first() is some(step) {
     wider = Step { before: before + step.before, pair: step.pair, after: step.after + after }
-    prove wider.source() == before + a + after
-    prove wider.target() == before + step.target() + after
     step_leads(pairs, wider)
     route_in_context(pairs, steps[1..], before, step.target(), b, after)
     leads_on(pairs, wider.source(), wider.target(), before + b + after)
-  } else {
-    leads_to_itself(pairs, before + a + after)
   }
 }

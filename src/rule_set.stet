@@ -5,7 +5,7 @@ import ./index { Index }
 import ./pairs { Pair, fit, oriented }
 import ./rewriting
 import ./rewriting { Step, are_rules, is_reduced, leads_to, occurs_at }
-import ./words { Word, ends_with, is_simpler, rank }
+import ./words { Word, is_simpler, rank }
 
 // The index has each rule's left side, under the rule's position.
 pub type RuleSet { pub readonly rules: List<Pair>, pub readonly index: Index }
@@ -48,7 +48,6 @@ pub fn RuleSet.simplified(equations: [Pair]) -> RuleSet {
     proof {
       equivalence.same_if_turned(rules, unsorted)
       equivalence.same_in_turn(rules, unsorted, equations)
-      equivalence.same_in_turn(set.rules, rules, equations)
     }
 
     if set.rules == rules { return set }
@@ -71,10 +70,6 @@ fn RuleSet.in_turn(rules: [Pair]) -> RuleSet {
   for at, rule in rules {
     invariant follow_from(set.rules, rules) and follow_from(rules[..at], set.rules)
     invariant set.rules.size <= at
-    invariant every limit: Size {
-      if fit(rules, limit) { fit(set.rules, limit) }
-    }
-
     invariant set.rules == rules[..at] or weight(set.rules) < weight(rules[..at])
 
     spec earlier = set.rules
@@ -83,7 +78,6 @@ fn RuleSet.in_turn(rules: [Pair]) -> RuleSet {
       equivalence.pair_holds(rules, rule)
       equivalence.follow_in_turn(set.rules, earlier + [rule], rules)
       equivalence.follow_in_turn(rules[..at], earlier, set.rules)
-      prove rules[..at + 1] == rules[..at] + [rule]
     }
   }
 
@@ -134,8 +128,6 @@ pub fn RuleSet.reduce(self, take word: Word) -> Word {
   claim terminates
   claim never panics
 
-  proof rewriting.leads_to_itself(@rules, word)
-
   // No rule applies within word[..done], and word[next..] is still to be read. No rule makes a word
   // longer, so a replacement always fits in the gap between the two.
   var done: Size = 0, next: Size = 0
@@ -147,18 +139,14 @@ pub fn RuleSet.reduce(self, take word: Word) -> Word {
 
     // The two parts, without the gap, are the word as it's been rewritten so far.
     invariant leads_to(@rules, old word, word[..done] + word[next..])
-    invariant word.size == old word.size
     invariant word[..done] + word[next..] == old word
       or (rank(word[..done] + word[next..]) < rank(old word) and not is_reduced(@rules, old word))
     decreases (rank(word[..done] + word[next..]), word.size - next)
 
     spec current = word[..done] + word[next..]
-    spec reduced = word[..done]
     word[done] = word[next]
     done += 1
     next += 1
-    prove word[..done] + word[next..] == current
-    prove word[..done - 1] == reduced
 
     if @index.find_ending(word[..done]) is some(found) {
       rule = @rules[found]

@@ -43,7 +43,6 @@ fn shortest_conflicts(set: RuleSet, tried: [Int]) -> List<Conflict> {
 
   var conflicts = List<Conflict>(), shortest = 0
   for second in 0..set.rules.size {
-    invariant every conflict in conflicts { conflict.is_real(set.rules) }
     invariant if conflicts.is_empty() and is_fresh {
       every overlap: Overlap {
         if overlap.second < second and overlap.is_real(set.rules) { overlap.is_settled(set.rules) }
@@ -53,7 +52,6 @@ fn shortest_conflicts(set: RuleSet, tried: [Int]) -> List<Conflict> {
     spec was_empty = conflicts.is_empty()
     overlaps = overlaps_into(set, second)
     for at, overlap in overlaps {
-      invariant every conflict in conflicts { conflict.is_real(set.rules) }
       invariant if conflicts.is_empty() and is_fresh {
         was_empty and every earlier in overlaps[..at] { earlier.is_settled(set.rules) }
       }

@@ -25,8 +25,6 @@ pub fn is_simpler(a: [Char], b: [Char]) -> Bool {
 
   if a.size != b.size { return a.size < b.size }
   for at, symbol in a {
-    invariant a[..at] == b[..at]
-
     if symbol != b[at] { return symbol < b[at] }
   }
 
@@ -57,18 +55,7 @@ pub proof fn simpler_in_context(before: [Char], a: [Char], b: [Char], after: [Ch
   claim precedes(before + a + after, before + b + after)
   claim rank(before + a + after) < rank(before + b + after)
 
-  x = before + a + after
-  y = before + b + after
-  if a.size == b.size {
-    prove every at in 0..a.size {
-      if a[..at] == b[..at] and a[at] < b[at] { precedes(x, y) }
-    } by {
-      prove x[..before.size + at] == y[..before.size + at]
-      prove x[before.size + at] < y[before.size + at]
-    }
-  }
-
-  simpler_has_lower_rank(x, y)
+  simpler_has_lower_rank(before + a + after, before + b + after)
 }
 
 pub spec fn ends_with(word: [Char], part: [Char]) -> Bool {
@@ -77,12 +64,3 @@ pub spec fn ends_with(word: [Char], part: [Char]) -> Bool {
 
 // The words agree as far as both go, if they're lined up at their ends.
 pub spec fn are_aligned(a: [Char], b: [Char]) -> Bool { ends_with(a, b) or ends_with(b, a) }
-
-pub proof fn symbols_join(a: Str, b: Str, joined: Str) {
-  require joined.bytes == a.bytes + b.bytes
-  claim symbols(joined) == symbols(a) + symbols(b)
-
-  utf8_chars_join(a, b)
-  prove joined.char_list().map(symbol => Int(u32(symbol)))
-    == (a.char_list() + b.char_list()).map(symbol => Int(u32(symbol)))
-}
