@@ -3,6 +3,8 @@
 
 pub module
 
+must only panic explicitly
+
 import ./src/completion
 import ./src/confluence
 import ./src/confluence { is_complete }
@@ -53,6 +55,7 @@ pub fn complete(equations: [(Str, Str)], budget: Budget = Budget {}) -> Outcome 
   }
 
   claim terminates
+  claim never panics
 
   pairs = equations.map(((a, b)) => Pair { left: a.char_list(), right: b.char_list() })
   done = completion.run(pairs, budget)

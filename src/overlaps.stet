@@ -43,14 +43,24 @@ pub fn overlaps_into(set: RuleSet, second: Size) -> List<Overlap> {
 }
 
 // How many symbols of the first left side are in front of the second.
-fn Overlap.overhang(self, set: RuleSet) -> Size { max(set.rules[@first].left.size - @end, 0) }
+fn Overlap.overhang(self, set: RuleSet) -> Size {
+  proved require @is_real(set.rules)
+
+  max(set.rules[@first].left.size - @end, 0)
+}
 
 // The shortest word that has both left sides in these positions.
 pub fn Overlap.word(self, set: RuleSet) -> Word {
+  proved require @is_real(set.rules)
+
   set.rules[@first].left[..@overhang(set)] + set.rules[@second].left
 }
 
-pub fn Overlap.size(self, set: RuleSet) -> Int { @overhang(set) + set.rules[@second].left.size }
+pub fn Overlap.size(self, set: RuleSet) -> Int {
+  proved require @is_real(set.rules)
+
+  @overhang(set) + set.rules[@second].left.size
+}
 
 // Whether a third left side lies strictly inside the word, across the part that the two share. If
 // both rules agree with that one on their shorter overlaps, they agree with each other here.
