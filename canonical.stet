@@ -5,6 +5,7 @@ pub module
 
 must only panic explicitly
 
+import json
 import ./src/completion
 import ./src/confluence
 import ./src/confluence { is_complete }
@@ -111,7 +112,8 @@ pub fn Normalizer.are_equivalent(self, a: Str, b: Str) -> Bool {
   @normalize(a) == @normalize(b)
 }
 
-// The rules, with the simplest `from` first. They can be applied in any order, by any program.
+// The rules, with the simplest `from` first. Another program can apply them in any order, and
+// gets the normal form if it goes on until none applies.
 pub fn Normalizer.rules(self) -> List<Rule> {
   claim rules_as_pairs(result) == @set.rules and are_rules(@set.rules)
 
@@ -148,14 +150,18 @@ fn partial_of(set: RuleSet, stop: completion.Stop) -> Partial {
 }
 
 Rule is Shown {
-  fn text(self) -> Text { "\"{@from}\" -> \"{@to}\"" }
+  fn text(self) -> Text { "{quoted(@from)} -> {quoted(@to)}" }
 }
 
 Overlap is Shown {
   fn text(self) -> Text {
-    "\"{@text}\" becomes \"{@first_form}\" by {@first}, but \"{@second_form}\" by {@second}"
+    "{quoted(@text)} becomes {quoted(@first_form)} by {@first}, "
+      + "but {quoted(@second_form)} by {@second}"
   }
 }
+
+// Cleanup tables are often about quotes and line breaks, so those have to be escaped to be seen.
+fn quoted(text: Text) -> Text { json.encode(text) }
 
 // The claims above are written in terms of these definitions, which are never compiled.
 

@@ -47,3 +47,7 @@ test "completion can carry on from partial rules" {
   resumed = finished(partial.rules.map(rule => (rule.from, rule.to)))
   expect resumed.rules() == finished(equations).rules()
 }
+
+test "a rule's quotes and line breaks are escaped when it's shown" {
+  expect "{Rule { from: "\r\n", to: "\"" }}" == `"\r\n" -> "\""`
+}
