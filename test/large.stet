@@ -1,5 +1,6 @@
 // Runs large tables and texts through a built program, and checks the answers that are known.
 import canonical { Budget, Limit, Normalizer, Outcome }
+import tasks
 
 type Table = List<(Text, Text)>
 
@@ -45,7 +46,24 @@ fn crossed(count: Int) -> Table {
   })
 }
 
+// These rules count a binary number down to 0, with "h" moving right and "!" borrowing leftward.
+// The last equation starts them on 60 digits, so only a limit on time can stop that.
+fn countdown_is_stopped() -> Bool {
+  start = "1".repeat(60) + "h$"
+  table = [("h0", "0h"), ("h1", "1h"), ("h$", "!$"), ("0!", "!1"), ("1!", "0h"), (start[..], "")]
+  _ = tasks.isolated(
+    limits: tasks.Limits { cpu: :total(200ms) },
+    () => canonical.complete(table),
+  ) catch tasks.StopReport(_) {
+    return true
+  }
+
+  false
+}
+
 fn main() {
+  if not countdown_is_stopped() { panic("the countdown ended") }
+
   _ = finishes(timed("shuffles of 20", shuffles(20), Budget { added_rules: 10_000 }), 343)
   _ = finishes(timed("one long side", [("a".repeat(5000), "")]), 1)
   stops(timed("an endless completion", [("aba", "bab")]), :rule_size)
