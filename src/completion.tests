@@ -18,6 +18,7 @@ test "a budget that's just enough finishes, and one less doesn't" {
   equations = pairs_from([("ab", "x"), ("bc", "y")])
   expect run(equations, Budget { added_rules: 1, rule_size: 2 }).stop is none
   expect run(equations, Budget { added_rules: 0, rule_size: 2 }).stop?.limit == :added_rules
+  expect run(equations, Budget { added_rules: 0, rule_size: 0 }).stop?.limit == :added_rules
   expect run(equations, Budget { added_rules: 1, rule_size: 1 }).stop?.limit == :rule_size
 }
 

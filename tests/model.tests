@@ -51,6 +51,11 @@ test "every rule points toward the simpler side" (equations: Equations) {
   }
 }
 
+test "it doesn't matter how the equations are listed" (equations: Equations) {
+  turned = equations.reversed().map(((a, b)) => (b, a))
+  expect rules_of(completed(turned)) == rules_of(completed(equations))
+}
+
 test "every order of rewriting ends at the normal form" (equations: Equations, sample: Sample) {
   :finished(normalizer) = completed(equations) else return
   text = spelled(sample)
