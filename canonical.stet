@@ -41,7 +41,7 @@ pub data Overlap { text: Text, first: Rule, first_form: Text, second: Rule, seco
 
 // Each equation is two strings that should count as equal wherever they appear in a text.
 pub fn complete(equations: [(Str, Str)], budget: Budget = Budget {}) -> Outcome {
-  spec given = equations_as_pairs(equations)
+  spec given = pairs_of(equations)
   claim match result {
     :finished(normalizer) => normalizer.equations == given
     :unfinished(partial) => say_the_same(rules_as_pairs(partial.rules), given)
@@ -58,10 +58,10 @@ pub fn complete(equations: [(Str, Str)], budget: Budget = Budget {}) -> Outcome 
   claim terminates
   claim never panics
 
-  pairs = equations.map(((a, b)) => Pair { left: a.char_list(), right: b.char_list() })
+  pairs = pairs_of(equations)
   done = completion.run(pairs, budget)
   match done.stop {
-    none => :finished(Normalizer { set: done.set, equations: proof_only(given) })
+    none => :finished(Normalizer { set: done.set, equations: proof_only(pairs) })
     some(stop) => :unfinished(partial_of(done.set, stop))
   }
 }
@@ -120,6 +120,15 @@ pub fn Normalizer.rules(self) -> List<Rule> {
   rules_of(@set.rules)
 }
 
+internal fn pairs_of(equations: [(Str, Str)]) -> List<Pair> {
+  claim result.size == equations.size
+  claim every at, pair in result {
+    pair.left == symbols(equations[at].0) and pair.right == symbols(equations[at].1)
+  }
+
+  equations.map(((a, b)) => Pair { left: a.char_list(), right: b.char_list() })
+}
+
 fn rules_of(pairs: [Pair]) -> List<Rule> {
   claim rules_as_pairs(result) == pairs
 
@@ -164,10 +173,6 @@ Overlap is Shown {
 fn quoted(text: Text) -> Text { json.encode(text) }
 
 // The claims above are written in terms of these definitions, which are never compiled.
-
-internal spec fn equations_as_pairs(equations: [(Str, Str)]) -> [Pair] {
-  equations.map(equation => Pair { left: symbols(equation.0), right: symbols(equation.1) })
-}
 
 internal spec fn Rule.pair(self) -> Pair { Pair { left: symbols(@from), right: symbols(@to) } }
 

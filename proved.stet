@@ -1,6 +1,6 @@
 // Laws about several calls, in terms of texts alone. This file is only here for its proofs, and the
 // package's users can't import it.
-import ./canonical { Budget, Normalizer, equations_as_pairs }
+import ./canonical { Budget, Normalizer, pairs_of }
 import ./src/equivalence
 import ./src/equivalence { both_ways }
 import ./src/rewriting
@@ -19,7 +19,7 @@ pub fn equation_holds_anywhere(
 
   :finished(normalizer) = canonical.complete(equations, budget) else return true
   (left, right) = equations[chosen]
-  spec pairs = equations_as_pairs(equations)
+  spec pairs = pairs_of(equations)
   proof {
     equivalence.pair_holds(pairs, pairs[chosen])
     rewriting.leads_in_context(
