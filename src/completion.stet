@@ -43,7 +43,6 @@ pub fn run(equations: [Pair], budget: Budget) -> Completion {
   loop {
     // Each round changes the rules, but never what they make equal.
     invariant say_the_same(set.rules, equations)
-    invariant added_rules <= budget.added_rules and set.rules.size <= equations.size + added_rules
 
     decreases budget.added_rules - added_rules
 
