@@ -35,7 +35,7 @@ If it runs out, the `Partial` has:
 - `overlap`, a `text` that the rule `first` takes to `first_form`, and the rule `second` takes to a different `second_form`.
 - `limit`, which is `:added_rules` or `:rule_size`.
 
-A table of 100,000 equations with no overlaps completes in about half a second, and normalizes about 40 MB of text a second. Tables that overlap heavily take seconds once they reach a few thousand rules.
+A table of 100,000 equations with no overlaps completes in about half a second, and normalizes about 40 MB of text a second. Tables that overlap heavily are slower: hard groups took about a second to use up the default budget, and up to 20 seconds to finish with a larger one.
 
 The budget doesn't limit time. Rewriting always ends, but a table can be built to count down in binary, which takes exponentially long in `complete` or `normalize`. If strangers write your tables, make those calls in `tasks.isolated` with a CPU limit, as test/large.stet does.
 
