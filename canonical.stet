@@ -13,7 +13,7 @@ import ./src/equivalence
 import ./src/equivalence { are_equivalent, say_the_same }
 import ./src/normal_form
 import ./src/normal_form { normal }
-import ./src/pairs { Pair, fit }
+import ./src/pairs { Pair, distinct_rules, fit }
 import ./src/rewriting { Step, are_rules, is_reduced, leads_to }
 import ./src/rule_set { RuleSet }
 import ./src/words
@@ -59,7 +59,13 @@ pub fn complete(equations: [(Str, Str)], budget: Budget = Budget {}) -> Outcome 
   claim never panics
 
   pairs = pairs_of(equations)
-  done = completion.run(pairs, budget)
+  rules = distinct_rules(pairs)
+  done = completion.run(rules, budget)
+  proof {
+    equivalence.same_if_turned(rules, pairs)
+    equivalence.same_in_turn(done.set.rules, rules, pairs)
+  }
+
   match done.stop {
     none => :finished(Normalizer { set: done.set, equations: proof_only(pairs) })
     some(stop) => :unfinished(partial_of(done.set, stop))

@@ -41,6 +41,14 @@ test "running out of budget shows the overlap that's left" {
   expect "{partial.overlap}" == `"abc" becomes "xc" by "ab" -> "x", but "ay" by "bc" -> "y"`
 }
 
+// The second copy used to be rewritten by the first into the rule "c" -> "", which was free.
+test "a repeated equation doesn't settle an overlap" {
+  budget = Budget { added_rules: 0 }
+  once = unfinished([("bc", "b"), ("abc", "")], budget)
+  expect unfinished([("bc", "b"), ("abc", ""), ("abc", "")], budget) == once
+  expect unfinished([("", "abc"), ("bc", "b"), ("abc", "")], budget) == once
+}
+
 test "completion can carry on from partial rules" {
   equations = [("xxx", ""), ("yyy", ""), ("xyxyxy", "")]
   partial = unfinished(equations, Budget { added_rules: 1 })

@@ -1,4 +1,5 @@
 // Equations between words, and the rules that they become once they have a direction.
+import ./equivalence { is_among }
 import ./words { Word, is_simpler, precedes }
 
 pub data Pair { left: Word, right: Word }
@@ -15,6 +16,26 @@ pub fn oriented(take a: Word, take b: Word) -> Pair? {
   if is_simpler(b, a) { return Pair { left: a, right: b } }
   if is_simpler(a, b) { return Pair { left: b, right: a } }
   none
+}
+
+pub fn comes_before(a: Pair, b: Pair) -> Bool {
+  if a.left == b.left { is_simpler(a.right, b.right) } else { is_simpler(a.left, b.left) }
+}
+
+// Returns one rule for each different equation, in order, so that nothing is left of how they were
+// listed.
+pub fn distinct_rules(equations: [Pair]) -> List<Pair> {
+  claim every rule in result { is_among(rule, equations) }
+  claim every equation in equations { is_among(equation, result) }
+  claim result.size <= equations.size
+  claim every limit: Size {
+    if fit(equations, limit) { fit(result, limit) }
+  }
+
+  var rules = equations.filter_map(equation => oriented(equation.left, equation.right))
+  rules.sort_with(comes_before)
+  rules.dedup()
+  rules
 }
 
 // No side has more symbols than this.

@@ -2,10 +2,10 @@
 import ./equivalence
 import ./equivalence { flipped, follow_from, say_the_same }
 import ./index { Index }
-import ./pairs { Pair, fit, oriented }
+import ./pairs { Pair, comes_before, fit, oriented }
 import ./rewriting
 import ./rewriting { Step, are_rules, is_reduced, leads_to, occurs_at }
-import ./words { Word, is_simpler, rank }
+import ./words { Word, rank }
 
 // The index has each rule's left side, under the rule's position.
 pub type RuleSet { pub readonly rules: List<Pair>, pub readonly index: Index }
@@ -20,7 +20,8 @@ pub fn RuleSet.new() -> RuleSet {
 }
 
 // Returns rules that say just what the equations say, in which no rule can rewrite a side of
-// another. They're in order of their left sides, and don't depend on how the equations were listed.
+// another. They're in order of their left sides, and don't depend on the equations' order. But a
+// repeat can change them, since the first copy may rewrite the second into a new rule.
 pub fn RuleSet.simplified(equations: [Pair]) -> RuleSet {
   claim say_the_same(result.rules, equations)
   claim result.rules.size <= equations.size
@@ -82,10 +83,6 @@ fn RuleSet.in_turn(rules: [Pair]) -> RuleSet {
   }
 
   set
-}
-
-fn comes_before(a: Pair, b: Pair) -> Bool {
-  if a.left == b.left { is_simpler(a.right, b.right) } else { is_simpler(a.left, b.left) }
 }
 
 // Adds a rule between the reduced forms of an equation's sides, unless those are the same.

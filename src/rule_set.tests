@@ -1,4 +1,5 @@
 import ./samples { Letter, Sample, pairs_from, pairs_of, word_of }
+import ./words { is_simpler }
 
 fn equated(equations: [(Str, Str)]) -> RuleSet {
   var set = RuleSet.new()

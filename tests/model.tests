@@ -1,6 +1,7 @@
 // Compares the package with plain rewriting on texts, which tries every rule at every place. It
 // uses only what a user can see, and shares no code with the package.
 import canonical { Budget, Normalizer, Outcome, Partial, Rule }
+import random
 
 type Letter = a | b | c
 type Side = List<Letter> where it.size <= 4
@@ -9,9 +10,20 @@ type Equations = List<(Side, Side)> where it.size <= 4
 
 fn spelled(letters: [Letter]) -> Text { letters.map(letter => letter.name).join("") }
 
-fn completed(equations: Equations, added_rules: Size = 30) -> Outcome {
+// Generated tables lean toward short and repeated sides, which seldom interfere. So each test also
+// gets one of these, in which every length and letter is as likely as any other.
+fn drawn(seed: u64) -> Equations {
+  var rng = random.new(seed)
+  List.filled_by(2 + rng.below(3), _ => (drawn_side(edit rng), drawn_side(edit rng)))
+}
+
+fn drawn_side(edit rng: random.Rng) -> Side {
+  List.filled_by(rng.below(5), _ => Letter.all[rng.below(3)])
+}
+
+fn completed(equations: [(Side, Side)], added_rules: Size = 30, rule_size: Size = 8) -> Outcome {
   texts = equations.map(((a, b)) => (spelled(a), spelled(b)))
-  canonical.complete(texts.map(((a, b)) => (a[..], b[..])), Budget { added_rules, rule_size: 8 })
+  canonical.complete(texts.map(((a, b)) => (a[..], b[..])), Budget { added_rules, rule_size })
 }
 
 // Each text that replacing one `from` gives.
@@ -45,24 +57,64 @@ fn rules_of(outcome: Outcome) -> List<Rule> {
   }
 }
 
-test "every rule points toward the simpler side" (equations: Equations) {
+test "every rule points toward the simpler side" (generated: Equations, seed: u64) {
+  equations = each(generated, drawn(seed))
   for rule in rules_of(completed(equations)) {
     expect (rule.to.size, rule.to) < (rule.from.size, rule.from)
   }
 }
 
-test "it doesn't matter how the equations are listed" (equations: Equations) {
-  turned = equations.reversed().map(((a, b)) => (b, a))
-  expect rules_of(completed(turned)) == rules_of(completed(equations))
+// All that a user can see of an outcome: its rules, and for an unfinished one its limit and
+// overlap.
+fn seen(outcome: Outcome) -> (List<Rule>, Partial?) {
+  (rules_of(outcome), if outcome is :unfinished(partial) { partial } else { none })
 }
 
-test "every order of rewriting ends at the normal form" (equations: Equations, sample: Sample) {
+// Lists each equation up to three times, either way around, among some that say nothing.
+fn relisted(equations: Equations, seed: u64) -> List<(Side, Side)> {
+  var rng = random.new(seed), listed = List<(Side, Side)>()
+  for (a, b) in equations {
+    for _ in 0..=rng.below(3) {
+      listed.push(if rng.below(2) == 0 { (a, b) } else { (b, a) })
+    }
+
+    if rng.below(3) == 0 { listed.push((a, a)) }
+  }
+
+  rng.shuffle(edit listed)
+  listed
+}
+
+// A tight budget shows differences on the way that a finished completion would hide.
+test "it doesn't matter how the equations are listed" (generated: Equations, seed: u64) {
+  equations = each(generated, drawn(seed))
+  turned = equations.reversed().map(((a, b)) => (b, a))
+  for (added_rules, rule_size) in [(0, 8), (1, 8), (3, 8), (30, 2), (30, 8)] {
+    expected = seen(completed(equations, added_rules, rule_size))
+    for listed in [turned, equations + equations, relisted(equations, ~seed)] {
+      expect seen(completed(listed, added_rules, rule_size)) == expected
+    }
+  }
+}
+
+test "every order of rewriting ends at the normal form" (
+  generated: Equations,
+  seed: u64,
+  sample: Sample,
+) {
+  equations = each(generated, drawn(seed))
   :finished(normalizer) = completed(equations) else return
   text = spelled(sample)
   expect endings(normalizer.rules(), text).keys() == [normalizer.normalize(text)]
 }
 
-test "an equation holds in any context" (equations: Equations, before: Sample, after: Sample) {
+test "an equation holds in any context" (
+  generated: Equations,
+  seed: u64,
+  before: Sample,
+  after: Sample,
+) {
+  equations = each(generated, drawn(seed))
   :finished(normalizer) = completed(equations) else return
   for (a, b) in equations {
     expect normalizer.are_equivalent(spelled(before + a + after), spelled(before + b + after))
@@ -80,7 +132,12 @@ fn effect(meaning: Meaning, text: Str) -> List<Point> {
   points
 }
 
-test "no rule equates more than the equations do" (candidates: Equations, meaning: Meaning) {
+test "no rule equates more than the equations do" (
+  generated: Equations,
+  seed: u64,
+  meaning: Meaning,
+) {
+  candidates = each(generated, drawn(seed))
   equations =
     candidates.filter(((a, b)) => effect(meaning, spelled(a)) == effect(meaning, spelled(b)))
   for rule in rules_of(completed(equations)) {
@@ -88,7 +145,8 @@ test "no rule equates more than the equations do" (candidates: Equations, meanin
   }
 }
 
-test "a reported overlap really has both forms" (equations: Equations) {
+test "a reported overlap really has both forms" (generated: Equations, seed: u64) {
+  equations = each(generated, drawn(seed))
   :unfinished(partial) = completed(equations, each(0, 1, 5)) else return
   overlap = partial.overlap
   expect overlap.first_form != overlap.second_form
