@@ -2,7 +2,8 @@
 // package's users can't import it.
 import ./canonical { Budget, Normalizer, pairs_of }
 import ./src/equivalence
-import ./src/equivalence { both_ways }
+import ./src/equivalence { both_ways, is_among }
+import ./src/pairs { distinct_rules, one_listing }
 import ./src/rewriting
 import ./src/words { symbols }
 
@@ -35,6 +36,29 @@ pub fn equation_holds_anywhere(
   b = surrounded(before, right, after)
   proof normalizer.decides(symbols(a), symbols(b))
   normalizer.normalize(a) == normalizer.normalize(b)
+}
+
+// The outcome doesn't depend on the equations' order, on which way around they are, on how often
+// each is listed, or on those whose sides are the same.
+pub fn listing_is_ignored(a: [(Str, Str)], b: [(Str, Str)], budget: Budget) -> Bool {
+  require a.all(equation => is_listed(equation, b)), b.all(equation => is_listed(equation, a))
+  claim result
+
+  spec first = pairs_of(a)
+  spec second = pairs_of(b)
+  prove every pair in first { is_among(pair, second) }
+  prove every pair in second { is_among(pair, first) }
+  proof one_listing(distinct_rules(first), distinct_rules(second))
+  match (canonical.complete(a, budget), canonical.complete(b, budget)) {
+    (:finished(one), :finished(other)) => one.rules() == other.rules()
+    (:unfinished(one), :unfinished(other)) => one == other
+    else => false
+  }
+}
+
+fn is_listed(equation: (Str, Str), equations: [(Str, Str)]) -> Bool {
+  (left, right) = equation
+  left == right or equations.has((left, right)) or equations.has((right, left))
 }
 
 // Normalizing a second time changes nothing.

@@ -1,6 +1,8 @@
 // Equations between words, and the rules that they become once they have a direction.
 import ./equivalence { is_among }
-import ./words { Word, is_simpler, precedes }
+import ./rewriting { are_rules }
+import ./words
+import ./words { Word, is_simpler, precedes, rank }
 
 pub data Pair { left: Word, right: Word }
 
@@ -19,12 +21,20 @@ pub fn oriented(take a: Word, take b: Word) -> Pair? {
 }
 
 pub fn comes_before(a: Pair, b: Pair) -> Bool {
+  claim result == ranks_before(a, b)
+
+  proof {
+    words.rank_decides(a.left, b.left)
+    words.rank_decides(a.right, b.right)
+  }
+
   if a.left == b.left { is_simpler(a.right, b.right) } else { is_simpler(a.left, b.left) }
 }
 
 // Returns one rule for each different equation, in order, so that nothing is left of how they were
 // listed.
 pub fn distinct_rules(equations: [Pair]) -> List<Pair> {
+  claim are_rules(result) and result.strictly_sorted(ranks_before)
   claim every rule in result { is_among(rule, equations) }
   claim every equation in equations { is_among(equation, result) }
   claim result.size <= equations.size
@@ -35,10 +45,32 @@ pub fn distinct_rules(equations: [Pair]) -> List<Pair> {
   var rules = equations.filter_map(equation => oriented(equation.left, equation.right))
   rules.sort_with(comes_before)
   rules.dedup()
+  prove every at in 1..rules.size { ranks_before(rules[at - 1], rules[at]) } by {
+    words.rank_decides(rules[at - 1].left, rules[at].left)
+    words.rank_decides(rules[at - 1].right, rules[at].right)
+  }
+
   rules
 }
 
 // No side has more symbols than this.
 pub spec fn fit(pairs: [Pair], limit: Int) -> Bool {
   every pair in pairs { pair.left.size <= limit and pair.right.size <= limit }
+}
+
+pub spec fn ranks_before(a: Pair, b: Pair) -> Bool {
+  rank(a.left) < rank(b.left) or (rank(a.left) == rank(b.left) and rank(a.right) < rank(b.right))
+}
+
+// Some equations can be listed in only one way as rules in order.
+pub proof fn one_listing(a: [Pair], b: [Pair]) {
+  require are_rules(a), a.strictly_sorted(ranks_before), every rule in a { is_among(rule, b) }
+  require are_rules(b), b.strictly_sorted(ranks_before), every rule in b { is_among(rule, a) }
+  claim a == b
+
+  prove every rule in a + b { rank(rule.right) < rank(rule.left) } by {
+    words.rank_decides(rule.right, rule.left)
+  }
+
+  same_members_sorted(a, b, ranks_before)
 }
