@@ -7,6 +7,7 @@ must only panic explicitly
 
 import json
 import ./src/completion
+import ./src/completion { are_gains }
 import ./src/confluence
 import ./src/confluence { is_complete }
 import ./src/equivalence
@@ -49,7 +50,21 @@ pub fn complete(equations: [(Str, Str)], budget: Budget = Budget {}) -> Outcome 
       and partial.overlap.is_unresolved(rules_as_pairs(partial.rules))
   }
 
+  // These are the rules that it added on the way. Each did something that none before it could.
+  spec added = completion.run(distinct_rules(given), budget).added
+  claim are_gains(added, distinct_rules(given), result.pairs())
+
+  // It only gives up when the overlap's rule would break the limit that it names.
+  claim if result is :unfinished(partial) {
+    match partial.limit {
+      :added_rules => added.size == budget.added_rules
+      :rule_size =>
+        added.size < budget.added_rules and partial.overlap.rule_size() > budget.rule_size
+    }
+  }
+
   // The budget is never overspent.
+  claim added.size <= budget.added_rules and fit(added, budget.rule_size)
   claim result.pairs().size <= equations.size + budget.added_rules
   claim every limit: Size {
     if limit >= budget.rule_size and fit(given, limit) { fit(result.pairs(), limit) }
@@ -151,6 +166,8 @@ fn partial_of(set: RuleSet, stop: completion.Stop) -> Partial {
   proved require stop.conflict.is_real(set.rules)
   claim rules_as_pairs(result.rules) == set.rules and result.limit == stop.limit
   claim result.overlap.is_unresolved(set.rules)
+  claim result.overlap.rule_size()
+    == max(stop.conflict.first_form.size, stop.conflict.second_form.size)
 
   conflict = stop.conflict
   overlap = Overlap {
@@ -204,6 +221,11 @@ internal spec fn Overlap.is_unresolved(self, rules: [Pair]) -> Bool {
     and any first: Step {
       any second: Step { @branches(rules, first, second) }
     }
+}
+
+// The size of the longer side of the rule that would settle the overlap.
+spec fn Overlap.rule_size(self) -> Int {
+  max(symbols(@first_form).size, symbols(@second_form).size)
 }
 
 spec fn Overlap.branches(self, rules: [Pair], first: Step, second: Step) -> Bool {

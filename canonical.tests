@@ -41,6 +41,23 @@ test "running out of budget shows the overlap that's left" {
   expect "{partial.overlap}" == `"abc" becomes "xc" by "ab" -> "x", but "ay" by "bc" -> "y"`
 }
 
+// These have six overlaps, and each needs a rule of its own.
+test "all of the budget is spent before giving up" {
+  equations = [("ax", "1"), ("bx", "2"), ("cx", "3"), ("xd", "4"), ("xe", "5")]
+  for added_rules in 0..6 {
+    partial = unfinished(equations, Budget { added_rules })
+    expect partial.limit == :added_rules and partial.rules.size == 5 + added_rules
+  }
+
+  expect complete(equations, Budget { added_rules: 6 }) is :finished(_)
+}
+
+test "a rule can be unnecessary and still count" {
+  equations = [("bb", ""), ("bc", ""), ("caac", "ccbc"), ("a", "cabc")]
+  expect unfinished(equations, Budget { added_rules: 2 })
+    == unfinished(equations, Budget { added_rules: 1 })
+}
+
 // The second copy used to be rewritten by the first into the rule "c" -> "", which was free.
 test "a repeated equation doesn't settle an overlap" {
   budget = Budget { added_rules: 0 }

@@ -5,6 +5,8 @@ import ./equivalence { say_the_same }
 import ./overlaps
 import ./overlaps { Conflict }
 import ./pairs { Pair, fit }
+import ./rewriting
+import ./rewriting { are_rules, covers, is_reduced }
 import ./rule_set { RuleSet }
 import ./search { Search }
 
@@ -18,19 +20,23 @@ pub type Limit = added_rules | rule_size
 // A conflict that's still open, and why no rule was added for it.
 pub data Stop { conflict: Conflict, limit: Limit }
 
-pub data Completion { set: RuleSet, added_rules: Size, stop: Stop? }
+// `added` has each rule as it was when it was added, even if it was simplified away afterward.
+pub data Completion { set: RuleSet, added_rules: Size, added: ProofOnly<List<Pair>>, stop: Stop? }
 
 pub fn run(equations: [Pair], budget: Budget) -> Completion {
+  proved require are_rules(equations)
   claim say_the_same(result.set.rules, equations)
   claim match result.stop {
     none => is_complete(result.set.rules)
     some(stop) => stop.conflict.is_real(result.set.rules) and match stop.limit {
       :added_rules => result.added_rules == budget.added_rules
-      :rule_size =>
-        max(stop.conflict.first_form.size, stop.conflict.second_form.size) > budget.rule_size
+      :rule_size => result.added_rules < budget.added_rules
+        and max(stop.conflict.first_form.size, stop.conflict.second_form.size) > budget.rule_size
     }
   }
 
+  claim result.added.size == result.added_rules and fit(result.added, budget.rule_size)
+  claim are_gains(result.added, equations, result.set.rules)
   claim result.added_rules <= budget.added_rules
     and result.set.rules.size <= equations.size + result.added_rules
   claim every limit: Size {
@@ -40,22 +46,33 @@ pub fn run(equations: [Pair], budget: Budget) -> Completion {
   claim terminates
 
   var set = RuleSet.simplified(equations), search = Search.new(), added_rules: Size = 0
+  spec var added: [Pair] = []
   loop {
     // Each round changes the rules, but never what they make equal.
     invariant say_the_same(set.rules, equations)
+    invariant added.size == added_rules and fit(added, budget.rule_size)
+    invariant are_gains(added, equations, set.rules)
 
     decreases budget.added_rules - added_rules
 
     conflicts = search.next(set)
-    next = conflicts.first() else return Completion { set, added_rules, stop: none }
+    next = conflicts.first()
+      else return Completion { set, added_rules, added: proof_only(added), stop: none }
     if budget.refusal(added_rules, next) is some(limit) {
-      return Completion { set, added_rules, stop: Stop { conflict: next, limit } }
+      return Completion {
+        set,
+        added_rules,
+        added: proof_only(added),
+        stop: Stop { conflict: next, limit },
+      }
     }
 
     spec searched = set.rules
     spec added_before = added_rules
     for at, conflict in conflicts {
       invariant say_the_same(set.rules, equations)
+      invariant added.size == added_rules and fit(added, budget.rule_size)
+      invariant are_gains(added, equations, set.rules)
       invariant added_rules <= budget.added_rules and set.rules.size <= equations.size + added_rules
       invariant every limit: Size {
         if limit >= budget.rule_size and fit(equations, limit) { fit(set.rules, limit) }
@@ -75,10 +92,18 @@ pub fn run(equations: [Pair], budget: Budget) -> Completion {
         overlaps.forms_are_equivalent(searched, conflict)
         equivalence.is_inherited(searched, equations, conflict.first_form, conflict.second_form)
         equivalence.same_with_consequence(earlier, conflict.equation(), equations)
+        if set.rules.size > earlier.size {
+          one_more_gain(added, equations, earlier, set.rules[earlier.size])
+        }
       }
+
+      // This is read from the rules themselves, so the count has to agree with them.
+      spec added += set.rules[earlier.size..]
     }
 
+    spec grown = set.rules
     set = RuleSet.simplified(set.rules)
+    proof rewriting.covers_in_turn(set.rules, grown, equations + added)
   }
 }
 
@@ -87,4 +112,19 @@ fn Budget.refusal(self, spent: Size, conflict: Conflict) -> Limit? {
   if spent >= @added_rules { return :added_rules }
   if max(conflict.first_form.size, conflict.second_form.size) > @rule_size { return :rule_size }
   none
+}
+
+// The budget bought something each time: neither the equations nor the rules added earlier could
+// rewrite an added rule's left side, and the rules can now rewrite all of those.
+pub spec fn are_gains(added: [Pair], equations: [Pair], rules: [Pair]) -> Bool {
+  covers(rules, equations + added)
+    and every at, rule in added { is_reduced(equations + added[..at], rule.left) }
+}
+
+proof fn one_more_gain(added: [Pair], equations: [Pair], rules: [Pair], rule: Pair) {
+  require are_gains(added, equations, rules), is_reduced(rules, rule.left)
+  claim are_gains(added + [rule], equations, rules + [rule])
+
+  rewriting.reduced_if_covered(rules, equations + added, rule.left)
+  rewriting.covers_itself([rule])
 }

@@ -29,7 +29,7 @@ test "equations with no conflict need no budget" {
 
 // No finite set of rules completes the braid relation.
 test "an endless completion stops at whichever limit it meets first" {
-  braid = pairs_from([("aba", "bab")])
+  braid = pairs_from([("bab", "aba")])
   by_count = run(braid, Budget { added_rules: 5 })
   expect by_count.stop?.limit == :added_rules and by_count.set.rules.size == 6
 

@@ -42,6 +42,48 @@ pub spec fn are_rules(pairs: [Pair]) -> Bool {
   every pair in pairs { precedes(pair.right, pair.left) }
 }
 
+// The rules can rewrite each of the others' left sides, and so any word that the others can.
+pub spec fn covers(rules: [Pair], others: [Pair]) -> Bool {
+  every other in others { not is_reduced(rules, other.left) }
+}
+
+pub proof fn covers_itself(rules: [Pair]) {
+  claim covers(rules, rules)
+
+  prove every rule in rules { occurs_at(rule.left, rule.left, 0) }
+}
+
+pub proof fn reduced_if_covered(rules: [Pair], others: [Pair], word: [Char]) {
+  require covers(rules, others), is_reduced(rules, word)
+  claim is_reduced(others, word)
+
+  prove every other in others {
+    every at in 0..word.size + 1 { not occurs_at(other.left, word, at) }
+  } by {
+    if occurs_at(other.left, word, at) { part_is_reduced(rules, other.left, word, at) }
+  }
+}
+
+proof fn part_is_reduced(rules: [Pair], part: [Char], word: [Char], start: Int) {
+  require is_reduced(rules, word), occurs_at(part, word, start)
+  claim is_reduced(rules, part)
+
+  prove every rule in rules {
+    every at in 0..part.size + 1 { not occurs_at(rule.left, part, at) }
+  } by {
+    prove not occurs_at(rule.left, word, start + at)
+  }
+}
+
+pub proof fn covers_in_turn(first: [Pair], second: [Pair], third: [Pair]) {
+  require covers(first, second), covers(second, third)
+  claim covers(first, third)
+
+  prove every pair in third { not is_reduced(first, pair.left) } by {
+    if is_reduced(first, pair.left) { reduced_if_covered(first, second, pair.left) }
+  }
+}
+
 pub proof fn step_is_simpler(rules: [Pair], step: Step) {
   require are_rules(rules), rules.has(step.pair)
   claim precedes(step.target(), step.source()) and rank(step.target()) < rank(step.source())

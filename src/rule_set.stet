@@ -4,8 +4,9 @@ import ./equivalence { flipped, follow_from, say_the_same }
 import ./index { Index }
 import ./pairs { Pair, comes_before, fit, oriented }
 import ./rewriting
-import ./rewriting { Step, are_rules, is_reduced, leads_to, occurs_at }
-import ./words { Word, rank }
+import ./rewriting { Step, are_rules, covers, is_reduced, leads_to, occurs_at }
+import ./words
+import ./words { Word, precedes, rank }
 
 // The index has each rule's left side, under the rule's position.
 pub type RuleSet { pub readonly rules: List<Pair>, pub readonly index: Index }
@@ -24,6 +25,7 @@ pub fn RuleSet.new() -> RuleSet {
 // repeat can change them, since the first copy may rewrite the second into a new rule.
 pub fn RuleSet.simplified(equations: [Pair]) -> RuleSet {
   claim say_the_same(result.rules, equations)
+  claim if are_rules(equations) { covers(result.rules, equations) }
   claim result.rules.size <= equations.size
   claim every limit: Size {
     if fit(equations, limit) { fit(result.rules, limit) }
@@ -33,7 +35,17 @@ pub fn RuleSet.simplified(equations: [Pair]) -> RuleSet {
 
   var rules = equations.filter_map(equation => oriented(equation.left, equation.right))
   proof equivalence.same_if_turned(rules, equations)
+  proof if are_rules(equations) {
+    prove every equation in equations { rules.has(equation) } by {
+      words.rank_decides(equation.left, equation.right)
+      words.rank_decides(equation.right, equation.left)
+    }
+
+    rewriting.covers_itself(equations)
+  }
+
   loop {
+    invariant if are_rules(equations) { covers(rules, equations) }
     invariant are_rules(rules) and say_the_same(rules, equations) and rules.size <= equations.size
     invariant every limit: Size {
       if fit(equations, limit) { fit(rules, limit) }
@@ -49,6 +61,7 @@ pub fn RuleSet.simplified(equations: [Pair]) -> RuleSet {
     proof {
       equivalence.same_if_turned(rules, unsorted)
       equivalence.same_in_turn(rules, unsorted, equations)
+      if are_rules(equations) { rewriting.covers_in_turn(set.rules, unsorted, equations) }
     }
 
     if set.rules == rules { return set }
@@ -59,7 +72,7 @@ pub fn RuleSet.simplified(equations: [Pair]) -> RuleSet {
 // Adds each rule after reducing it by those before it.
 fn RuleSet.in_turn(rules: [Pair]) -> RuleSet {
   proved require are_rules(rules)
-  claim say_the_same(result.rules, rules)
+  claim say_the_same(result.rules, rules) and covers(result.rules, rules)
   claim result.rules.size <= rules.size
   claim every limit: Size {
     if fit(rules, limit) { fit(result.rules, limit) }
@@ -70,7 +83,7 @@ fn RuleSet.in_turn(rules: [Pair]) -> RuleSet {
   var set = RuleSet.new()
   for at, rule in rules {
     invariant follow_from(set.rules, rules) and follow_from(rules[..at], set.rules)
-    invariant set.rules.size <= at
+    invariant set.rules.size <= at and covers(set.rules, rules[..at])
     invariant set.rules == rules[..at] or weight(set.rules) < weight(rules[..at])
 
     spec earlier = set.rules
@@ -92,12 +105,14 @@ pub fn RuleSet.equate(edit self, equation: Pair) -> Bool {
   claim if result {
     @rules.last() is some(rule)
       and @rules == old @rules + [rule]
+      and is_reduced(old @rules, rule.left)
       and rule.left.size <= max(equation.left.size, equation.right.size)
       and (rule == equation or rule == flipped(equation) or weight([rule]) < weight([equation]))
   } else {
     @rules == old @rules
   }
 
+  claim if precedes(equation.right, equation.left) { not is_reduced(@rules, equation.left) }
   claim if is_reduced(old @rules, equation.left) and is_reduced(old @rules, equation.right) {
     result == (equation.left != equation.right)
   }
@@ -106,6 +121,12 @@ pub fn RuleSet.equate(edit self, equation: Pair) -> Bool {
   right = @reduce(equation.right)
   spec reduced = Pair { left, right }
   spec earlier = @rules
+  proof {
+    words.rank_decides(equation.right, equation.left)
+    words.rank_decides(left, right)
+    prove occurs_at(left, left, 0)
+  }
+
   rule = oriented(left, right) else {
     proof equivalence.same_if_reduced(earlier, equation, reduced, earlier)
     return false

@@ -157,6 +157,15 @@ test "a reported overlap really has both forms" (generated: Equations, seed: u64
   }
 }
 
+test "if the size limit is named, no number of rules would help" (generated: Equations, seed: u64) {
+  equations = each(generated, drawn(seed))
+  (added_rules, rule_size) = each((0, 0), (1, 8), (3, 3), (30, 2))
+  :unfinished(partial) = completed(equations, added_rules, rule_size) else return
+  if partial.limit != :rule_size { return }
+  expect max(partial.overlap.first_form.size, partial.overlap.second_form.size) > rule_size
+  expect seen(completed(equations, 1000, rule_size)) == (partial.rules, partial)
+}
+
 // Counts the different elements that the letters generate.
 fn element_count(normalizer: Normalizer, letters: Str) -> Int {
   var seen = Set<Text>(), pending: List<Text> = [""]
