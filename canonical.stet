@@ -14,7 +14,7 @@ import ./src/equivalence
 import ./src/equivalence { are_equivalent, say_the_same }
 import ./src/normal_form
 import ./src/normal_form { normal }
-import ./src/pairs { Pair, distinct_rules, fit }
+import ./src/pairs { Pair, count_longer, distinct_rules, fit }
 import ./src/rewriting { Step, are_rules, is_reduced, leads_to }
 import ./src/rule_set { RuleSet }
 import ./src/words
@@ -68,6 +68,13 @@ pub fn complete(equations: [(Str, Str)], budget: Budget = Budget {}) -> Outcome 
   claim result.pairs().size <= equations.size + budget.added_rules
   claim every limit: Size {
     if limit >= budget.rule_size and fit(given, limit) { fit(result.pairs(), limit) }
+  }
+
+  // A long equation accounts for one long rule, and doesn't excuse any others.
+  claim every limit: Size {
+    if limit >= budget.rule_size {
+      count_longer(result.pairs(), limit) <= count_longer(given, limit)
+    }
   }
 
   claim terminates

@@ -52,6 +52,15 @@ test "all of the budget is spent before giving up" {
   expect complete(equations, Budget { added_rules: 6 }) is :finished(_)
 }
 
+test "a long equation doesn't raise the limit on added rules' size" {
+  long = "z".repeat(40)
+  budget = Budget { rule_size: 8 }
+  alone = unfinished([("aba", "bab")], budget)
+  beside = unfinished([("aba", "bab"), ("<{long}>", "")], budget)
+  expect beside.limit == :rule_size and beside.overlap == alone.overlap
+  expect beside.rules == alone.rules + [Rule { from: "<{long}>", to: "" }]
+}
+
 test "a rule can be unnecessary and still count" {
   equations = [("bb", ""), ("bc", ""), ("caac", "ccbc"), ("a", "cabc")]
   expect unfinished(equations, Budget { added_rules: 2 })

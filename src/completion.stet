@@ -4,7 +4,7 @@ import ./equivalence
 import ./equivalence { say_the_same }
 import ./overlaps
 import ./overlaps { Conflict }
-import ./pairs { Pair, fit }
+import ./pairs { Pair, count_longer, fit }
 import ./rewriting
 import ./rewriting { are_rules, covers, is_reduced }
 import ./rule_set { RuleSet }
@@ -40,7 +40,9 @@ pub fn run(equations: [Pair], budget: Budget) -> Completion {
   claim result.added_rules <= budget.added_rules
     and result.set.rules.size <= equations.size + result.added_rules
   claim every limit: Size {
-    if limit >= budget.rule_size and fit(equations, limit) { fit(result.set.rules, limit) }
+    if limit >= budget.rule_size {
+      count_longer(result.set.rules, limit) <= count_longer(equations, limit)
+    }
   }
 
   claim terminates
@@ -75,7 +77,9 @@ pub fn run(equations: [Pair], budget: Budget) -> Completion {
       invariant are_gains(added, equations, set.rules)
       invariant added_rules <= budget.added_rules and set.rules.size <= equations.size + added_rules
       invariant every limit: Size {
-        if limit >= budget.rule_size and fit(equations, limit) { fit(set.rules, limit) }
+        if limit >= budget.rule_size {
+          count_longer(set.rules, limit) <= count_longer(equations, limit)
+        }
       }
 
       invariant if at == 0 {

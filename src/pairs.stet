@@ -20,6 +20,30 @@ pub fn oriented(take a: Word, take b: Word) -> Pair? {
   none
 }
 
+// Points each equation toward its simpler side, and leaves out those that need no rule.
+pub fn as_rules(equations: [Pair]) -> List<Pair> {
+  claim are_rules(result) and result.size <= equations.size
+  claim every rule in result { is_among(rule, equations) }
+  claim every equation in equations { is_among(equation, result) }
+  claim every limit: Size {
+    count_longer(result, limit) <= count_longer(equations, limit)
+  }
+
+  var rules = List<Pair>()
+  for at, equation in equations {
+    invariant are_rules(rules) and rules.size <= at
+    invariant every rule in rules { is_among(rule, equations) }
+    invariant every earlier in equations[..at] { is_among(earlier, rules) }
+    invariant every limit: Size {
+      count_longer(rules, limit) <= count_longer(equations[..at], limit)
+    }
+
+    if oriented(equation.left, equation.right) is some(rule) { rules.push(rule) }
+  }
+
+  rules
+}
+
 pub fn comes_before(a: Pair, b: Pair) -> Bool {
   claim result == ranks_before(a, b)
 
@@ -39,11 +63,17 @@ pub fn distinct_rules(equations: [Pair]) -> List<Pair> {
   claim every equation in equations { is_among(equation, result) }
   claim result.size <= equations.size
   claim every limit: Size {
-    if fit(equations, limit) { fit(result, limit) }
+    count_longer(result, limit) <= count_longer(equations, limit)
   }
 
-  var rules = equations.filter_map(equation => oriented(equation.left, equation.right))
+  var rules = as_rules(equations)
   rules.sort_with(comes_before)
+  prove every limit: Size {
+    count_longer(rules.deduped(), limit) <= count_longer(rules, limit)
+  } by {
+    dedup_adds_none(rules, limit)
+  }
+
   rules.dedup()
   prove every at in 1..rules.size { ranks_before(rules[at - 1], rules[at]) } by {
     words.rank_decides(rules[at - 1].left, rules[at].left)
@@ -56,6 +86,11 @@ pub fn distinct_rules(equations: [Pair]) -> List<Pair> {
 // No side has more symbols than this.
 pub spec fn fit(pairs: [Pair], limit: Int) -> Bool {
   every pair in pairs { pair.left.size <= limit and pair.right.size <= limit }
+}
+
+// How many of the pairs have a side with more symbols than this.
+pub spec fn count_longer(pairs: [Pair], limit: Int) -> Int {
+  pairs.count(pair => pair.left.size > limit or pair.right.size > limit)
 }
 
 pub spec fn ranks_before(a: Pair, b: Pair) -> Bool {
@@ -73,4 +108,11 @@ pub proof fn one_listing(a: [Pair], b: [Pair]) {
   }
 
   same_members_sorted(a, b, ranks_before)
+}
+
+proof fn dedup_adds_none(pairs: [Pair], limit: Int) {
+  decreases pairs.size
+  claim count_longer(pairs.deduped(), limit) <= count_longer(pairs, limit)
+
+  if pairs.size > 0 { dedup_adds_none(pairs[..pairs.size - 1], limit) }
 }

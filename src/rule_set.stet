@@ -2,7 +2,7 @@
 import ./equivalence
 import ./equivalence { flipped, follow_from, say_the_same }
 import ./index { Index }
-import ./pairs { Pair, comes_before, fit, oriented }
+import ./pairs { Pair, as_rules, comes_before, count_longer, oriented }
 import ./rewriting
 import ./rewriting { Step, are_rules, covers, is_reduced, leads_to, occurs_at }
 import ./words
@@ -28,12 +28,12 @@ pub fn RuleSet.simplified(equations: [Pair]) -> RuleSet {
   claim if are_rules(equations) { covers(result.rules, equations) }
   claim result.rules.size <= equations.size
   claim every limit: Size {
-    if fit(equations, limit) { fit(result.rules, limit) }
+    count_longer(result.rules, limit) <= count_longer(equations, limit)
   }
 
   claim terminates
 
-  var rules = equations.filter_map(equation => oriented(equation.left, equation.right))
+  var rules = as_rules(equations)
   proof equivalence.same_if_turned(rules, equations)
   proof if are_rules(equations) {
     prove every equation in equations { rules.has(equation) } by {
@@ -47,9 +47,7 @@ pub fn RuleSet.simplified(equations: [Pair]) -> RuleSet {
   loop {
     invariant if are_rules(equations) { covers(rules, equations) }
     invariant are_rules(rules) and say_the_same(rules, equations) and rules.size <= equations.size
-    invariant every limit: Size {
-      if fit(equations, limit) { fit(rules, limit) }
-    }
+    invariant every limit: Size { count_longer(rules, limit) <= count_longer(equations, limit) }
 
     decreases weight(rules)
 
@@ -75,7 +73,7 @@ fn RuleSet.in_turn(rules: [Pair]) -> RuleSet {
   claim say_the_same(result.rules, rules) and covers(result.rules, rules)
   claim result.rules.size <= rules.size
   claim every limit: Size {
-    if fit(rules, limit) { fit(result.rules, limit) }
+    count_longer(result.rules, limit) <= count_longer(rules, limit)
   }
 
   claim result.rules == rules or weight(result.rules) < weight(rules)
@@ -84,6 +82,10 @@ fn RuleSet.in_turn(rules: [Pair]) -> RuleSet {
   for at, rule in rules {
     invariant follow_from(set.rules, rules) and follow_from(rules[..at], set.rules)
     invariant set.rules.size <= at and covers(set.rules, rules[..at])
+    invariant every limit: Size {
+      count_longer(set.rules, limit) <= count_longer(rules[..at], limit)
+    }
+
     invariant set.rules == rules[..at] or weight(set.rules) < weight(rules[..at])
 
     spec earlier = set.rules
