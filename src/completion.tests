@@ -1,4 +1,5 @@
 import ./samples { pairs_from }
+import ./search { batch_size }
 
 test "a conflict gets a rule that reconciles it" {
   done = run(pairs_from([("ab", "x"), ("bc", "y")]), Budget {})
@@ -36,4 +37,45 @@ test "an endless completion stops at whichever limit it meets first" {
   by_size = run(braid, Budget { rule_size: 12 })
   expect by_size.stop?.limit == :rule_size
   expect by_size.set.rules.map(rule => rule.left.size).max() == 12
+}
+
+// If this many rules end with "a" and as many start with it, one batch can't hold their conflicts.
+const width = batch_size.isqrt() + 1
+
+// One of four runs of different symbols, which come in the order of their numbers.
+fn symbol(run: Int, number: Int) -> Char {
+  Char.of(u32(0x100 + run * width + number)) else panic("not a character")
+}
+
+// Each of the `width` rules on either side gets one of `kinds` right sides.
+fn crossed(kinds: Int) -> List<Pair> {
+  List.filled_by(width, i => Pair { left: [symbol(0, i), 'a'], right: [symbol(1, i % kinds)] })
+    + List.filled_by(width, j => Pair { left: ['a', symbol(2, j)], right: [symbol(3, j % kinds)] })
+}
+
+// The rule that settles the overlap of the i-th rule that ends with "a" and the j-th that starts
+// with it.
+fn bridge(i: Int, j: Int) -> Pair {
+  Pair { left: [symbol(1, i), symbol(2, j)], right: [symbol(0, i), symbol(3, j)] }
+}
+
+test "conflicts that don't fit in one batch each get their rule" {
+  equations = crossed(width)
+  bridges = List.filled_by(width * width, at => bridge(at / width, at % width))
+  done = run(equations, Budget { added_rules: bridges.size })
+  expect done.stop is none and done.added_rules == bridges.size
+  expect done.set.rules.sorted_by(rule => rule.left)
+    == (equations + bridges).sorted_by(rule => rule.left)
+}
+
+test "a budget that ends with a batch, or before the last conflict, isn't success" {
+  added_rules = each(batch_size, width * width - 1)
+  done = run(crossed(width), Budget { added_rules })
+  expect done.stop?.limit == :added_rules and done.set.rules.size == 2 * width + added_rules
+}
+
+// With one right side for each half, a rule for each row and column settles the whole square.
+test "conflicts that earlier rules have settled cost nothing, in any batch" {
+  done = run(crossed(1), Budget { added_rules: 2 * width - 1 })
+  expect done.stop is none and done.set.rules.size == 4 * width - 1
 }

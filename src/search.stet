@@ -6,7 +6,7 @@ import ./rule_set { RuleSet }
 import ./words { Word }
 
 // The most conflicts to hold at once, since n rules can have n * n. The rest are found again later.
-const batch_size = 10_000
+pub const batch_size = 10_000
 
 // For each left side, the size up to which its overlaps have been tried. That's only a hint, since
 // the rules keep changing, so it never decides that there are no conflicts.

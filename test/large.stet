@@ -66,6 +66,10 @@ fn main() {
 
   _ = finishes(timed("shuffles of 20", shuffles(20), Budget { added_rules: 10_000 }), 343)
   _ = finishes(timed("one long side", [("a".repeat(5000), "")]), 1)
+  _ = finishes(
+    timed("four batches of conflicts", crossed(400), Budget { added_rules: 40_000 }),
+    40_400,
+  )
   stops(timed("an endless completion", [("aba", "bab")]), :rule_size)
   stops(timed("25 million conflicts", crossed(10_000)), :added_rules)
 
