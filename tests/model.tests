@@ -166,6 +166,38 @@ test "if the size limit is named, no number of rules would help" (generated: Equ
   expect seen(completed(equations, 1000, rule_size)) == (partial.rules, partial)
 }
 
+fn carried_on(rules: [Rule], budget: Budget) -> Outcome {
+  canonical.complete(rules.map(rule => (rule.from, rule.to)), budget)
+}
+
+test "carrying on from partial rules ends at the same rules" (generated: Equations, seed: u64) {
+  equations = each(generated, drawn(seed))
+  :finished(normalizer) = completed(equations) else return
+  for (added_rules, rule_size) in [(0, 8), (1, 8), (3, 8), (30, 1), (30, 3)] {
+    :unfinished(partial) = completed(equations, added_rules, rule_size) else continue
+    expect seen(carried_on(partial.rules, Budget {})) == (normalizer.rules(), none)
+  }
+}
+
+test "carrying on one rule at a time gets there too" (generated: Equations, seed: u64) {
+  equations = each(generated, drawn(seed))
+  :finished(normalizer) = completed(equations) else return
+  var outcome = completed(equations, 0)
+  for _ in 0..Budget {}.added_rules {
+    :unfinished(partial) = outcome else break
+    outcome = carried_on(partial.rules, Budget { added_rules: 1 })
+  }
+
+  expect seen(outcome) == (normalizer.rules(), none)
+}
+
+test "with no budget, rules stay as they are" (generated: Equations, seed: u64) {
+  outcome = completed(each(generated, drawn(seed)), each(1, 30))
+  again = carried_on(rules_of(outcome), Budget { added_rules: 0, rule_size: 0 })
+  expect rules_of(again) == rules_of(outcome)
+  expect (again is :finished(_)) == (outcome is :finished(_))
+}
+
 // Counts the different elements that the letters generate.
 fn element_count(normalizer: Normalizer, letters: Str) -> Int {
   var seen = Set<Text>(), pending: List<Text> = [""]
