@@ -17,6 +17,7 @@ import ./src/normal_form { normal }
 import ./src/pairs { Pair, count_longer, distinct_rules, fit }
 import ./src/rewriting { Step, are_rules, is_reduced, leads_to }
 import ./src/rule_set { RuleSet }
+import ./src/tidiness { are_tidy }
 import ./src/words
 import ./src/words { Word, precedes, symbols, text_of }
 
@@ -30,7 +31,7 @@ pub data Rule { from: Text, to: Text }
 
 // Rules that agree wherever they overlap. Only `complete` can make one.
 pub type Normalizer { set: RuleSet, equations: ProofOnly<List<Pair>> }
-  claim is_complete(@set.rules) and say_the_same(@set.rules, @equations)
+  claim is_complete(@set.rules) and are_tidy(@set.rules) and say_the_same(@set.rules, @equations)
 
 // What completion had when the budget ran out. The rules say just what the equations said, but
 // their result still depends on their order, as the overlap shows.
@@ -47,6 +48,7 @@ pub fn complete(equations: [(Str, Str)], budget: Budget = Budget {}) -> Outcome 
     :finished(normalizer) => normalizer.equations == given
     :unfinished(partial) => say_the_same(rules_as_pairs(partial.rules), given)
       and are_rules(rules_as_pairs(partial.rules))
+      and are_tidy(rules_as_pairs(partial.rules))
       and partial.overlap.is_unresolved(rules_as_pairs(partial.rules))
   }
 
@@ -143,7 +145,7 @@ pub fn Normalizer.are_equivalent(self, a: Str, b: Str) -> Bool {
 // The rules, with the simplest `from` first. Another program can apply them in any order, and
 // gets the normal form if it goes on until none applies.
 pub fn Normalizer.rules(self) -> List<Rule> {
-  claim rules_as_pairs(result) == @set.rules and are_rules(@set.rules)
+  claim rules_as_pairs(result) == @set.rules and are_rules(@set.rules) and are_tidy(@set.rules)
 
   rules_of(@set.rules)
 }

@@ -9,6 +9,7 @@ import ./rewriting
 import ./rewriting { are_rules, covers, is_reduced }
 import ./rule_set { RuleSet }
 import ./search { Search }
+import ./tidiness { are_tidy }
 
 // How many rules completion may add, and how many characters a side of one may have. The equations
 // themselves are free, but an added rule counts even if a later one makes it unnecessary.
@@ -25,7 +26,7 @@ pub data Completion { set: RuleSet, added_rules: Size, added: ProofOnly<List<Pai
 
 pub fn run(equations: [Pair], budget: Budget) -> Completion {
   proved require are_rules(equations)
-  claim say_the_same(result.set.rules, equations)
+  claim say_the_same(result.set.rules, equations) and are_tidy(result.set.rules)
   claim match result.stop {
     none => is_complete(result.set.rules)
     some(stop) => stop.conflict.is_real(result.set.rules) and match stop.limit {
@@ -51,7 +52,7 @@ pub fn run(equations: [Pair], budget: Budget) -> Completion {
   spec var added: [Pair] = []
   loop {
     // Each round changes the rules, but never what they make equal.
-    invariant say_the_same(set.rules, equations)
+    invariant say_the_same(set.rules, equations) and are_tidy(set.rules)
     invariant added.size == added_rules and fit(added, budget.rule_size)
     invariant are_gains(added, equations, set.rules)
 

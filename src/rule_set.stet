@@ -5,12 +5,14 @@ import ./index { Index }
 import ./pairs { Pair, as_rules, comes_before, count_longer, oriented }
 import ./rewriting
 import ./rewriting { Step, are_rules, covers, is_reduced, leads_to, occurs_at }
+import ./tidiness
+import ./tidiness { are_reduced_in_turn, are_tidy }
 import ./words
 import ./words { Word, precedes, rank }
 
 // The index has each rule's left side, under the rule's position.
 pub type RuleSet { pub readonly rules: List<Pair>, pub readonly index: Index }
-  claim are_rules(@rules)
+  claim are_rules(@rules) and are_reduced_in_turn(@rules)
   claim @index.words.size == @rules.size
     and every at, rule in @rules { @index.words[at] == rule.left }
 
@@ -24,7 +26,7 @@ pub fn RuleSet.new() -> RuleSet {
 // another. They're in order of their left sides, and don't depend on the equations' order. But a
 // repeat can change them, since the first copy may rewrite the second into a new rule.
 pub fn RuleSet.simplified(equations: [Pair]) -> RuleSet {
-  claim say_the_same(result.rules, equations)
+  claim say_the_same(result.rules, equations) and are_tidy(result.rules)
   claim if are_rules(equations) { covers(result.rules, equations) }
   claim result.rules.size <= equations.size
   claim every limit: Size {
@@ -62,7 +64,11 @@ pub fn RuleSet.simplified(equations: [Pair]) -> RuleSet {
       if are_rules(equations) { rewriting.covers_in_turn(set.rules, unsorted, equations) }
     }
 
-    if set.rules == rules { return set }
+    if set.rules == rules {
+      proof tidiness.tidy_if_sorted(rules)
+      return set
+    }
+
     rules = set.rules
   }
 }

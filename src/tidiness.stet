@@ -1,0 +1,56 @@
+// What simplified rules look like. None of this is compiled.
+import ./pairs { Pair, ranks_before }
+import ./rewriting { are_rules, is_reduced, occurs_at }
+import ./words
+import ./words { precedes, rank }
+
+// The rules are in order of their left sides. None can rewrite a right side, or another's left.
+pub spec fn are_tidy(rules: [Pair]) -> Bool {
+  every i, rule in rules {
+    is_reduced(rules, rule.right) and every j, other in rules {
+      (j <= i or precedes(rule.left, other.left)) and (j == i or is_reduced([other], rule.left))
+    }
+  }
+}
+
+pub spec fn are_reduced_in_turn(rules: [Pair]) -> Bool {
+  every at, rule in rules {
+    is_reduced(rules[..at], rule.left) and is_reduced(rules[..at], rule.right)
+  }
+}
+
+// In sorted rules, a later left side is too large to be within either side of an earlier rule.
+pub proof fn tidy_if_sorted(rules: [Pair]) {
+  require are_rules(rules), are_reduced_in_turn(rules), rules.sorted(ranks_before)
+  claim are_tidy(rules)
+
+  prove every i, rule in rules {
+    every j, other in rules {
+      is_reduced([other], rule.right)
+        and (j <= i or precedes(rule.left, other.left))
+        and (j == i or is_reduced([other], rule.left))
+    }
+  } by {
+    if j >= i {
+      words.rank_decides(rule.right, rule.left)
+      words.rank_decides(rule.left, other.left)
+      cannot_rewrite_simpler(other, rule.right)
+    }
+
+    if j > i {
+      prove occurs_at(other.left, other.left, 0)
+      prove rules[..j][i] == rule
+      prove rule.left != other.left
+      cannot_rewrite_simpler(other, rule.left)
+    }
+
+    if j < i { prove rules[..i][j] == other }
+  }
+}
+
+proof fn cannot_rewrite_simpler(rule: Pair, word: [Char]) {
+  require rank(word) < rank(rule.left)
+  claim is_reduced([rule], word)
+
+  words.rank_decides(word, rule.left)
+}
