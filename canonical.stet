@@ -18,6 +18,7 @@ import ./src/pairs { Pair, count_longer, distinct_rules, fit }
 import ./src/rewriting { Step, are_rules, is_reduced, leads_to }
 import ./src/rule_set { RuleSet }
 import ./src/tidiness { are_tidy }
+import ./src/uniqueness
 import ./src/words
 import ./src/words { Word, precedes, symbols, text_of }
 
@@ -258,4 +259,13 @@ internal proof fn Normalizer.decides(self, a: [Char], b: [Char]) {
 
   // And the rules make nothing else equal.
   if are_equivalent(@set.rules, a, b) { equivalence.is_inherited(@set.rules, @equations, a, b) }
+}
+
+internal proof fn Normalizer.has_same_rules(self, other: Normalizer) {
+  require say_the_same(@equations, other.equations)
+  claim @set.rules == other.set.rules
+
+  equivalence.same_in_turn(@set.rules, @equations, other.equations)
+  equivalence.same_in_turn(@set.rules, other.equations, other.set.rules)
+  uniqueness.rules_are_unique(@set.rules, other.set.rules)
 }

@@ -1,6 +1,6 @@
 // Laws about several calls, in terms of texts alone. This file is only here for its proofs, and the
 // package's users can't import it.
-import ./canonical { Budget, Normalizer, pairs_of }
+import ./canonical { Budget, Normalizer, pairs_of, rules_as_pairs }
 import ./src/equivalence
 import ./src/equivalence { both_ways, is_among }
 import ./src/pairs { distinct_rules, one_listing }
@@ -59,6 +59,35 @@ pub fn listing_is_ignored(a: [(Str, Str)], b: [(Str, Str)], budget: Budget) -> B
 fn is_listed(equation: (Str, Str), equations: [(Str, Str)]) -> Bool {
   (left, right) = equation
   left == right or equations.has((left, right)) or equations.has((right, left))
+}
+
+// Any two budgets that are enough give the same rules.
+pub fn budget_is_ignored(equations: [(Str, Str)], a: Budget, b: Budget) -> Bool {
+  claim result
+
+  :finished(one) = canonical.complete(equations, a) else return true
+  :finished(other) = canonical.complete(equations, b) else return true
+  proof equivalence.same_if_turned(pairs_of(equations), pairs_of(equations))
+  proof one.has_same_rules(other)
+  one.rules() == other.rules()
+}
+
+// If carrying on from partial rules finishes, it's at the rules that a larger budget would give.
+pub fn carrying_on_ends_alike(
+  equations: [(Str, Str)],
+  small: Budget,
+  more: Budget,
+  large: Budget,
+) -> Bool {
+  claim result
+
+  :unfinished(partial) = canonical.complete(equations, small) else return true
+  left_over = partial.rules.map(rule => (rule.from[..], rule.to[..]))
+  :finished(resumed) = canonical.complete(left_over, more) else return true
+  :finished(direct) = canonical.complete(equations, large) else return true
+  prove pairs_of(left_over) == rules_as_pairs(partial.rules)
+  proof resumed.has_same_rules(direct)
+  resumed.rules() == direct.rules()
 }
 
 // Normalizing a second time changes nothing.
