@@ -29,6 +29,16 @@ test "a symbol is a character, however many bytes it takes" {
   expect finished([("...", "…"), ("🙂", ":)")]).normalize("so... :)") == "so… 🙂"
 }
 
+test "symbols are ordered by their code points" {
+  expect finished([("a", "Z")]).normalize("a") == "Z"
+  expect finished([("\u{FFFD}", "🙂")]).normalize("🙂") == "\u{FFFD}"
+}
+
+test "two spellings of an accent differ unless an equation joins them" {
+  expect not finished([]).are_equivalent("\u{E9}", "e\u{301}")
+  expect finished([("\u{E9}", "e\u{301}")]).normalize("cafe\u{301}") == "caf\u{E9}"
+}
+
 test "the rules point toward the simpler side, and are listed in order" {
   rules = finished([("color", "colour"), ("gray", "grey")]).rules()
   expect rules == [Rule { from: "grey", to: "gray" }, Rule { from: "colour", to: "color" }]
@@ -41,6 +51,10 @@ test "running out of budget shows the overlap that's left" {
   expect "{partial.overlap}" == `"abc" becomes "xc" by "ab" -> "x", but "ay" by "bc" -> "y"`
 }
 
+test "the default budget is 1000 rules of up to 100 characters" {
+  expect Budget {} == Budget { added_rules: 1000, rule_size: 100 }
+}
+
 // These have six overlaps, and each needs a rule of its own.
 test "all of the budget is spent before giving up" {
   equations = [("ax", "1"), ("bx", "2"), ("cx", "3"), ("xd", "4"), ("xe", "5")]
@@ -50,6 +64,14 @@ test "all of the budget is spent before giving up" {
   }
 
   expect complete(equations, Budget { added_rules: 6 }) is :finished(_)
+}
+
+test "a larger budget can stop short where a smaller one finished" {
+  equations = [("aabb", ""), ("cbba", ""), ("bab", "")]
+  :finished(normalizer) =
+    complete(equations, Budget { added_rules: 1 }) else panic("it didn't finish")
+  partial = unfinished(equations, Budget { added_rules: 2 })
+  expect finished(partial.rules.map(rule => (rule.from, rule.to))).rules() == normalizer.rules()
 }
 
 test "a long equation doesn't raise the limit on added rules' size" {
@@ -84,4 +106,10 @@ test "completion can carry on from partial rules" {
 
 test "a rule's quotes and line breaks are escaped when it's shown" {
   expect "{Rule { from: "\r\n", to: "\"" }}" == `"\r\n" -> "\""`
+}
+
+test "an overlap's quotes and line breaks are escaped too" {
+  partial = unfinished([("\"\n", "\t"), ("\n\"", "\r")], Budget { added_rules: 0 })
+  expect "{partial.overlap}"
+    == `"\"\n\"" becomes "\t\"" by "\"\n" -> "\t", but "\"\r" by "\n\"" -> "\r"`
 }

@@ -198,10 +198,11 @@ test "with no budget, rules stay as they are" (generated: Equations, seed: u64) 
   expect (again is :finished(_)) == (outcome is :finished(_))
 }
 
-// Counts the different elements that the letters generate.
+// Counts the different elements that the letters generate. It stops after 1000, since wrong rules
+// could give elements without end.
 fn element_count(normalizer: Normalizer, letters: Str) -> Int {
   var seen = Set<Text>(), pending: List<Text> = [""]
-  while pending.pop() is some(text) {
+  while seen.size <= 1000 and pending.pop() is some(text) {
     if seen.has(text) { continue }
     seen.add(text)
     for letter in letters.chars { pending.push(normalizer.normalize("{text}{letter}")) }
