@@ -265,7 +265,5 @@ internal proof fn Normalizer.has_same_rules(self, other: Normalizer) {
   require say_the_same(@equations, other.equations)
   claim @set.rules == other.set.rules
 
-  equivalence.same_in_turn(@set.rules, @equations, other.equations)
-  equivalence.same_in_turn(@set.rules, other.equations, other.set.rules)
   uniqueness.rules_are_unique(@set.rules, other.set.rules)
 }

@@ -67,7 +67,6 @@ pub fn budget_is_ignored(equations: [(Str, Str)], a: Budget, b: Budget) -> Bool 
 
   :finished(one) = canonical.complete(equations, a) else return true
   :finished(other) = canonical.complete(equations, b) else return true
-  proof equivalence.same_if_turned(pairs_of(equations), pairs_of(equations))
   proof one.has_same_rules(other)
   one.rules() == other.rules()
 }
@@ -85,6 +84,8 @@ pub fn carrying_on_ends_alike(
   left_over = partial.rules.map(rule => (rule.from[..], rule.to[..]))
   :finished(resumed) = canonical.complete(left_over, more) else return true
   :finished(direct) = canonical.complete(equations, large) else return true
+
+  // The second call starts from the partial rules, which say just what the equations said.
   prove pairs_of(left_over) == rules_as_pairs(partial.rules)
   proof resumed.has_same_rules(direct)
   resumed.rules() == direct.rules()

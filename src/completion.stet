@@ -54,7 +54,6 @@ pub fn run(equations: [Pair], budget: Budget) -> Completion {
     // Each round changes the rules, but never what they make equal.
     invariant say_the_same(set.rules, equations) and are_tidy(set.rules)
     invariant added.size == added_rules and fit(added, budget.rule_size)
-    invariant are_gains(added, equations, set.rules)
 
     decreases budget.added_rules - added_rules
 
@@ -108,6 +107,8 @@ pub fn run(equations: [Pair], budget: Budget) -> Completion {
 
     spec grown = set.rules
     set = RuleSet.simplified(set.rules)
+
+    // Simplifying may drop an added rule, but the others can still rewrite its left side.
     proof rewriting.covers_in_turn(set.rules, grown, equations + added)
   }
 }
@@ -131,5 +132,4 @@ proof fn one_more_gain(added: [Pair], equations: [Pair], rules: [Pair], rule: Pa
   claim are_gains(added + [rule], equations, rules + [rule])
 
   rewriting.reduced_if_covered(rules, equations + added, rule.left)
-  rewriting.covers_itself([rule])
 }

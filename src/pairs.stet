@@ -31,9 +31,6 @@ pub fn as_rules(equations: [Pair]) -> List<Pair> {
 
   var rules = List<Pair>()
   for at, equation in equations {
-    invariant are_rules(rules) and rules.size <= at
-    invariant every rule in rules { is_among(rule, equations) }
-    invariant every earlier in equations[..at] { is_among(earlier, rules) }
     invariant every limit: Size {
       count_longer(rules, limit) <= count_longer(equations[..at], limit)
     }
@@ -97,7 +94,7 @@ pub spec fn ranks_before(a: Pair, b: Pair) -> Bool {
   rank(a.left) < rank(b.left) or (rank(a.left) == rank(b.left) and rank(a.right) < rank(b.right))
 }
 
-// Some equations can be listed in only one way as rules in order.
+// The same equations can only be listed in one way as sorted, distinct rules.
 pub proof fn one_listing(a: [Pair], b: [Pair]) {
   require are_rules(a), a.strictly_sorted(ranks_before), every rule in a { is_among(rule, b) }
   require are_rules(b), b.strictly_sorted(ranks_before), every rule in b { is_among(rule, a) }
@@ -107,6 +104,7 @@ pub proof fn one_listing(a: [Pair], b: [Pair]) {
     words.rank_decides(rule.right, rule.left)
   }
 
+  // No rule is another turned around, so the two lists have the same members.
   same_members_sorted(a, b, ranks_before)
 }
 

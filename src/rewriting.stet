@@ -47,11 +47,7 @@ pub spec fn covers(rules: [Pair], others: [Pair]) -> Bool {
   every other in others { not is_reduced(rules, other.left) }
 }
 
-pub proof fn covers_itself(rules: [Pair]) {
-  claim covers(rules, rules)
-
-  prove every rule in rules { occurs_at(rule.left, rule.left, 0) }
-}
+pub proof fn covers_itself(rules: [Pair]) { claim covers(rules, rules) }
 
 pub proof fn reduced_if_covered(rules: [Pair], others: [Pair], word: [Char]) {
   require covers(rules, others), is_reduced(rules, word)

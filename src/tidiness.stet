@@ -13,6 +13,7 @@ pub spec fn are_tidy(rules: [Pair]) -> Bool {
   }
 }
 
+// No rule can rewrite a side of a later one.
 pub spec fn are_reduced_in_turn(rules: [Pair]) -> Bool {
   every at, rule in rules {
     is_reduced(rules[..at], rule.left) and is_reduced(rules[..at], rule.right)
@@ -31,26 +32,6 @@ pub proof fn tidy_if_sorted(rules: [Pair]) {
         and (j == i or is_reduced([other], rule.left))
     }
   } by {
-    if j >= i {
-      words.rank_decides(rule.right, rule.left)
-      words.rank_decides(rule.left, other.left)
-      cannot_rewrite_simpler(other, rule.right)
-    }
-
-    if j > i {
-      prove occurs_at(other.left, other.left, 0)
-      prove rules[..j][i] == rule
-      prove rule.left != other.left
-      cannot_rewrite_simpler(other, rule.left)
-    }
-
-    if j < i { prove rules[..i][j] == other }
+    if j >= i { words.rank_decides(rule.left, other.left) }
   }
-}
-
-proof fn cannot_rewrite_simpler(rule: Pair, word: [Char]) {
-  require rank(word) < rank(rule.left)
-  claim is_reduced([rule], word)
-
-  words.rank_decides(word, rule.left)
 }

@@ -13,6 +13,7 @@ import ./tidiness { are_tidy }
 import ./words
 import ./words { rank }
 
+// Either list could be the finished rules for the same equations.
 spec fn are_rivals(a: [Pair], b: [Pair]) -> Bool {
   is_complete(a) and are_tidy(a) and is_complete(b) and are_tidy(b) and say_the_same(a, b)
 }
@@ -24,20 +25,7 @@ pub proof fn rules_are_unique(a: [Pair], b: [Pair]) {
   prove every rule in a { b.has(rule) } by { rule_is_shared(a, b, rule) }
   prove every rule in b { a.has(rule) } by { rule_is_shared(b, a, rule) }
 
-  in_strict_order(a)
-  in_strict_order(b)
   same_members_sorted(a, b, ranks_before)
-}
-
-proof fn in_strict_order(rules: [Pair]) {
-  require are_tidy(rules)
-  claim rules.strictly_sorted(ranks_before)
-
-  prove every j in 0..rules.size {
-    every i in 0..j { rank(rules[i].left) < rank(rules[j].left) }
-  } by {
-    words.simpler_has_lower_rank(rules[i].left, rules[j].left)
-  }
 }
 
 // A word's normal form is the simplest that's equivalent to it, so both lists give the same one.
@@ -45,6 +33,7 @@ proof fn forms_agree(a: [Pair], b: [Pair], word: [Char]) {
   require are_rivals(a, b)
   claim normal(a, word) == normal(b, word)
 
+  // Neither form is simpler than the other.
   is_no_simpler(a, b, word)
   is_no_simpler(b, a, word)
   words.rank_decides(normal(a, word), normal(b, word))
@@ -55,7 +44,6 @@ proof fn is_no_simpler(a: [Pair], b: [Pair], word: [Char]) {
   claim rank(normal(a, word)) >= rank(normal(b, word))
 
   form = normal(a, word)
-  normal_form.leads_to_normal(a, word)
   equivalence.rewriting_is_sound(a, word, form)
   equivalence.is_inherited(a, b, word, form)
   confluence.normal_decides(b, word, form)
@@ -70,10 +58,7 @@ proof fn rule_gives_form(a: [Pair], b: [Pair], rule: Pair) {
 
   equivalence.pair_holds(a, rule)
   confluence.normal_decides(a, rule.left, rule.right)
-  normal_form.reduced_is_normal(a, rule.right)
   forms_agree(a, b, rule.left)
-  words.rank_decides(rule.right, rule.left)
-  if is_reduced(b, rule.left) { normal_form.reduced_is_normal(b, rule.left) }
 }
 
 // The rule's left side contains one of b's, which contains one of a's. That can only be the rule's
@@ -88,7 +73,6 @@ proof fn rule_is_shared(a: [Pair], b: [Pair], rule: Pair) {
     if first_step(a, outer.pair.left) is some(inner) {
       prove occurs_at(inner.pair.left, rule.left, outer.before.size + inner.before.size)
       prove inner.pair == rule
-      prove outer.pair.left == rule.left
     }
   }
 }

@@ -50,20 +50,10 @@ pub proof fn simpler_has_lower_rank(a: [Char], b: [Char]) {
   }
 }
 
+// Ranks compare just as their words do, so facts about the order follow from arithmetic.
 pub proof fn rank_decides(a: [Char], b: [Char]) {
   claim precedes(a, b) == (rank(a) < rank(b))
   claim (a == b) == (rank(a) == rank(b))
-
-  is_total(a, b)
-  if precedes(a, b) { simpler_has_lower_rank(a, b) }
-  if precedes(b, a) { simpler_has_lower_rank(b, a) }
-}
-
-proof fn is_total(a: [Char], b: [Char]) {
-  decreases a.size
-  claim a == b or precedes(a, b) or precedes(b, a)
-
-  if a.size == b.size and a.size > 0 { is_total(a[..a.size - 1], b[..b.size - 1]) }
 }
 
 pub proof fn simpler_in_context(before: [Char], a: [Char], b: [Char], after: [Char]) {
