@@ -25,7 +25,7 @@ demo/main.stet is a longer example, which also shows a table that can't be compl
 | `normalizer.are_equivalent(a, b)` | Says whether the equations make two texts equal. |
 | `normalizer.rules()` | Lists the rules, each with a `from` and a `to`, for you to read or to use elsewhere. |
 
-An equation has no direction, so `("color", "colour")` and `("colour", "color")` both give the rule `colour` → `color`. Length counts Unicode code points, and the alphabet is their numerical order. Strings match anywhere, even in the middle of a word.
+An equation has no direction, so `("color", "colour")` and `("colour", "color")` both give the rule `colour` → `color`. The equations' order doesn't matter, and repeats are ignored. Length counts Unicode code points, and the alphabet is their numerical order. Strings match anywhere, even in the middle of a word.
 
 ## The budget
 `Budget { added_rules: 1000, rule_size: 100 }` is the default. It limits how many rules completion may add, and how many characters a side of one may have. Your own equations are free.
@@ -47,11 +47,18 @@ These hold for all equations, budgets and texts. The claims are in canonical.ste
 - Applying a finished normalizer's rules in any order, until none applies, gives that same form.
 - So a table is never reported as finished while its rules still disagree, whatever the budget.
 - An unfinished result's rules make just the same texts equal as the equations do. Its overlap is real: two of those rules, or one rule twice, compete for a character of its text, and lead to different forms that no rule applies to.
-- A result has at most `added_rules` more rules than there were equations. No side is longer than both `rule_size` and the longest side that you gave.
+- The rules, finished or partial, are sorted by `from`. None can rewrite a `to`, or another rule's `from`.
+- The whole outcome, with its limit and overlap, is the same however the equations are ordered, turned around or repeated, and with or without those whose sides are the same.
+- Any two budgets that finish give the same rules. So does carrying on from partial rules, if that finishes.
+- Completion adds at most `added_rules` rules, and none has a side longer than `rule_size`. So a result has at most `added_rules` more rules than there were equations, and no more rules that are longer than `rule_size` than you gave equations that are.
+- It only gives up at the limit that it names. For `:added_rules`, it has added exactly that many, and each could rewrite a text that neither the equations nor the earlier ones could. For `:rule_size`, it has added fewer, and one of the overlap's forms is longer than `rule_size`.
+
+The proofs don't say that a table will finish, how few rules would have done, or how long it takes. A larger budget can even stop short where a smaller one finished (see NOTES.md). The added rules are counted in a record that only the proofs keep, since some are simplified away before you see the result.
 
 ## What's only tested
-- That completion does finish on tables where it should, such as those of well-known groups, and that it uses up the limit that it names before it gives up.
-- That the rules are sorted, that none can rewrite a side of another, and that they don't depend on how the equations were listed.
-- How rules and overlaps are printed.
+- That completion does finish where it should: on well-known groups, on tables with more conflicts than the search holds at once, and when it carries on from the partial rules of small random tables.
+- The default budget, and how rules and overlaps are printed.
+- That the example above prints what it shows, and that a program which adds the package can be proved and released (test/user.sh).
+- That a CPU limit stops a table that takes exponential time (test/large.stet).
 
 The times were measured with test/large.stet, apart from those of heavily overlapping tables, which were measured by hand.
