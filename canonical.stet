@@ -53,21 +53,11 @@ pub fn complete(equations: [(Str, Str)], budget: Budget = Budget {}) -> Outcome 
       and partial.overlap.is_unresolved(rules_as_pairs(partial.rules))
   }
 
-  // These are the rules that it added on the way. Each did something that none before it could.
-  spec added = completion.run(distinct_rules(given), budget).added
-  claim are_gains(added, distinct_rules(given), result.pairs())
-
-  // It only gives up when the overlap's rule would break the limit that it names.
-  claim if result is :unfinished(partial) {
-    match partial.limit {
-      :added_rules => added.size == budget.added_rules
-      :rule_size =>
-        added.size < budget.added_rules and partial.overlap.rule_size() > budget.rule_size
-    }
-  }
+  // It only gives up at the limit that it names. proved.stet shows that this holds of the very
+  // rules that it added. Naming those here would make `stet add` much slower for each user.
+  claim any added: Additions { result.keeps_to(budget, distinct_rules(given), added.rules) }
 
   // The budget is never overspent.
-  claim added.size <= budget.added_rules and fit(added, budget.rule_size)
   claim result.pairs().size <= equations.size + budget.added_rules
   claim every limit: Size {
     if limit >= budget.rule_size and fit(given, limit) { fit(result.pairs(), limit) }
@@ -91,10 +81,14 @@ pub fn complete(equations: [(Str, Str)], budget: Budget = Budget {}) -> Outcome 
     equivalence.same_in_turn(done.set.rules, rules, pairs)
   }
 
-  match done.stop {
+  spec added = Additions { rules: done.added }
+  outcome: Outcome = match done.stop {
     none => :finished(Normalizer { set: done.set, equations: proof_only(pairs) })
     some(stop) => :unfinished(partial_of(done.set, stop))
   }
+
+  prove outcome.keeps_to(budget, rules, added.rules)
+  outcome
 }
 
 // Returns the shortest text that the equations make equal to this one, and of those the earliest.
@@ -216,6 +210,24 @@ spec fn Outcome.pairs(self) -> [Pair] {
     :finished(normalizer) => normalizer.set.rules
     :unfinished(partial) => rules_as_pairs(partial.rules)
   }
+}
+
+spec data Additions { rules: List<Pair> }
+
+// Each added rule was a gain, they're all within the budget, and completion only gave up if the
+// overlap's rule would break the limit that it names.
+internal spec fn Outcome.keeps_to(self, budget: Budget, equations: [Pair], added: [Pair]) -> Bool {
+  are_gains(added, equations, @pairs())
+    and added.size <= budget.added_rules
+    and fit(added, budget.rule_size)
+    and match self {
+      :finished(_) => true
+      :unfinished(partial) => match partial.limit {
+        :added_rules => added.size == budget.added_rules
+        :rule_size =>
+          added.size < budget.added_rules and partial.overlap.rule_size() > budget.rule_size
+      }
+    }
 }
 
 internal spec fn Normalizer.form_of(self, word: [Char]) -> [Char] { normal(@set.rules, word) }

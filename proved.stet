@@ -1,6 +1,7 @@
 // Laws about several calls, in terms of texts alone. This file is only here for its proofs, and the
 // package's users can't import it.
 import ./canonical { Budget, Normalizer, pairs_of, rules_as_pairs }
+import ./src/completion
 import ./src/equivalence
 import ./src/equivalence { both_ways, is_among }
 import ./src/pairs { distinct_rules, one_listing }
@@ -59,6 +60,16 @@ pub fn listing_is_ignored(a: [(Str, Str)], b: [(Str, Str)], budget: Budget) -> B
 fn is_listed(equation: (Str, Str), equations: [(Str, Str)]) -> Bool {
   (left, right) = equation
   left == right or equations.has((left, right)) or equations.has((right, left))
+}
+
+// The budget limits the rules that completion added on the way, which `run` keeps a record of.
+pub fn budget_is_kept(equations: [(Str, Str)], budget: Budget) -> ProofOnly<Bool> {
+  claim result
+
+  rules = distinct_rules(pairs_of(equations))
+  done = completion.run(rules, budget)
+  outcome = canonical.complete(equations, budget)
+  proof_only(outcome.keeps_to(budget, rules, done.added))
 }
 
 // Any two budgets that are enough give the same rules.
