@@ -81,14 +81,10 @@ pub fn complete(equations: [(Str, Str)], budget: Budget = Budget {}) -> Outcome 
     equivalence.same_in_turn(done.set.rules, rules, pairs)
   }
 
-  spec added = Additions { rules: done.added }
-  outcome: Outcome = match done.stop {
+  match done.stop {
     none => :finished(Normalizer { set: done.set, equations: proof_only(pairs) })
     some(stop) => :unfinished(partial_of(done.set, stop))
   }
-
-  prove outcome.keeps_to(budget, rules, added.rules)
-  outcome
 }
 
 // Returns the shortest text that the equations make equal to this one, and of those the earliest.

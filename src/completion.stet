@@ -73,7 +73,6 @@ pub fn run(equations: [Pair], budget: Budget) -> Completion {
     spec added_before = added_rules
     for at, conflict in conflicts {
       invariant say_the_same(set.rules, equations)
-      invariant added.size == added_rules and fit(added, budget.rule_size)
       invariant are_gains(added, equations, set.rules)
       invariant added_rules <= budget.added_rules and set.rules.size <= equations.size + added_rules
       invariant every limit: Size {

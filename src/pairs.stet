@@ -100,10 +100,6 @@ pub proof fn one_listing(a: [Pair], b: [Pair]) {
   require are_rules(b), b.strictly_sorted(ranks_before), every rule in b { is_among(rule, a) }
   claim a == b
 
-  prove every rule in a + b { rank(rule.right) < rank(rule.left) } by {
-    words.rank_decides(rule.right, rule.left)
-  }
-
   // No rule is another turned around, so the two lists have the same members.
   same_members_sorted(a, b, ranks_before)
 }

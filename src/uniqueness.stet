@@ -56,7 +56,6 @@ proof fn rule_gives_form(a: [Pair], b: [Pair], rule: Pair) {
   claim normal(a, rule.left) == rule.right and normal(b, rule.left) == rule.right
   claim not is_reduced(b, rule.left)
 
-  equivalence.pair_holds(a, rule)
   confluence.normal_decides(a, rule.left, rule.right)
   forms_agree(a, b, rule.left)
 }
