@@ -50,7 +50,7 @@ These hold for all equations, budgets and texts. The claims are in canonical.ste
 - The rules, finished or partial, are sorted by `from`. None can rewrite a `to`, or another rule's `from`.
 - The whole outcome, with its limit and overlap, is the same however the equations are ordered, turned around or repeated, and with or without those whose sides are the same.
 - Any two budgets that finish give the same rules. So does carrying on from partial rules, if that finishes.
-- Completion adds at most `added_rules` rules, and none has a side longer than `rule_size`. So a result has at most `added_rules` more rules than there were equations, and no more rules that are longer than `rule_size` than you gave equations that are.
+- Completion adds at most `added_rules` rules, and none has a side longer than `rule_size`. So a result has at most `added_rules` more rules than there were equations. It can only have a rule longer than `rule_size` for each equation that was at least as long.
 - It only gives up at the limit that it names. For `:added_rules`, it has added exactly that many, and each could rewrite a text that neither the equations nor the earlier ones could. For `:rule_size`, it has added fewer, and one of the overlap's forms is longer than `rule_size`.
 
 The proofs don't say that a table will finish, how few rules would have done, or how long it takes. A larger budget can even stop short where a smaller one finished (see NOTES.md). The added rules are counted in a record that only the proofs keep, since some are simplified away before you see the result.
