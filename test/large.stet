@@ -4,9 +4,18 @@ import tasks
 
 type Table = List<(Text, Text)>
 
+// No table here should need a tenth of this.
+const cpu_limit = 20s
+
 fn timed(name: Str, table: Table, budget: Budget = Budget {}) -> Outcome {
   start = Clock.monotonic()
-  outcome = canonical.complete(table.map(((a, b)) => (a[..], b[..])), budget)
+  outcome = tasks.isolated(
+    limits: tasks.Limits { cpu: :total(cpu_limit) },
+    () => canonical.complete(table.map(((a, b)) => (a[..], b[..])), budget),
+  ) catch tasks.StopReport(_) {
+    panic("completion was stopped")
+  }
+
   Console.print("{name}: {Clock.monotonic() - start}")
   outcome
 }
@@ -72,6 +81,11 @@ fn main() {
   )
   stops(timed("an endless completion", [("aba", "bab")]), :rule_size)
   stops(timed("25 million conflicts", crossed(10_000)), :added_rules)
+
+  // The spaces make these match whole words. They also make each rule overlap every other.
+  whole_words = List.filled_by(100_000, i => (" word{i} ", " w{i} "))
+  by_word = finishes(timed("100,000 whole words", whole_words), 100_000)
+  if by_word.normalize(" word7 word12 sword7 ") != " w7 w12 sword7 " { panic("a word is wrong") }
 
   spellings = List.filled_by(100_000, i => ("<word {i}>", "[{i}]"))
   normalizer = finishes(timed("100,000 equations", spellings), 100_000)
