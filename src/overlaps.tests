@@ -1,4 +1,4 @@
-import ./samples { pairs_from }
+import ./samples { Sample, pairs_from, spelled }
 
 // Describes each conflict as its word and its two forms. The rules aren't simplified.
 fn conflicts(equations: [(Str, Str)]) -> List<Text> {
@@ -36,4 +36,21 @@ test "an overlap with a left side inside it is left to the shorter ones" {
 
 test "rules that overlap but agree have no conflict" {
   expect conflicts([("ba", "ab"), ("ca", "ac"), ("cb", "bc")]).is_empty()
+}
+
+type Mark = space | slash
+type Boundary = List<Mark> where 1 <= it.size <= 3
+
+// A rule for a whole word can't disturb its neighbors, so there's nothing to try for each pair of
+// words. Otherwise a dictionary would take time by the square of its size.
+test "a rule for a whole word is only tried against itself" (
+  boundary: Boundary,
+  words: [(Sample, Sample)],
+) {
+  marks = boundary.map(mark => if mark == :space { " " } else { "/" }).join("")
+  equations = words.map(((a, b)) => (marks + spelled(a) + marks, marks + spelled(b) + marks))
+  set = RuleSet.simplified(pairs_from(equations.map(((a, b)) => (a[..], b[..]))))
+  for at, rule in set.rules {
+    expect overlaps_into(set, at) == [Overlap { first: at, second: at, end: rule.left.size }]
+  }
 }
