@@ -9,7 +9,7 @@ import ./pairs { Pair }
 import ./rewriting
 import ./rewriting { Route, Step, are_rules, is_reduced, is_route, leads_to, occurs_at }
 import ./words
-import ./words { Word, are_aligned, rank }
+import ./words { are_aligned, rank }
 
 // The first rule's left side can end `end` symbols into the second's.
 pub spec fn overlap_at(first: Pair, second: Pair, end: Int) -> Bool {
@@ -30,8 +30,21 @@ pub spec fn is_settled(rules: [Pair], first: Pair, second: Pair, end: Int) -> Bo
       and has_rule_inside(rules, overhang + second.left))
 }
 
+// Unlike a Word, this needn't fit in memory, since the code doesn't always build it.
+spec data Meeting { form: List<Char> }
+
 pub spec fn can_meet(rules: [Pair], a: [Char], b: [Char]) -> Bool {
-  any form: Word { leads_to(rules, a, form) and leads_to(rules, b, form) }
+  any meeting: Meeting {
+    leads_to(rules, a, meeting.form) and leads_to(rules, b, meeting.form)
+  }
+}
+
+pub proof fn meet_at(rules: [Pair], a: [Char], b: [Char], form: [Char]) {
+  require leads_to(rules, a, form), leads_to(rules, b, form)
+  claim can_meet(rules, a, b)
+
+  meeting = Meeting { form }
+  prove leads_to(rules, a, meeting.form) and leads_to(rules, b, meeting.form)
 }
 
 pub spec fn has_rule_inside(rules: [Pair], word: [Char]) -> Bool {
@@ -215,13 +228,13 @@ proof fn closes_on_overlap(rules: [Pair], word: [Char], a: Step, b: Step) {
   if can_meet(rules, a.target(), b.target()) {
     rewriting.step_is_simpler(rules, a)
     rewriting.step_is_simpler(rules, b)
-    prove every form: Word {
-      if leads_to(rules, a.target(), form) and leads_to(rules, b.target(), form) {
+    prove every meeting: Meeting {
+      if leads_to(rules, a.target(), meeting.form) and leads_to(rules, b.target(), meeting.form) {
         normal(rules, a.target()) == normal(rules, b.target())
       }
     } by {
-      normal_form.kept_below(rules, rank(word), a.target(), form)
-      normal_form.kept_below(rules, rank(word), b.target(), form)
+      normal_form.kept_below(rules, rank(word), a.target(), meeting.form)
+      normal_form.kept_below(rules, rank(word), b.target(), meeting.form)
     }
   } else {
     prove has_rule_inside(rules, word)

@@ -3,25 +3,27 @@
 import ./words { are_aligned, ends_with }
 
 // A node stands for the ending that leads to it. It lists the words that are just that ending, and
-// those that have more in front of it.
-type Node { whole: List<Size> = [], longer: List<Size> = [] }
+// those that have more in front of it. Those are kept apart if the ending is within their margin.
+type Node { whole: List<Size> = [], longer: List<Size> = [], in_margin: List<Size> = [] }
 
 type Edges = Map<(Size, Char), Size>
 
-// Words are numbered from 0, in the order they were added.
+// Words are numbered from 0, in the order they were added. Each has a margin, which is a number of
+// its last symbols. A search can leave out the words that only match within theirs.
 pub type Index {
   nodes: List<Node>,
   edges: Edges,
   size: Size,
   pub readonly words: ProofOnly<List<List<Char>>>,
+  pub readonly margins: ProofOnly<List<Size>>,
   endings: ProofOnly<List<List<Char>>>,
 }
-  claim @words.size == @size
+  claim @words.size == @size and @margins.size == @size
   claim spells(@nodes.size, @edges, @endings)
-  claim lists_rightly(@nodes, @endings, @words)
+  claim lists_rightly(@nodes, @endings, @words, @margins)
   claim every number in 0..@size { @nodes[root].lists(number) }
   claim every at, node in @nodes {
-    every number in node.longer {
+    every number in node.longer + node.in_margin {
       goes_on(@nodes, @edges, @endings, at, @words[number], number)
     }
   }
@@ -37,29 +39,36 @@ pub fn Index.new() -> Index {
     edges: Map(),
     size: 0,
     words: proof_only([]),
+    margins: proof_only([]),
     endings: proof_only([[]]),
   }
 }
 
-pub fn Index.add(edit self, word: [Char]) {
-  claim @words == old @words + [word]
+pub fn Index.add(edit self, word: [Char], margin: Size) {
+  claim @words == old @words + [word] and @margins == old @margins + [margin]
 
   @words = proof_only(@words + [word])
+  @margins = proof_only(@margins + [margin])
   var node = root
   for read, symbol in reverse word {
     invariant spells(@nodes.size, @edges, @endings)
     invariant node < @nodes.size and @endings[node] == word[read..]
-    invariant lists_rightly(@nodes, @endings, @words)
+    invariant lists_rightly(@nodes, @endings, @words, @margins)
     invariant every number in 0..@size { @nodes[root].lists(number) }
     invariant node == root or @nodes[root].lists(@size)
     invariant every at, each in @nodes {
-      every number in each.longer {
+      every number in each.longer + each.in_margin {
         goes_on(@nodes, @edges, @endings, at, @words[number], number)
           or (number == @size and next_node(@edges, @endings, at, word) == node)
       }
     }
 
-    @nodes[node].longer.push(@size)
+    if word.size - read - 1 <= margin {
+      @nodes[node].in_margin.push(@size)
+    } else {
+      @nodes[node].longer.push(@size)
+    }
+
     node = @edges.get_or_insert((node, symbol), @nodes.size)
     if node == @nodes.size {
       @nodes.push(Node {})
@@ -92,11 +101,14 @@ pub fn Index.find_ending(self, text: [Char]) -> Size? {
   @nodes[node].whole.first()
 }
 
-// Returns each word that `text` ends with, and each word that ends with `text`.
-pub fn Index.aligned_with(self, text: [Char]) -> List<Size> {
+// Returns each word that `text` ends with, and each word that ends with `text`. With
+// `skips_margins`, it leaves out a longer word if all of `text` is within its margin.
+pub fn Index.aligned_with(self, text: [Char], skips_margins: Bool) -> List<Size> {
   claim every number in result { number < @words.size and are_aligned(text, @words[number]) }
   claim every number, word in @words {
-    if are_aligned(text, word) { result.has(number) }
+    if are_aligned(text, word) {
+      result.has(number) or (skips_margins and text.size <= @margins[number])
+    }
   }
 
   var node = root, found = List<Size>()
@@ -110,10 +122,13 @@ pub fn Index.aligned_with(self, text: [Char]) -> List<Size> {
     node = @edges.get((node, symbol)) else return found
   }
 
+  if not skips_margins { found.extend(@nodes[node].in_margin) }
   found + @nodes[node].whole + @nodes[node].longer
 }
 
-spec fn Node.lists(self, number: Int) -> Bool { @whole.has(number) or @longer.has(number) }
+spec fn Node.lists(self, number: Int) -> Bool {
+  @whole.has(number) or @longer.has(number) or @in_margin.has(number)
+}
 
 // Following an edge puts its symbol in front of the ending.
 spec fn spells(node_count: Int, edges: Edges, endings: [List<Char>]) -> Bool {
@@ -126,10 +141,18 @@ spec fn spells(node_count: Int, edges: Edges, endings: [List<Char>]) -> Bool {
 }
 
 // A node only lists words that have its ending.
-spec fn lists_rightly(nodes: [Node], endings: [List<Char>], words: [List<Char>]) -> Bool {
+spec fn lists_rightly(
+  nodes: [Node],
+  endings: [List<Char>],
+  words: [List<Char>],
+  margins: [Size],
+) -> Bool {
   endings.size == nodes.size and every at, node in nodes {
     (every number in node.whole { number < words.size and words[number] == endings[at] })
-      and every number in node.longer {
+      and (every number in node.in_margin {
+        number < margins.size and endings[at].size <= margins[number]
+      })
+      and every number in node.longer + node.in_margin {
         number < words.size
           and words[number].size > endings[at].size
           and ends_with(words[number], endings[at])

@@ -1,8 +1,8 @@
 import ./samples { Letter, Sample, spelled, word_of }
 
-fn index_of(words: [Sample]) -> Index {
+fn index_of(words: [Sample], margin: Size = 0) -> Index {
   var index = Index.new()
-  for word in words { index.add(word_of(word)) }
+  for word in words { index.add(word_of(word), margin) }
   index
 }
 
@@ -14,11 +14,14 @@ test "a word is found whenever the text ends with one" (words: [Sample], text: [
 }
 
 test "the aligned words are those that a plain search finds" (words: [Sample], sample: Sample) {
+  margin = each(0, 1, 3)
+  skips_margins = each(false, true)
   text = spelled(sample)
   var expected = List<Size>()
   for number, word in words {
+    if skips_margins and text.size <= margin and text.size < word.size { continue }
     if text.ends_with(spelled(word)) or spelled(word).ends_with(text) { expected.push(number) }
   }
 
-  expect index_of(words).aligned_with(word_of(sample)).sorted() == expected
+  expect index_of(words, margin).aligned_with(word_of(sample), skips_margins).sorted() == expected
 }

@@ -1,4 +1,5 @@
 // The places where two rules compete for the same symbols. Only there can their order matter.
+import ./confluence
 import ./confluence { is_complete, is_settled, overlap_at }
 import ./equivalence
 import ./equivalence { are_equivalent }
@@ -6,7 +7,7 @@ import ./pairs { Pair }
 import ./rewriting
 import ./rewriting { Step, are_rules, is_reduced, leads_to, occurs_at }
 import ./rule_set { RuleSet }
-import ./words { Word }
+import ./words { Word, share_end, shared_start }
 
 // The first rule's left side ends `end` symbols into the second's. It may start within that too, or
 // in front of it. Both rules are given by their positions in a RuleSet.
@@ -17,24 +18,31 @@ pub data Conflict { overlap: Overlap, first_form: Word, second_form: Word }
 
 pub fn Conflict.equation(self) -> Pair { Pair { left: @first_form, right: @second_form } }
 
-// Returns the overlaps in which this rule is the second, including those with itself.
+// Returns the overlaps in which this rule is the second, including those with itself. It leaves out
+// those where both rules leave the shared symbols in place, since neither then gets in the other's
+// way. A table of whole words has one of those for each pair, in the space between them.
 pub fn overlaps_into(set: RuleSet, second: Size) -> List<Overlap> {
   require second < set.rules.size
   claim every overlap in result { overlap.second == second and overlap.is_real(set.rules) }
   claim every overlap: Overlap {
-    if overlap.second == second and overlap.is_real(set.rules) { result.has(overlap) }
+    if overlap.second == second and overlap.is_real(set.rules) {
+      result.has(overlap) or overlap.is_settled(set.rules)
+    }
+  } by {
+    if overlap.is_harmless(set.rules) { harmless_is_settled(set.rules, overlap) }
   }
 
   left = set.rules[second].left
+  kept = shared_start(left, set.rules[second].right)
   var overlaps = List<Overlap>()
   for end in 1..left.size + 1 {
     invariant every overlap: Overlap {
       if overlap.second == second and overlap.end < end and overlap.is_real(set.rules) {
-        overlaps.has(overlap)
+        overlaps.has(overlap) or overlap.is_harmless(set.rules)
       }
     }
 
-    for first in set.index.aligned_with(left[..end]) {
+    for first in set.index.aligned_with(left[..end], skips_margins: end <= kept) {
       overlaps.push(Overlap { first, second, end })
     }
   }
@@ -91,10 +99,21 @@ pub fn Overlap.conflict(self, set: RuleSet) -> Conflict? {
   second = set.rules[@second]
   by_first = second.left[..max(@end - first.left.size, 0)] + first.right + second.left[@end..]
   by_second = first.left[..@overhang(set)] + second.right
+  proof rewriting.leads_to_itself(set.rules, by_first)
+  proof if by_first == by_second { confluence.meet_at(set.rules, by_first, by_second, by_first) }
   if by_first == by_second or @is_bridged(set) { return none }
 
   first_form = set.reduce(by_first)
   second_form = set.reduce(by_second)
+  proof if first_form == second_form {
+    confluence.meet_at(
+      set.rules,
+      @first_step(set.rules).target(),
+      @second_step(set.rules).target(),
+      first_form,
+    )
+  }
+
   if first_form == second_form { return none }
   Conflict { overlap: self, first_form, second_form }
 }
@@ -105,6 +124,14 @@ pub spec fn Overlap.is_real(self, rules: [Pair]) -> Bool {
 
 pub spec fn Overlap.is_settled(self, rules: [Pair]) -> Bool {
   @is_real(rules) and is_settled(rules, rules[@first], rules[@second], @end)
+}
+
+// Both rules leave the symbols that they share in place.
+spec fn Overlap.is_harmless(self, rules: [Pair]) -> Bool {
+  @is_real(rules)
+    and share_end(rules[@first].left, rules[@first].right, @end)
+    and @end <= rules[@second].right.size
+    and rules[@second].right[..@end] == rules[@second].left[..@end]
 }
 
 pub spec fn Overlap.first_step(self, rules: [Pair]) -> Step {
@@ -130,6 +157,28 @@ pub spec fn Conflict.is_real(self, rules: [Pair]) -> Bool {
     and is_reduced(rules, @first_form)
     and is_reduced(rules, @second_form)
     and @first_form != @second_form
+}
+
+// After either rule, the other still applies, and both orders give the same word.
+proof fn harmless_is_settled(rules: [Pair], overlap: Overlap) {
+  require overlap.is_harmless(rules)
+  claim overlap.is_settled(rules)
+
+  first = rules[overlap.first]
+  second = rules[overlap.second]
+  then_second = Step {
+    before: first.right[..first.right.size - overlap.end],
+    pair: second,
+    after: [],
+  }
+
+  then_first = Step { before: [], pair: first, after: second.right[overlap.end..] }
+  prove then_second.source() == overlap.first_step(rules).target()
+  prove then_first.source() == overlap.second_step(rules).target()
+  prove then_first.target() == then_second.target()
+  rewriting.step_leads(rules, then_second)
+  rewriting.step_leads(rules, then_first)
+  confluence.meet_at(rules, then_second.source(), then_first.source(), then_first.target())
 }
 
 pub proof fn settled_is_complete(rules: [Pair]) {

@@ -38,6 +38,12 @@ test "rules that overlap but agree have no conflict" {
   expect conflicts([("ba", "ab"), ("ca", "ac"), ("cb", "bc")]).is_empty()
 }
 
+test "a shared space is still a conflict if either rule takes it away" {
+  expect conflicts([("ab ", "x "), (" cd", " y")]).is_empty()
+  expect conflicts([("ab ", "x"), (" cd", " y")]) == ["ab cd xcd xy"]
+  expect conflicts([("ab ", "x "), (" cd", "y")]) == ["ab cd xy aby"]
+}
+
 type Mark = space | slash
 type Boundary = List<Mark> where 1 <= it.size <= 3
 

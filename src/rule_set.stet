@@ -8,13 +8,16 @@ import ./rewriting { Step, are_rules, covers, is_reduced, leads_to, occurs_at }
 import ./tidiness
 import ./tidiness { are_reduced_in_turn, are_tidy }
 import ./words
-import ./words { Word, precedes, rank }
+import ./words { Word, precedes, rank, share_end, shared_end }
 
-// The index has each rule's left side, under the rule's position.
+// The index has each rule's left side, under the rule's position. Its margin is the symbols at its
+// end that the rule leaves in place.
 pub type RuleSet { pub readonly rules: List<Pair>, pub readonly index: Index }
   claim are_rules(@rules) and are_reduced_in_turn(@rules)
   claim @index.words.size == @rules.size
     and every at, rule in @rules { @index.words[at] == rule.left }
+  claim @index.margins.size == @rules.size
+    and every at, rule in @rules { share_end(rule.left, rule.right, @index.margins[at]) }
 
 pub fn RuleSet.new() -> RuleSet {
   claim result.rules.is_empty()
@@ -140,7 +143,7 @@ pub fn RuleSet.equate(edit self, equation: Pair) -> Bool {
     return false
   }
 
-  @index.add(rule.left)
+  @index.add(rule.left, shared_end(rule.left, rule.right))
   @rules.push(rule)
   proof equivalence.same_if_reduced(earlier, equation, reduced, @rules)
   true

@@ -64,6 +64,34 @@ pub proof fn simpler_in_context(before: [Char], a: [Char], b: [Char], after: [Ch
   simpler_has_lower_rank(before + a + after, before + b + after)
 }
 
+// How many symbols two words have in common at their starts.
+pub fn shared_start(a: [Char], b: [Char]) -> Size {
+  claim result <= min(a.size, b.size) and a[..result] == b[..result]
+
+  for at in 0..min(a.size, b.size) {
+    if a[at] != b[at] { return at }
+  }
+
+  min(a.size, b.size)
+}
+
+// And at their ends.
+pub fn shared_end(a: [Char], b: [Char]) -> Size {
+  claim share_end(a, b, result)
+
+  for count in 0..min(a.size, b.size) {
+    invariant share_end(a, b, count)
+
+    if a[a.size - 1 - count] != b[b.size - 1 - count] { return count }
+  }
+
+  min(a.size, b.size)
+}
+
+pub spec fn share_end(a: [Char], b: [Char], count: Int) -> Bool {
+  0 <= count <= min(a.size, b.size) and a[a.size - count..] == b[b.size - count..]
+}
+
 pub spec fn ends_with(word: [Char], part: [Char]) -> Bool {
   part.size <= word.size and word[word.size - part.size..] == part
 }
