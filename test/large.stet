@@ -80,6 +80,9 @@ fn main() {
     40_400,
   )
   stops(timed("an endless completion", [("aba", "bab")]), :rule_size)
+  stops(timed("an endless completion with slow overlaps", [("aaaa", "ba")]), :rule_size)
+  banner = "=".repeat(2000) + " title " + "=".repeat(2000)
+  stops(timed("one long side with many conflicts", [(banner, "")]), :rule_size)
   stops(timed("25 million conflicts", crossed(10_000)), :added_rules)
 
   // The spaces make these match whole words. They also make each rule overlap every other.
