@@ -1,5 +1,6 @@
+import random
 import ./pairs { Pair }
-import ./samples { pairs_from }
+import ./samples { Sample, pairs_from, pairs_of }
 
 fn overlap_words(edit search: Search, set: RuleSet) -> List<Text> {
   search.next(set).map(conflict => Text.from_chars(conflict.overlap.word(set)))
@@ -23,4 +24,21 @@ test "a full batch doesn't count as having tried all overlaps of its size" {
 
   expect search.next(set).size == batch_size
   expect search.tried.all((_, size) => size == 2)
+}
+
+// The first five rules count a binary number down, and conflict within three symbols. The last two
+// overlap in a word that starts them on 60 digits, so a search that rewrites it never returns.
+test "a long overlap isn't rewritten while a shorter one is in conflict" (
+  others: [(Sample, Sample)],
+  seed: u64,
+) {
+  start = "1".repeat(60) + "h<"
+  counter = [("h0", "0h"), ("h1", "1h"), ("h$", "!$"), ("0!", "!1"), ("1!", "0h")]
+  var equations = pairs_from(counter) + pairs_from([(start, ""), ("<>", "$")]) + pairs_of(others)
+  var rng = random.new(seed), set = RuleSet.new(), search = Search.new()
+  rng.shuffle(edit equations)
+  for equation in equations { _ = set.equate(equation) }
+
+  words = overlap_words(edit search, set)
+  expect not words.is_empty() and words.all(word => word.size <= 3)
 }
