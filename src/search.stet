@@ -2,11 +2,15 @@
 // and often settle the longer conflicts at no cost to the budget.
 import ./confluence { is_complete }
 import ./overlaps { Conflict, Overlap, overlaps_into, settled_is_complete }
+import ./pairs { Pair }
 import ./rule_set { RuleSet }
 import ./words { Word }
 
 // The most conflicts to hold at once, since n rules can have n * n. The rest are found again later.
 pub const batch_size = 10_000
+
+// For the same reason, overlaps are sorted and tried whenever this many are waiting.
+const most_waiting = 100_000
 
 // For each left side, the size up to which its overlaps have been tried. That's only a hint, since
 // the rules keep changing, so it never decides that there are no conflicts.
@@ -41,33 +45,76 @@ fn shortest_conflicts(set: RuleSet, tried: [Int]) -> List<Conflict> {
   claim every conflict in result { conflict.is_real(set.rules) }
   claim if result.is_empty() and is_fresh { is_complete(set.rules) }
 
-  var conflicts = List<Conflict>(), shortest = 0
+  var batch = Batch {}, waiting = List<Overlap>()
   for second in 0..set.rules.size {
-    invariant if conflicts.is_empty() and is_fresh {
-      every overlap: Overlap {
-        if overlap.second < second and overlap.is_real(set.rules) { overlap.is_settled(set.rules) }
+    invariant every conflict in batch.conflicts { conflict.is_real(set.rules) }
+    invariant every overlap in waiting { overlap.is_real(set.rules) }
+    invariant if batch.conflicts.is_empty() and is_fresh { is_covered(set.rules, second, waiting) }
+
+    spec earlier = waiting
+    overlaps = overlaps_into(set, second)
+    for at, overlap in overlaps {
+      invariant every each in waiting { each.is_real(set.rules) }
+      invariant if batch.conflicts.is_empty() and is_fresh { waiting == earlier + overlaps[..at] }
+
+      size = overlap.size(set)
+      if size > min(tried[overlap.first], tried[second]) and batch.wants(size) {
+        waiting.push(overlap)
       }
     }
 
-    spec was_empty = conflicts.is_empty()
-    overlaps = overlaps_into(set, second)
-    for at, overlap in overlaps {
-      invariant if conflicts.is_empty() and is_fresh {
-        was_empty and every earlier in overlaps[..at] { earlier.is_settled(set.rules) }
-      }
-
-      size = overlap.size(set)
-      if size <= min(tried[overlap.first], tried[second]) { continue }
-      has_room = size == shortest and conflicts.size < batch_size
-      if not (conflicts.is_empty() or size < shortest or has_room) { continue }
-
-      conflict = overlap.conflict(set) else continue
-      if size < shortest { conflicts.clear() }
-      conflicts.push(conflict)
-      shortest = size
+    prove if batch.conflicts.is_empty() and is_fresh { is_covered(set.rules, second + 1, waiting) }
+    if waiting.size >= most_waiting {
+      batch.look_through(set, waiting)
+      waiting.clear()
     }
   }
 
-  proof if conflicts.is_empty() and is_fresh { settled_is_complete(set.rules) }
-  conflicts
+  batch.look_through(set, waiting)
+  proof if batch.conflicts.is_empty() and is_fresh { settled_is_complete(set.rules) }
+  batch.conflicts
+}
+
+// The shortest conflicts so far, and the size of their overlaps.
+type Batch { conflicts: List<Conflict> = [], shortest: Int = 0 }
+
+// Whether a conflict of this size would be kept.
+fn Batch.wants(self, size: Int) -> Bool {
+  @conflicts.is_empty() or size < @shortest or (size == @shortest and @conflicts.size < batch_size)
+}
+
+// Tries the shortest overlaps first, since the long ones are by far the slowest to rewrite, and
+// aren't wanted once a shorter one is in conflict.
+fn Batch.look_through(edit self, set: RuleSet, overlaps: [Overlap]) {
+  proved require every overlap in overlaps { overlap.is_real(set.rules) }
+  proved require every conflict in @conflicts { conflict.is_real(set.rules) }
+  claim every conflict in @conflicts { conflict.is_real(set.rules) }
+  claim if @conflicts.is_empty() {
+    (old @conflicts).is_empty() and every overlap in overlaps { overlap.is_settled(set.rules) }
+  }
+
+  var sized = overlaps.map(overlap => (overlap.size(set), overlap))
+  sized.sort_by_int(((size, _)) => size)
+  for at, (size, overlap) in sized {
+    invariant if @conflicts.is_empty() {
+      (old @conflicts).is_empty()
+        and every earlier in sized[..at] { earlier.1.is_settled(set.rules) }
+    }
+
+    if not @wants(size) { break }
+
+    conflict = overlap.conflict(set) else continue
+    if size < @shortest { @conflicts.clear() }
+    @conflicts.push(conflict)
+    @shortest = size
+  }
+}
+
+// Each overlap into the first `count` rules is settled, or is still waiting to be tried.
+spec fn is_covered(rules: [Pair], count: Int, waiting: [Overlap]) -> Bool {
+  every overlap: Overlap {
+    if overlap.second < count and overlap.is_real(rules) {
+      overlap.is_settled(rules) or waiting.has(overlap)
+    }
+  }
 }
