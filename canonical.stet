@@ -201,7 +201,7 @@ internal spec fn Rule.pair(self) -> Pair { Pair { left: symbols(@from), right: s
 
 internal spec fn rules_as_pairs(rules: [Rule]) -> [Pair] { rules.map(rule => rule.pair()) }
 
-spec fn Outcome.pairs(self) -> [Pair] {
+internal spec fn Outcome.pairs(self) -> [Pair] {
   match self {
     :finished(normalizer) => normalizer.set.rules
     :unfinished(partial) => rules_as_pairs(partial.rules)
@@ -228,8 +228,8 @@ internal spec fn Outcome.keeps_to(self, budget: Budget, equations: [Pair], added
 
 internal spec fn Normalizer.form_of(self, word: [Char]) -> [Char] { normal(@set.rules, word) }
 
-// The two rules apply to the text where they share a symbol, and lead to different forms that no
-// rule applies to.
+// The two rules apply to the text where they share a symbol, rewrite it differently, and lead to
+// different forms that no rule applies to.
 internal spec fn Overlap.is_unresolved(self, rules: [Pair]) -> Bool {
   @first_form != @second_form
     and is_reduced(rules, symbols(@first_form))
@@ -251,6 +251,7 @@ spec fn Overlap.branches(self, rules: [Pair], first: Step, second: Step) -> Bool
     and second.pair == @second.pair()
     and first.source() == symbols(@text)
     and second.source() == symbols(@text)
+    and first.target() != second.target()
     and max(first.before.size, second.before.size) + max(first.after.size, second.after.size)
       < symbols(@text).size
     and leads_to(rules, first.target(), symbols(@first_form))

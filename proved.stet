@@ -62,14 +62,15 @@ fn is_listed(equation: (Str, Str), equations: [(Str, Str)]) -> Bool {
   left == right or equations.has((left, right)) or equations.has((right, left))
 }
 
-// The budget limits the rules that completion added on the way, which `run` keeps a record of.
+// The budget limits the rules that completion added on the way, which `run` keeps a record of. The
+// outcome has the rules that this very run ended with, so nothing was added off the record.
 pub fn budget_is_kept(equations: [(Str, Str)], budget: Budget) -> ProofOnly<Bool> {
   claim result
 
   rules = distinct_rules(pairs_of(equations))
   done = completion.run(rules, budget)
   outcome = canonical.complete(equations, budget)
-  proof_only(outcome.keeps_to(budget, rules, done.added))
+  proof_only(outcome.keeps_to(budget, rules, done.added) and outcome.pairs() == done.set.rules)
 }
 
 // Any two budgets that are enough give the same rules.

@@ -152,6 +152,7 @@ pub spec fn Overlap.second_step(self, rules: [Pair]) -> Step {
 
 pub spec fn Conflict.is_real(self, rules: [Pair]) -> Bool {
   @overlap.is_real(rules)
+    and @overlap.first_step(rules).target() != @overlap.second_step(rules).target()
     and leads_to(rules, @overlap.first_step(rules).target(), @first_form)
     and leads_to(rules, @overlap.second_step(rules).target(), @second_form)
     and is_reduced(rules, @first_form)
