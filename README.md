@@ -35,9 +35,15 @@ If it runs out, the `Partial` has:
 - `overlap`, a `text` that the rule `first` takes to `first_form`, and the rule `second` takes to a different `second_form`.
 - `limit`, which is `:added_rules` or `:rule_size`.
 
-A table of 100,000 equations with no overlaps completes in about half a second, and normalizes about 40 MB of text a second. Tables that overlap heavily are slower: hard groups took about a second to use up the default budget, and up to 20 seconds to finish with a larger one.
+## How long it takes
+The budget doesn't limit time. **If strangers write your tables or your texts,** call `complete` and `normalize` in `tasks.isolated` with a CPU limit, as test/large.stet does.
 
-The budget doesn't limit time. Rewriting always ends, but a table can be built to count down in binary, which takes exponentially long in `complete` or `normalize`. If strangers write your tables, make those calls in `tasks.isolated` with a CPU limit, as test/large.stet does.
+A table of 100,000 equations completes in about half a second if they have no overlaps, or are whole words such as `(" colour ", " color ")`. It normalizes about 40 MB of text a second. These are slower:
+- **Tables that overlap heavily.** Of 12,000 small random tables, about one in a hundred took over a second with the default budget, and the slowest took 10 seconds. Hard groups took up to 20 seconds to finish with a larger one.
+- **A large table that needs many rounds of new rules,** since each round goes over all of it. Adding `("xyx", "yxy")` to 100,000 equations makes it take about a minute to give up.
+- **A text in which a rule moves a character along a run.** That takes time by the square of the run's length. With the example's table, 40,000 hyphens in a row take 9 seconds.
+- **A side with a long run of one character.** With a rule for a line break and 1,000 spaces, 1 MB of spaces takes 15 seconds. A side of 20,000 `a`s takes 4 seconds to complete.
+- **A table that's built to be slow.** Rewriting always ends, but a table can count down in binary, which takes exponentially long in `complete` or `normalize`.
 
 ## What's proved
 These hold for all equations, budgets and texts. The claims are in canonical.stet and proved.stet.
@@ -46,7 +52,7 @@ These hold for all equations, budgets and texts. The claims are in canonical.ste
 - Two texts have the same normal form exactly when the equations make them equal, and that form is the shortest and earliest such text.
 - Applying a finished normalizer's rules in any order, until none applies, gives that same form.
 - So a table is never reported as finished while its rules still disagree, whatever the budget.
-- An unfinished result's rules make just the same texts equal as the equations do. Its overlap is real: two of those rules, or one rule twice, compete for a character of its text, and lead to different forms that no rule applies to.
+- An unfinished result's rules make just the same texts equal as the equations do. Its overlap is real: two of those rules, or one rule twice, compete for a character of its text, rewrite it differently, and lead to different forms that no rule applies to.
 - The rules, finished or partial, are sorted by `from`. None can rewrite a `to`, or another rule's `from`.
 - The whole outcome, with its limit and overlap, is the same however the equations are ordered, turned around or repeated, and with or without those whose sides are the same.
 - Any two budgets that finish give the same rules. So does carrying on from partial rules, if that finishes.
@@ -59,6 +65,6 @@ The proofs don't say that a table will finish, how few rules would have done, or
 - That completion does finish where it should: on well-known groups, on tables with more conflicts than the search holds at once, and when it carries on from the partial rules of small random tables.
 - The default budget, and how rules and overlaps are printed.
 - That the example above prints what it shows, and that a program which adds the package can be proved and released (test/user.sh).
-- That a CPU limit stops a table that takes exponential time (test/large.stet).
+- That large tables complete in good time, and that a CPU limit stops a table or a text that would take too long (test/large.stet).
 
-The times were measured with test/large.stet, apart from those of heavily overlapping tables, which were measured by hand.
+The times were measured with test/large.stet, apart from those of the slower cases, which were measured by hand.

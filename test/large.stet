@@ -70,8 +70,23 @@ fn countdown_is_stopped() -> Bool {
   false
 }
 
+// The table is harmless, but this text has it move each of a million letters past a million others.
+fn sorting_is_stopped() -> Bool {
+  normalizer = finishes(canonical.complete([("ba", "ab")]), 1)
+  text = "b".repeat(1_000_000) + "a".repeat(1_000_000)
+  _ = tasks.isolated(
+    limits: tasks.Limits { cpu: :total(200ms) },
+    () => normalizer.normalize(text),
+  ) catch tasks.StopReport(_) {
+    return true
+  }
+
+  false
+}
+
 fn main() {
   if not countdown_is_stopped() { panic("the countdown ended") }
+  if not sorting_is_stopped() { panic("the sorting ended") }
 
   _ = finishes(timed("shuffles of 20", shuffles(20), Budget { added_rules: 10_000 }), 343)
   _ = finishes(timed("one long side", [("a".repeat(5000), "")]), 1)
