@@ -74,6 +74,12 @@ test "a larger budget can stop short where a smaller one finished" {
   expect finished(partial.rules.map(rule => (rule.from, rule.to))).rules() == normalizer.rules()
 }
 
+test "the limit on size can stop a table whose finished rules would fit" {
+  equations = [("bb", "ba"), ("abb", "")]
+  expect unfinished(equations, Budget { rule_size: 3 }).limit == :rule_size
+  expect finished(equations).rules() == [Rule { from: "b", to: "a" }, Rule { from: "aaa", to: "" }]
+}
+
 test "a long equation doesn't raise the limit on added rules' size" {
   long = "z".repeat(40)
   budget = Budget { rule_size: 8 }
