@@ -53,7 +53,6 @@ pub fn run(equations: [Pair], budget: Budget) -> Completion {
   loop {
     // Each round changes the rules, but never what they make equal.
     invariant say_the_same(set.rules, equations) and are_tidy(set.rules)
-    invariant added.size == added_rules and fit(added, budget.rule_size)
 
     decreases budget.added_rules - added_rules
 

@@ -39,14 +39,6 @@ pub spec fn can_meet(rules: [Pair], a: [Char], b: [Char]) -> Bool {
   }
 }
 
-pub proof fn meet_at(rules: [Pair], a: [Char], b: [Char], form: [Char]) {
-  require leads_to(rules, a, form), leads_to(rules, b, form)
-  claim can_meet(rules, a, b)
-
-  meeting = Meeting { form }
-  prove leads_to(rules, a, meeting.form) and leads_to(rules, b, meeting.form)
-}
-
 pub spec fn has_rule_inside(rules: [Pair], word: [Char]) -> Bool {
   any rule in rules {
     any at in 1..word.size - rule.left.size { occurs_at(rule.left, word, at) }
@@ -220,7 +212,6 @@ proof fn closes_on_overlap(rules: [Pair], word: [Char], a: Step, b: Step) {
   first = a.pair
   second = b.pair
   end = a.before.size + first.left.size - b.before.size
-  prove a.before == second.left[..max(end - first.left.size, 0)]
   prove a.after == second.left[end..]
   prove is_settled(rules, first, second, end)
 

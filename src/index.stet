@@ -3,7 +3,8 @@
 import ./words { are_aligned, ends_with }
 
 // A node stands for the ending that leads to it. It lists the words that are just that ending, and
-// those that have more in front of it. Those are kept apart if the ending is within their margin.
+// those that have more in front of it. Such a word is in `in_margin` if the ending is within its
+// margin, and otherwise in `longer`.
 type Node { whole: List<Size> = [], longer: List<Size> = [], in_margin: List<Size> = [] }
 
 type Edges = Map<(Size, Char), Size>

@@ -1,5 +1,4 @@
 // The places where two rules compete for the same symbols. Only there can their order matter.
-import ./confluence
 import ./confluence { is_complete, is_settled, overlap_at }
 import ./equivalence
 import ./equivalence { are_equivalent }
@@ -100,20 +99,10 @@ pub fn Overlap.conflict(self, set: RuleSet) -> Conflict? {
   by_first = second.left[..max(@end - first.left.size, 0)] + first.right + second.left[@end..]
   by_second = first.left[..@overhang(set)] + second.right
   proof rewriting.leads_to_itself(set.rules, by_first)
-  proof if by_first == by_second { confluence.meet_at(set.rules, by_first, by_second, by_first) }
   if by_first == by_second or @is_bridged(set) { return none }
 
   first_form = set.reduce(by_first)
   second_form = set.reduce(by_second)
-  proof if first_form == second_form {
-    confluence.meet_at(
-      set.rules,
-      @first_step(set.rules).target(),
-      @second_step(set.rules).target(),
-      first_form,
-    )
-  }
-
   if first_form == second_form { return none }
   Conflict { overlap: self, first_form, second_form }
 }
@@ -160,7 +149,6 @@ pub spec fn Conflict.is_real(self, rules: [Pair]) -> Bool {
     and @first_form != @second_form
 }
 
-// After either rule, the other still applies, and both orders give the same word.
 proof fn harmless_is_settled(rules: [Pair], overlap: Overlap) {
   require overlap.is_harmless(rules)
   claim overlap.is_settled(rules)
@@ -174,12 +162,11 @@ proof fn harmless_is_settled(rules: [Pair], overlap: Overlap) {
   }
 
   then_first = Step { before: [], pair: first, after: second.right[overlap.end..] }
-  prove then_second.source() == overlap.first_step(rules).target()
-  prove then_first.source() == overlap.second_step(rules).target()
+
+  // After either rule the other still applies, and both orders give the same word.
   prove then_first.target() == then_second.target()
   rewriting.step_leads(rules, then_second)
   rewriting.step_leads(rules, then_first)
-  confluence.meet_at(rules, then_second.source(), then_first.source(), then_first.target())
 }
 
 pub proof fn settled_is_complete(rules: [Pair]) {

@@ -47,14 +47,11 @@ fn shortest_conflicts(set: RuleSet, tried: [Int]) -> List<Conflict> {
 
   var batch = Batch {}, waiting = List<Overlap>()
   for second in 0..set.rules.size {
-    invariant every conflict in batch.conflicts { conflict.is_real(set.rules) }
-    invariant every overlap in waiting { overlap.is_real(set.rules) }
     invariant if batch.conflicts.is_empty() and is_fresh { is_covered(set.rules, second, waiting) }
 
     spec earlier = waiting
     overlaps = overlaps_into(set, second)
     for at, overlap in overlaps {
-      invariant every each in waiting { each.is_real(set.rules) }
       invariant if batch.conflicts.is_empty() and is_fresh { waiting == earlier + overlaps[..at] }
 
       size = overlap.size(set)
@@ -63,7 +60,6 @@ fn shortest_conflicts(set: RuleSet, tried: [Int]) -> List<Conflict> {
       }
     }
 
-    prove if batch.conflicts.is_empty() and is_fresh { is_covered(set.rules, second + 1, waiting) }
     if waiting.size >= most_waiting {
       batch.look_through(set, waiting)
       waiting.clear()

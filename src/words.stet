@@ -80,8 +80,6 @@ pub fn shared_end(a: [Char], b: [Char]) -> Size {
   claim share_end(a, b, result)
 
   for count in 0..min(a.size, b.size) {
-    invariant share_end(a, b, count)
-
     if a[a.size - 1 - count] != b[b.size - 1 - count] { return count }
   }
 
