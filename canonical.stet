@@ -14,6 +14,7 @@ import ./src/equivalence
 import ./src/equivalence { are_equivalent, say_the_same }
 import ./src/normal_form
 import ./src/normal_form { normal }
+import ./src/ordering
 import ./src/pairs { Pair, count_longer, distinct_rules, fit }
 import ./src/rewriting { Step, are_rules, is_reduced, leads_to }
 import ./src/rule_set { RuleSet }
@@ -24,6 +25,9 @@ import ./src/words { Word, precedes, symbols, text_of }
 
 pub type Budget = completion.Budget
 pub type Limit = completion.Limit
+pub type Order = ordering.Order
+pub type OrderError = ordering.OrderError
+pub type OrderProblem = ordering.OrderProblem
 
 pub type Outcome = finished(Normalizer) | unfinished(Partial)
 

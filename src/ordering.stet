@@ -1,0 +1,228 @@
+// The order that says which of two words is the simpler.
+import json
+import ./symbol_table { SymbolTable }
+import ./words { symbols }
+
+const max_weight = 100
+
+// An alphabet, and weights for characters. The alphabet's places are negative, which puts them
+// ahead of every code point.
+pub type Order { places: SymbolTable, weights: SymbolTable }
+  claim are_places(@places) and are_weights(@weights)
+
+Order is Equal
+
+// Why an order was refused, and for which character.
+pub data OrderError { character: Char, reason: OrderProblem }
+
+pub type OrderProblem = repeated_in_alphabet | repeated_weight | weight_out_of_range
+
+// Every character weighs 1, and they come in their numerical order.
+pub fn Order.empty() -> Order {
+  claim every symbol: Char { place(result, symbol) == Int(symbol) }
+  claim every symbol: Char { symbol_weight(result, symbol) == 1 }
+
+  Order { places: SymbolTable.new(), weights: SymbolTable.new() }
+}
+
+// The alphabet's characters come as they're listed, ahead of all others. A weight is from 1 to 100,
+// and a character that isn't given one weighs 1.
+pub fn Order.new(alphabet: Str = "", weights: [(Char, Int)] = []) -> Order fails OrderError {
+  spec listed = symbols(alphabet)
+
+  // It's refused just if it has a problem, and then for the first.
+  spec problem = alphabet_problem(listed) else weight_problem(weights)
+  claim if problem is some(first) { fails error and error == first } else { succeeds }
+
+  // The alphabet is ahead of every code point, and any other character is at its own.
+  claim if succeeds {
+    (every at, symbol in listed { place(result, symbol) == at - listed.size })
+      and every symbol: Char { listed.has(symbol) or place(result, symbol) == Int(symbol) }
+  }
+
+  claim if succeeds {
+    (every entry in weights { symbol_weight(result, entry.0) == entry.1 }) and every symbol: Char {
+      weights.any(entry => entry.0 == symbol) or symbol_weight(result, symbol) == 1
+    }
+  }
+
+  Order { places: places_of(alphabet.char_list()), weights: weights_of(weights) }
+}
+
+fn places_of(alphabet: [Char]) -> SymbolTable fails OrderError {
+  claim if alphabet_problem(alphabet) is some(first) {
+    fails error and error == first
+  } else {
+    succeeds and has_places(result, alphabet, alphabet.size) and are_places(result)
+  }
+
+  var places = SymbolTable.new()
+  for at, character in alphabet {
+    invariant alphabet_problem(alphabet[..at]) is none
+      and has_places(places, alphabet[..at], alphabet.size)
+
+    if places.get(character) is not none {
+      fail OrderError { character, reason: :repeated_in_alphabet }
+    }
+
+    places.set(character, at - alphabet.size)
+  }
+
+  places
+}
+
+fn weights_of(entries: [(Char, Int)]) -> SymbolTable fails OrderError {
+  claim if weight_problem(entries) is some(first) {
+    fails error and error == first
+  } else {
+    succeeds and has_weights(result, entries) and are_weights(result)
+  }
+
+  var weights = SymbolTable.new()
+  for at, (character, given) in entries {
+    invariant weight_problem(entries[..at]) is none
+      and has_weights(weights, entries[..at])
+      and are_weights(weights)
+
+    if weights.get(character) is not none {
+      fail OrderError { character, reason: :repeated_weight }
+    }
+
+    if not 1 <= given <= max_weight { fail OrderError { character, reason: :weight_out_of_range } }
+    weights.set(character, given)
+  }
+
+  weights
+}
+
+// Whether `a` is lighter than `b`, or as heavy and earlier at the first character that differs.
+pub fn Order.is_simpler(self, a: Str, b: Str) -> Bool {
+  claim result == precedes(self, symbols(a), symbols(b))
+
+  is_simpler(self, a.char_list(), b.char_list())
+}
+
+OrderError is Shown {
+  fn text(self) -> Text {
+    problem = match @reason {
+      :repeated_in_alphabet => "is twice in the alphabet"
+      :repeated_weight => "is given a weight twice"
+      :weight_out_of_range => "has a weight that isn't from 1 to {max_weight}"
+    }
+
+    "{json.encode("{@character}")} {problem}"
+  }
+}
+
+// The rest are functions and not methods, so that the package's users don't see them.
+
+pub fn place(order: Order, symbol: Char) -> Int { order.places.get(symbol) else Int(symbol) }
+
+pub fn symbol_weight(order: Order, symbol: Char) -> Int {
+  claim 1 <= result <= max_weight
+
+  order.weights.get(symbol) else 1
+}
+
+pub spec fn weight(order: Order, word: [Char]) -> Int {
+  claim result >= word.size
+
+  word.sum(symbol => symbol_weight(order, symbol))
+}
+
+pub fn weigh(order: Order, word: [Char]) -> Int {
+  claim result == weight(order, word)
+
+  if order.weights.is_empty() { return word.size }
+  var total = 0
+  for at, symbol in word {
+    invariant total == weight(order, word[..at]) and 0 <= total <= at * max_weight
+
+    total += symbol_weight(order, symbol)
+  }
+
+  total
+}
+
+// `a` is lighter than `b`, or is as heavy and earlier.
+pub spec fn precedes(order: Order, a: [Char], b: [Char]) -> Bool {
+  weight(order, a) < weight(order, b)
+    or (weight(order, a) == weight(order, b) and differs_earlier(order, a, b))
+}
+
+// Where the words first differ, `a` has the earlier symbol.
+pub spec fn differs_earlier(order: Order, a: [Char], b: [Char]) -> Bool {
+  any at in 0..min(a.size, b.size) {
+    a[..at] == b[..at] and place(order, a[at]) < place(order, b[at])
+  }
+}
+
+pub fn is_simpler(order: Order, a: [Char], b: [Char]) -> Bool {
+  claim result == precedes(order, a, b)
+
+  (weight_a, weight_b) = (weigh(order, a), weigh(order, b))
+  if weight_a != weight_b { weight_a < weight_b } else { is_earlier(order, a, b) }
+}
+
+pub fn is_earlier(order: Order, a: [Char], b: [Char]) -> Bool {
+  claim result == differs_earlier(order, a, b)
+
+  for at in 0..min(a.size, b.size) {
+    if a[at] != b[at] { return place(order, a[at]) < place(order, b[at]) }
+  }
+
+  false
+}
+
+// No two symbols share a place.
+spec fn are_places(places: SymbolTable) -> Bool {
+  every symbol: Char {
+    if places.get(symbol) is some(at) {
+      at < 0 and every other: Char { other == symbol or places.get(other) != at }
+    }
+  }
+}
+
+spec fn are_weights(weights: SymbolTable) -> Bool {
+  every symbol: Char {
+    if weights.get(symbol) is some(given) { 1 <= given <= max_weight }
+  }
+}
+
+spec fn alphabet_problem(alphabet: [Char]) -> OrderError? {
+  character = try alphabet.last()
+  earlier = alphabet[..alphabet.size - 1]
+  if alphabet_problem(earlier) is some(first) { return first }
+  if earlier.has(character) {
+    return OrderError { character, reason: :repeated_in_alphabet }
+  }
+
+  none
+}
+
+spec fn weight_problem(entries: [(Char, Int)]) -> OrderError? {
+  (character, given) = try entries.last()
+  earlier = entries[..entries.size - 1]
+  if weight_problem(earlier) is some(first) { return first }
+  if earlier.any(entry => entry.0 == character) {
+    return OrderError { character, reason: :repeated_weight }
+  }
+
+  if given < 1 or given > 100 {
+    return OrderError { character, reason: :weight_out_of_range }
+  }
+
+  none
+}
+
+// The table has just these symbols, in turn, from the start of an alphabet of this size.
+spec fn has_places(places: SymbolTable, listed: [Char], size: Int) -> Bool {
+  (every at, symbol in listed { places.get(symbol) is some(number) and number == at - size })
+    and every symbol: Char { listed.has(symbol) or places.get(symbol) is none }
+}
+
+spec fn has_weights(weights: SymbolTable, entries: [(Char, Int)]) -> Bool {
+  (every entry in entries { weights.get(entry.0) == entry.1 }) and every symbol: Char {
+    entries.any(entry => entry.0 == symbol) or weights.get(symbol) is none
+  }
+}
