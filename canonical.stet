@@ -15,13 +15,14 @@ import ./src/equivalence { are_equivalent, say_the_same }
 import ./src/normal_form
 import ./src/normal_form { normal }
 import ./src/ordering
-import ./src/pairs { Pair, count_longer, distinct_rules, fit }
+import ./src/ordering { precedes }
+import ./src/pairs { Pair, count_heavier, distinct_rules, fit }
+import ./src/ranks
 import ./src/rewriting { Step, are_rules, is_reduced, leads_to }
 import ./src/rule_set { RuleSet }
 import ./src/tidiness { are_tidy }
 import ./src/uniqueness
-import ./src/words
-import ./src/words { Word, precedes, symbols, text_of }
+import ./src/words { Word, symbols, text_of }
 
 pub type Budget = completion.Budget
 pub type Limit = completion.Limit
@@ -36,7 +37,9 @@ pub data Rule { from: Text, to: Text }
 
 // Rules that agree wherever they overlap. Only `complete` can make one.
 pub type Normalizer { set: RuleSet, equations: ProofOnly<List<Pair>> }
-  claim is_complete(@set.rules) and are_tidy(@set.rules) and say_the_same(@set.rules, @equations)
+  claim is_complete(Order.empty(), @set.rules)
+    and are_tidy(Order.empty(), @set.rules)
+    and say_the_same(@set.rules, @equations)
 
 // What completion had when the budget ran out. The rules say just what the equations said, but
 // their result still depends on their order, as the overlap shows.
@@ -52,25 +55,30 @@ pub fn complete(equations: [(Str, Str)], budget: Budget = Budget {}) -> Outcome 
   claim match result {
     :finished(normalizer) => normalizer.equations == given
     :unfinished(partial) => say_the_same(rules_as_pairs(partial.rules), given)
-      and are_rules(rules_as_pairs(partial.rules))
-      and are_tidy(rules_as_pairs(partial.rules))
+      and are_rules(Order.empty(), rules_as_pairs(partial.rules))
+      and are_tidy(Order.empty(), rules_as_pairs(partial.rules))
       and partial.overlap.is_unresolved(rules_as_pairs(partial.rules))
   }
 
   // It only gives up at the limit that it names. proved.stet shows that this holds of the very
   // rules that it added. Naming those here would make `stet add` much slower for each user.
-  claim any added: Additions { result.keeps_to(budget, distinct_rules(given), added.rules) }
+  claim any added: Additions {
+    result.keeps_to(budget, distinct_rules(Order.empty(), given), added.rules)
+  }
 
   // The budget is never overspent.
   claim result.pairs().size <= equations.size + budget.added_rules
   claim every limit: Size {
-    if limit >= budget.rule_size and fit(given, limit) { fit(result.pairs(), limit) }
+    if limit >= budget.rule_size and fit(Order.empty(), given, limit) {
+      fit(Order.empty(), result.pairs(), limit)
+    }
   }
 
   // A long equation accounts for one long rule, and doesn't excuse any others.
   claim every limit: Size {
     if limit >= budget.rule_size {
-      count_longer(result.pairs(), limit) <= count_longer(given, limit)
+      count_heavier(Order.empty(), result.pairs(), limit)
+        <= count_heavier(Order.empty(), given, limit)
     }
   }
 
@@ -78,8 +86,8 @@ pub fn complete(equations: [(Str, Str)], budget: Budget = Budget {}) -> Outcome 
   claim never panics
 
   pairs = pairs_of(equations)
-  rules = distinct_rules(pairs)
-  done = completion.run(rules, budget)
+  rules = distinct_rules(Order.empty(), pairs)
+  done = completion.run(Order.empty(), rules, budget)
   proof {
     equivalence.same_if_turned(rules, pairs)
     equivalence.same_in_turn(done.set.rules, rules, pairs)
@@ -98,11 +106,15 @@ pub fn Normalizer.normalize(self, text: Str) -> Text {
   // It's the simplest text that's equivalent to this one.
   claim are_equivalent(@equations, symbols(text), symbols(result))
   claim every other: Word {
-    if are_equivalent(@equations, symbols(text), other) { not precedes(other, symbols(result)) }
+    if are_equivalent(@equations, symbols(text), other) {
+      not precedes(Order.empty(), other, symbols(result))
+    }
   } by {
     @decides(symbols(text), other)
-    normal_form.leads_to_normal(@set.rules, other)
-    if precedes(other, symbols(result)) { words.simpler_has_lower_rank(other, symbols(result)) }
+    normal_form.leads_to_normal(Order.empty(), @set.rules, other)
+    if precedes(Order.empty(), other, symbols(result)) {
+      ranks.simpler_has_lower_rank(Order.empty(), other, symbols(result))
+    }
   }
 
   // Applying the rules in any other order ends there too.
@@ -111,7 +123,7 @@ pub fn Normalizer.normalize(self, text: Str) -> Text {
       ending == symbols(result)
     }
   } by {
-    confluence.any_order_ends_alike(@set.rules, symbols(text), ending)
+    confluence.any_order_ends_alike(Order.empty(), @set.rules, symbols(text), ending)
   }
 
   claim terminates
@@ -121,8 +133,8 @@ pub fn Normalizer.normalize(self, text: Str) -> Text {
 
   // The rules are complete, so the order that `reduce` chose gives the one normal form.
   proof {
-    confluence.any_order_ends_alike(@set.rules, symbols(text), form)
-    normal_form.reduced_is_normal(@set.rules, form)
+    confluence.any_order_ends_alike(Order.empty(), @set.rules, symbols(text), form)
+    normal_form.reduced_is_normal(Order.empty(), @set.rules, form)
     @decides(symbols(text), form)
   }
 
@@ -140,7 +152,9 @@ pub fn Normalizer.are_equivalent(self, a: Str, b: Str) -> Bool {
 // The rules, with the simplest `from` first. Another program can apply them in any order, and
 // gets the normal form if it goes on until none applies.
 pub fn Normalizer.rules(self) -> List<Rule> {
-  claim rules_as_pairs(result) == @set.rules and are_rules(@set.rules) and are_tidy(@set.rules)
+  claim rules_as_pairs(result) == @set.rules
+    and are_rules(Order.empty(), @set.rules)
+    and are_tidy(Order.empty(), @set.rules)
 
   rules_of(@set.rules)
 }
@@ -219,7 +233,7 @@ spec data Additions { rules: List<Pair> }
 internal spec fn Outcome.keeps_to(self, budget: Budget, equations: [Pair], added: [Pair]) -> Bool {
   are_gains(added, equations, @pairs())
     and added.size <= budget.added_rules
-    and fit(added, budget.rule_size)
+    and fit(Order.empty(), added, budget.rule_size)
     and match self {
       :finished(_) => true
       :unfinished(partial) => match partial.limit {
@@ -230,7 +244,9 @@ internal spec fn Outcome.keeps_to(self, budget: Budget, equations: [Pair], added
     }
 }
 
-internal spec fn Normalizer.form_of(self, word: [Char]) -> [Char] { normal(@set.rules, word) }
+internal spec fn Normalizer.form_of(self, word: [Char]) -> [Char] {
+  normal(Order.empty(), @set.rules, word)
+}
 
 // The two rules apply to the text where they share a symbol, rewrite it differently, and lead to
 // different forms that no rule applies to.
@@ -265,7 +281,7 @@ spec fn Overlap.branches(self, rules: [Pair], first: Step, second: Step) -> Bool
 internal proof fn Normalizer.decides(self, a: [Char], b: [Char]) {
   claim (@form_of(a) == @form_of(b)) == are_equivalent(@equations, a, b)
 
-  confluence.normal_decides(@set.rules, a, b)
+  confluence.normal_decides(Order.empty(), @set.rules, a, b)
 
   // What the equations make equal, so do the rules.
   if are_equivalent(@equations, a, b) { equivalence.is_inherited(@equations, @set.rules, a, b) }
@@ -278,5 +294,5 @@ internal proof fn Normalizer.has_same_rules(self, other: Normalizer) {
   require say_the_same(@equations, other.equations)
   claim @set.rules == other.set.rules
 
-  uniqueness.rules_are_unique(@set.rules, other.set.rules)
+  uniqueness.rules_are_unique(Order.empty(), @set.rules, other.set.rules)
 }

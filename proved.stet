@@ -1,6 +1,6 @@
 // Laws about several calls, in terms of texts alone. This file is only here for its proofs, and the
 // package's users can't import it.
-import ./canonical { Budget, Normalizer, pairs_of, rules_as_pairs }
+import ./canonical { Budget, Normalizer, Order, pairs_of, rules_as_pairs }
 import ./src/completion
 import ./src/equivalence
 import ./src/equivalence { both_ways, is_among }
@@ -49,7 +49,11 @@ pub fn listing_is_ignored(a: [(Str, Str)], b: [(Str, Str)], budget: Budget) -> B
   spec second = pairs_of(b)
   prove every pair in first { is_among(pair, second) }
   prove every pair in second { is_among(pair, first) }
-  proof one_listing(distinct_rules(first), distinct_rules(second))
+  proof one_listing(
+    Order.empty(),
+    distinct_rules(Order.empty(), first),
+    distinct_rules(Order.empty(), second),
+  )
   match (canonical.complete(a, budget), canonical.complete(b, budget)) {
     (:finished(one), :finished(other)) => one.rules() == other.rules()
     (:unfinished(one), :unfinished(other)) => one == other
@@ -67,8 +71,8 @@ fn is_listed(equation: (Str, Str), equations: [(Str, Str)]) -> Bool {
 pub fn budget_is_kept(equations: [(Str, Str)], budget: Budget) -> ProofOnly<Bool> {
   claim result
 
-  rules = distinct_rules(pairs_of(equations))
-  done = completion.run(rules, budget)
+  rules = distinct_rules(Order.empty(), pairs_of(equations))
+  done = completion.run(Order.empty(), rules, budget)
   outcome = canonical.complete(equations, budget)
   proof_only(outcome.keeps_to(budget, rules, done.added) and outcome.pairs() == done.set.rules)
 }

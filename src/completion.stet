@@ -2,17 +2,19 @@
 import ./confluence { is_complete }
 import ./equivalence
 import ./equivalence { say_the_same }
+import ./ordering { Order, weight }
 import ./overlaps
 import ./overlaps { Conflict }
-import ./pairs { Pair, count_longer, fit }
+import ./pairs { Pair, count_heavier, fit }
 import ./rewriting
 import ./rewriting { are_rules, covers, is_reduced }
 import ./rule_set { RuleSet }
 import ./search { Search }
 import ./tidiness { are_tidy }
 
-// How many rules completion may add, and how many characters a side of one may have. The equations
-// themselves are free, but an added rule counts even if a later one makes it unnecessary.
+// How many rules completion may add, and how much a side of one may weigh, which without weights is
+// its number of characters. The equations themselves are free, but an added rule counts even if a
+// later one makes it unnecessary.
 pub data Budget { added_rules: Size = 1000, rule_size: Size = 100 }
 
 // The part of a Budget that ran out.
@@ -24,42 +26,46 @@ pub data Stop { conflict: Conflict, limit: Limit }
 // `added` has each rule as it was when it was added, even if it was simplified away afterward.
 pub data Completion { set: RuleSet, added_rules: Size, added: ProofOnly<List<Pair>>, stop: Stop? }
 
-pub fn run(equations: [Pair], budget: Budget) -> Completion {
-  proved require are_rules(equations)
-  claim say_the_same(result.set.rules, equations) and are_tidy(result.set.rules)
+pub fn run(order: Order, equations: [Pair], budget: Budget) -> Completion {
+  proved require are_rules(order, equations)
+  claim result.set.order == order
+  claim say_the_same(result.set.rules, equations) and are_tidy(order, result.set.rules)
   claim match result.stop {
-    none => is_complete(result.set.rules)
+    none => is_complete(order, result.set.rules)
     some(stop) => stop.conflict.is_real(result.set.rules) and match stop.limit {
       :added_rules => result.added_rules == budget.added_rules
       :rule_size => result.added_rules < budget.added_rules
-        and max(stop.conflict.first_form.size, stop.conflict.second_form.size) > budget.rule_size
+        and max(weight(order, stop.conflict.first_form), weight(order, stop.conflict.second_form))
+          > budget.rule_size
     }
   }
 
-  claim result.added.size == result.added_rules and fit(result.added, budget.rule_size)
+  claim result.added.size == result.added_rules and fit(order, result.added, budget.rule_size)
   claim are_gains(result.added, equations, result.set.rules)
   claim result.added_rules <= budget.added_rules
     and result.set.rules.size <= equations.size + result.added_rules
   claim every limit: Size {
     if limit >= budget.rule_size {
-      count_longer(result.set.rules, limit) <= count_longer(equations, limit)
+      count_heavier(order, result.set.rules, limit) <= count_heavier(order, equations, limit)
     }
   }
 
   claim terminates
 
-  var set = RuleSet.simplified(equations), search = Search.new(), added_rules: Size = 0
+  var set = RuleSet.simplified(order, equations), search = Search.new(), added_rules: Size = 0
   spec var added: [Pair] = []
   loop {
     // Each round changes the rules, but never what they make equal.
-    invariant say_the_same(set.rules, equations) and are_tidy(set.rules)
+    invariant set.order == order
+      and say_the_same(set.rules, equations)
+      and are_tidy(order, set.rules)
 
     decreases budget.added_rules - added_rules
 
     conflicts = search.next(set)
     next = conflicts.first()
       else return Completion { set, added_rules, added: proof_only(added), stop: none }
-    if budget.refusal(added_rules, next) is some(limit) {
+    if budget.refusal(order, added_rules, next) is some(limit) {
       return Completion {
         set,
         added_rules,
@@ -71,12 +77,12 @@ pub fn run(equations: [Pair], budget: Budget) -> Completion {
     spec searched = set.rules
     spec added_before = added_rules
     for at, conflict in conflicts {
-      invariant say_the_same(set.rules, equations)
+      invariant set.order == order and say_the_same(set.rules, equations)
       invariant are_gains(added, equations, set.rules)
       invariant added_rules <= budget.added_rules and set.rules.size <= equations.size + added_rules
       invariant every limit: Size {
         if limit >= budget.rule_size {
-          count_longer(set.rules, limit) <= count_longer(equations, limit)
+          count_heavier(order, set.rules, limit) <= count_heavier(order, equations, limit)
         }
       }
 
@@ -87,9 +93,9 @@ pub fn run(equations: [Pair], budget: Budget) -> Completion {
       }
 
       // This isn't the end yet, since the rules that were just added may settle all that's left.
-      if budget.refusal(added_rules, conflict) is not none { break }
+      if budget.refusal(order, added_rules, conflict) is not none { break }
       spec earlier = set.rules
-      if set.equate(conflict.equation()) { added_rules += 1 }
+      if set.equate(order, conflict.equation()) { added_rules += 1 }
       proof {
         overlaps.forms_are_equivalent(searched, conflict)
         equivalence.is_inherited(searched, equations, conflict.first_form, conflict.second_form)
@@ -104,7 +110,7 @@ pub fn run(equations: [Pair], budget: Budget) -> Completion {
     }
 
     spec grown = set.rules
-    set = RuleSet.simplified(set.rules)
+    set = RuleSet.simplified(order, set.rules)
 
     // Simplifying may drop an added rule, but the others can still rewrite its left side.
     proof rewriting.covers_in_turn(set.rules, grown, equations + added)
@@ -112,9 +118,9 @@ pub fn run(equations: [Pair], budget: Budget) -> Completion {
 }
 
 // Says which limit, if any, rules out adding a rule for this conflict.
-fn Budget.refusal(self, spent: Size, conflict: Conflict) -> Limit? {
+fn Budget.refusal(self, order: Order, spent: Size, conflict: Conflict) -> Limit? {
   if spent >= @added_rules { return :added_rules }
-  if max(conflict.first_form.size, conflict.second_form.size) > @rule_size { return :rule_size }
+  if conflict.rule_size(order) > @rule_size { return :rule_size }
   none
 }
 

@@ -1,15 +1,15 @@
-import ./samples { pairs_from }
+import ./samples { pairs_from, plain, weighted }
 import ./search { batch_size }
 
 test "a conflict gets a rule that reconciles it" {
-  done = run(pairs_from([("ab", "x"), ("bc", "y")]), Budget {})
+  done = run(plain, pairs_from([("ab", "x"), ("bc", "y")]), Budget {})
   expect done.stop is none and done.added_rules == 1
   expect done.set.rules == pairs_from([("ab", "x"), ("bc", "y"), ("xc", "ay")])
 }
 
 // This is the worked example in Wikipedia's article on the algorithm.
 test "rules that become unnecessary are dropped" {
-  done = run(pairs_from([("xxx", ""), ("yyy", ""), ("xyxyxy", "")]), Budget {})
+  done = run(plain, pairs_from([("xxx", ""), ("yyy", ""), ("xyxyxy", "")]), Budget {})
   expect done.stop is none
   expect done.set.rules
     == pairs_from([("xxx", ""), ("yyy", ""), ("yxyx", "xxyy"), ("yyxx", "xyxy")])
@@ -17,24 +17,30 @@ test "rules that become unnecessary are dropped" {
 
 test "a budget that's just enough finishes, and one less doesn't" {
   equations = pairs_from([("ab", "x"), ("bc", "y")])
-  expect run(equations, Budget { added_rules: 1, rule_size: 2 }).stop is none
-  expect run(equations, Budget { added_rules: 0, rule_size: 2 }).stop?.limit == :added_rules
-  expect run(equations, Budget { added_rules: 0, rule_size: 0 }).stop?.limit == :added_rules
-  expect run(equations, Budget { added_rules: 1, rule_size: 1 }).stop?.limit == :rule_size
+  expect run(plain, equations, Budget { added_rules: 1, rule_size: 2 }).stop is none
+  expect run(plain, equations, Budget { added_rules: 0, rule_size: 2 }).stop?.limit == :added_rules
+  expect run(plain, equations, Budget { added_rules: 0, rule_size: 0 }).stop?.limit == :added_rules
+  expect run(plain, equations, Budget { added_rules: 1, rule_size: 1 }).stop?.limit == :rule_size
+}
+
+test "the limit on size counts weight" {
+  equations = pairs_from([("ab", "x"), ("bd", "y")])
+  expect run(weighted(), equations, Budget { rule_size: 4 }).stop?.limit == :rule_size
+  expect run(weighted(), equations, Budget { rule_size: 5 }).stop is none
 }
 
 test "equations with no conflict need no budget" {
   equations = pairs_from([("colour", "color"), ("  ", " "), ("   ", " ")])
-  expect run(equations, Budget { added_rules: 0, rule_size: 0 }).stop is none
+  expect run(plain, equations, Budget { added_rules: 0, rule_size: 0 }).stop is none
 }
 
 // No finite set of rules completes the braid relation.
 test "an endless completion stops at whichever limit it meets first" {
   braid = pairs_from([("bab", "aba")])
-  by_count = run(braid, Budget { added_rules: 5 })
+  by_count = run(plain, braid, Budget { added_rules: 5 })
   expect by_count.stop?.limit == :added_rules and by_count.set.rules.size == 6
 
-  by_size = run(braid, Budget { rule_size: 12 })
+  by_size = run(plain, braid, Budget { rule_size: 12 })
   expect by_size.stop?.limit == :rule_size
   expect by_size.set.rules.map(rule => rule.left.size).max() == 12
 }
@@ -62,7 +68,7 @@ fn bridge(i: Int, j: Int) -> Pair {
 test "conflicts that don't fit in one batch each get their rule" {
   equations = crossed(width)
   bridges = List.filled_by(width * width, at => bridge(at / width, at % width))
-  done = run(equations, Budget { added_rules: bridges.size })
+  done = run(plain, equations, Budget { added_rules: bridges.size })
   expect done.stop is none and done.added_rules == bridges.size
   expect done.set.rules.sorted_by(rule => rule.left)
     == (equations + bridges).sorted_by(rule => rule.left)
@@ -70,12 +76,12 @@ test "conflicts that don't fit in one batch each get their rule" {
 
 test "a budget that ends with a batch, or before the last conflict, isn't success" {
   added_rules = each(batch_size, width * width - 1)
-  done = run(crossed(width), Budget { added_rules })
+  done = run(plain, crossed(width), Budget { added_rules })
   expect done.stop?.limit == :added_rules and done.set.rules.size == 2 * width + added_rules
 }
 
 // With one right side for each half, a rule for each row and column settles the whole square.
 test "conflicts that earlier rules have settled cost nothing, in any batch" {
-  done = run(crossed(1), Budget { added_rules: 2 * width - 1 })
+  done = run(plain, crossed(1), Budget { added_rules: 2 * width - 1 })
   expect done.stop is none and done.set.rules.size == 4 * width - 1
 }

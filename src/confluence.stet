@@ -5,11 +5,13 @@ import ./equivalence
 import ./equivalence { are_equivalent, both_ways, flipped }
 import ./normal_form
 import ./normal_form { agree_below, first_step, normal, step_at }
+import ./ordering { Order }
 import ./pairs { Pair }
+import ./ranks
+import ./ranks { rank }
 import ./rewriting
 import ./rewriting { Route, Step, are_rules, is_reduced, is_route, leads_to, occurs_at }
-import ./words
-import ./words { are_aligned, rank }
+import ./words { are_aligned }
 
 // The first rule's left side can end `end` symbols into the second's.
 pub spec fn overlap_at(first: Pair, second: Pair, end: Int) -> Bool {
@@ -45,8 +47,8 @@ pub spec fn has_rule_inside(rules: [Pair], word: [Char]) -> Bool {
   }
 }
 
-pub spec fn is_complete(rules: [Pair]) -> Bool {
-  are_rules(rules) and every first in rules {
+pub spec fn is_complete(order: Order, rules: [Pair]) -> Bool {
+  are_rules(order, rules) and every first in rules {
     every second in rules {
       every end in 1..second.left.size + 1 {
         if overlap_at(first, second, end) { is_settled(rules, first, second, end) }
@@ -56,124 +58,143 @@ pub spec fn is_complete(rules: [Pair]) -> Bool {
 }
 
 // However a word is rewritten, once no rule applies it has become its normal form.
-pub proof fn any_order_ends_alike(rules: [Pair], word: [Char], form: [Char]) {
-  require is_complete(rules), leads_to(rules, word, form), is_reduced(rules, form)
-  claim form == normal(rules, word)
+pub proof fn any_order_ends_alike(order: Order, rules: [Pair], word: [Char], form: [Char]) {
+  require is_complete(order, rules), leads_to(rules, word, form), is_reduced(rules, form)
+  claim form == normal(order, rules, word)
 
-  steps_agree(rules, rank(word) + 1)
-  normal_form.kept_below(rules, rank(word) + 1, word, form)
+  steps_agree(order, rules, rank(order, word) + 1)
+  normal_form.kept_below(order, rules, rank(order, word) + 1, word, form)
 }
 
-pub proof fn normal_decides(rules: [Pair], a: [Char], b: [Char]) {
-  require is_complete(rules)
-  claim (normal(rules, a) == normal(rules, b)) == are_equivalent(rules, a, b)
+pub proof fn normal_decides(order: Order, rules: [Pair], a: [Char], b: [Char]) {
+  require is_complete(order, rules)
+  claim (normal(order, rules, a) == normal(order, rules, b)) == are_equivalent(rules, a, b)
 
   if are_equivalent(rules, a, b) {
     prove every route: Route {
-      if is_route(both_ways(rules), route.steps, a, b) { normal(rules, a) == normal(rules, b) }
+      if is_route(both_ways(rules), route.steps, a, b) {
+        normal(order, rules, a) == normal(order, rules, b)
+      }
     } by {
-      kept_both_ways(rules, route.steps, a, b)
+      kept_both_ways(order, rules, route.steps, a, b)
     }
   }
 
   // Each word is equivalent to its normal form, so words that share one are equivalent.
-  if normal(rules, a) == normal(rules, b) {
-    normal_form.leads_to_normal(rules, a)
-    normal_form.leads_to_normal(rules, b)
-    equivalence.rewriting_is_sound(rules, a, normal(rules, a))
-    equivalence.rewriting_is_sound(rules, b, normal(rules, b))
-    equivalence.is_transitive(rules, a, normal(rules, a), b)
+  if normal(order, rules, a) == normal(order, rules, b) {
+    normal_form.leads_to_normal(order, rules, a)
+    normal_form.leads_to_normal(order, rules, b)
+    equivalence.rewriting_is_sound(rules, a, normal(order, rules, a))
+    equivalence.rewriting_is_sound(rules, b, normal(order, rules, b))
+    equivalence.is_transitive(rules, a, normal(order, rules, a), b)
   }
 }
 
-proof fn kept_both_ways(rules: [Pair], steps: [Step], a: [Char], b: [Char]) {
-  require is_complete(rules), is_route(both_ways(rules), steps, a, b)
+proof fn kept_both_ways(order: Order, rules: [Pair], steps: [Step], a: [Char], b: [Char]) {
+  require is_complete(order, rules), is_route(both_ways(rules), steps, a, b)
   decreases steps.size
-  claim normal(rules, a) == normal(rules, b)
+  claim normal(order, rules, a) == normal(order, rules, b)
 
   if steps.first() is some(step) {
     forward = if rules.has(step.pair) { step } else { Step { ..step, pair: flipped(step.pair) } }
-    steps_agree(rules, rank(forward.source()) + 1)
-    prove normal(rules, forward.source()) == normal(rules, forward.target())
-    kept_both_ways(rules, steps[1..], step.target(), b)
+    steps_agree(order, rules, rank(order, forward.source()) + 1)
+    prove normal(order, rules, forward.source()) == normal(order, rules, forward.target())
+    kept_both_ways(order, rules, steps[1..], step.target(), b)
   }
 }
 
-proof fn steps_agree(rules: [Pair], bound: Int) {
-  require is_complete(rules), bound >= 0
+proof fn steps_agree(order: Order, rules: [Pair], bound: Int) {
+  require is_complete(order, rules), bound >= 0
   decreases bound
-  claim agree_below(rules, bound)
+  claim agree_below(order, rules, bound)
 
   if bound > 0 {
-    steps_agree(rules, bound - 1)
+    steps_agree(order, rules, bound - 1)
     prove every step: Step {
-      if rules.has(step.pair) and rank(step.source()) == bound - 1 {
-        normal(rules, step.target()) == normal(rules, step.source())
+      if rules.has(step.pair) and rank(order, step.source()) == bound - 1 {
+        normal(order, rules, step.target()) == normal(order, rules, step.source())
       }
     } by {
-      step_agrees(rules, step)
+      step_agrees(order, rules, step)
     }
   }
 }
 
 // The step is compared with the one that `normal` takes.
-proof fn step_agrees(rules: [Pair], step: Step) {
-  require is_complete(rules), agree_below(rules, rank(step.source())), rules.has(step.pair)
-  claim normal(rules, step.target()) == normal(rules, step.source())
+proof fn step_agrees(order: Order, rules: [Pair], step: Step) {
+  require is_complete(order, rules),
+    agree_below(order, rules, rank(order, step.source())),
+    rules.has(step.pair)
+  claim normal(order, rules, step.target()) == normal(order, rules, step.source())
 
   word = step.source()
   prove occurs_at(step.pair.left, word, step.before.size)
   if first_step(rules, word) is some(other) {
     if step.after.size >= other.after.size {
-      fork_closes(rules, word, step, other)
+      fork_closes(order, rules, word, step, other)
     } else {
-      fork_closes(rules, word, other, step)
+      fork_closes(order, rules, word, other, step)
     }
   }
 }
 
 // Two steps from one word, where all simpler words are already known to be in order.
-spec fn is_fork(rules: [Pair], word: [Char], a: Step, b: Step) -> Bool {
-  agree_below(rules, rank(word))
+spec fn is_fork(order: Order, rules: [Pair], word: [Char], a: Step, b: Step) -> Bool {
+  agree_below(order, rules, rank(order, word))
     and rules.has(a.pair)
     and rules.has(b.pair)
     and a.source() == word
     and b.source() == word
 }
 
-proof fn fork_closes(rules: [Pair], word: [Char], a: Step, b: Step) {
-  require is_complete(rules), is_fork(rules, word, a, b), a.after.size >= b.after.size
-  claim normal(rules, a.target()) == normal(rules, b.target())
+proof fn fork_closes(order: Order, rules: [Pair], word: [Char], a: Step, b: Step) {
+  require is_complete(order, rules), is_fork(order, rules, word, a, b), a.after.size >= b.after.size
+  claim normal(order, rules, a.target()) == normal(order, rules, b.target())
 
   if b.after.size > 0 {
-    closes_within(rules, word, a, b, 0, 1)
+    closes_within(order, rules, word, a, b, 0, 1)
   } else if a.before.size > 0 and b.before.size > 0 {
-    closes_within(rules, word, a, b, 1, 0)
+    closes_within(order, rules, word, a, b, 1, 0)
   } else if a.before.size + a.pair.left.size <= b.before.size {
-    closes_apart(rules, word, a, b)
+    closes_apart(order, rules, word, a, b)
   } else {
-    closes_on_overlap(rules, word, a, b)
+    closes_on_overlap(order, rules, word, a, b)
   }
 }
 
 // Neither step touches the first `front` symbols or the last `back`, so they fork in a shorter
 // word.
-proof fn closes_within(rules: [Pair], word: [Char], a: Step, b: Step, front: Int, back: Int) {
-  require is_fork(rules, word, a, b), front >= 0, back >= 0, front + back > 0
+proof fn closes_within(
+  order: Order,
+  rules: [Pair],
+  word: [Char],
+  a: Step,
+  b: Step,
+  front: Int,
+  back: Int,
+) {
+  require is_fork(order, rules, word, a, b), front >= 0, back >= 0, front + back > 0
   require front <= min(a.before.size, b.before.size), back <= min(a.after.size, b.after.size)
-  claim normal(rules, a.target()) == normal(rules, b.target())
+  claim normal(order, rules, a.target()) == normal(order, rules, b.target())
 
-  normal_within(rules, word, a, front, back)
-  normal_within(rules, word, b, front, back)
+  normal_within(order, rules, word, a, front, back)
+  normal_within(order, rules, word, b, front, back)
 }
 
-proof fn normal_within(rules: [Pair], word: [Char], step: Step, front: Int, back: Int) {
-  require agree_below(rules, rank(word)), rules.has(step.pair), step.source() == word
+proof fn normal_within(
+  order: Order,
+  rules: [Pair],
+  word: [Char],
+  step: Step,
+  front: Int,
+  back: Int,
+) {
+  require agree_below(order, rules, rank(order, word)), rules.has(step.pair), step.source() == word
   require 0 <= front <= step.before.size, 0 <= back <= step.after.size, front + back > 0
 
   spec end = word.size - back
-  claim normal(rules, step.target())
-    == normal(rules, word[..front] + normal(rules, word[front..end]) + word[end..])
+  claim normal(order, rules, step.target())
+    == normal(order, rules, word[..front] + normal(order, rules, word[front..end]) + word[end..])
 
   inner = Step {
     before: step.before[front..],
@@ -181,33 +202,39 @@ proof fn normal_within(rules: [Pair], word: [Char], step: Step, front: Int, back
     after: step.after[..step.after.size - back],
   }
 
-  form = normal(rules, inner.target())
-  words.simpler_has_lower_rank(inner.source(), word)
-  normal_form.leads_to_normal(rules, inner.target())
+  form = normal(order, rules, inner.target())
+  ranks.simpler_has_lower_rank(order, inner.source(), word)
+  normal_form.leads_to_normal(order, rules, inner.target())
   rewriting.leads_in_context(rules, word[..front], inner.target(), form, word[end..])
-  rewriting.step_is_simpler(rules, step)
-  normal_form.kept_below(rules, rank(word), step.target(), word[..front] + form + word[end..])
+  rewriting.step_is_simpler(order, rules, step)
+  normal_form.kept_below(
+    order,
+    rules,
+    rank(order, word),
+    step.target(),
+    word[..front] + form + word[end..],
+  )
 }
 
 // Steps that share no symbol can be taken one after the other, in either order.
-proof fn closes_apart(rules: [Pair], word: [Char], a: Step, b: Step) {
-  require is_fork(rules, word, a, b), a.before.size + a.pair.left.size <= b.before.size
-  claim normal(rules, a.target()) == normal(rules, b.target())
+proof fn closes_apart(order: Order, rules: [Pair], word: [Char], a: Step, b: Step) {
+  require is_fork(order, rules, word, a, b), a.before.size + a.pair.left.size <= b.before.size
+  claim normal(order, rules, a.target()) == normal(order, rules, b.target())
 
   middle = word[a.before.size + a.pair.left.size..b.before.size]
   b_next = Step { before: a.before + a.pair.right + middle, pair: b.pair, after: b.after }
   a_next = Step { before: a.before, pair: a.pair, after: middle + b.pair.right + b.after }
   prove b_next.source() == a.target() and a_next.source() == b.target()
-  rewriting.step_is_simpler(rules, a)
-  rewriting.step_is_simpler(rules, b)
+  rewriting.step_is_simpler(order, rules, a)
+  rewriting.step_is_simpler(order, rules, b)
 }
 
 // The two left sides share a symbol, and together make up the whole word.
-proof fn closes_on_overlap(rules: [Pair], word: [Char], a: Step, b: Step) {
-  require is_complete(rules), is_fork(rules, word, a, b)
+proof fn closes_on_overlap(order: Order, rules: [Pair], word: [Char], a: Step, b: Step) {
+  require is_complete(order, rules), is_fork(order, rules, word, a, b)
   require b.after.is_empty(), a.before.is_empty() or b.before.is_empty()
   require a.before.size + a.pair.left.size > b.before.size
-  claim normal(rules, a.target()) == normal(rules, b.target())
+  claim normal(order, rules, a.target()) == normal(order, rules, b.target())
 
   first = a.pair
   second = b.pair
@@ -217,25 +244,27 @@ proof fn closes_on_overlap(rules: [Pair], word: [Char], a: Step, b: Step) {
 
   // Either both results lead to one word, or a third step forks with each in a shorter word.
   if can_meet(rules, a.target(), b.target()) {
-    rewriting.step_is_simpler(rules, a)
-    rewriting.step_is_simpler(rules, b)
+    rewriting.step_is_simpler(order, rules, a)
+    rewriting.step_is_simpler(order, rules, b)
     prove every meeting: Meeting {
       if leads_to(rules, a.target(), meeting.form) and leads_to(rules, b.target(), meeting.form) {
-        normal(rules, a.target()) == normal(rules, b.target())
+        normal(order, rules, a.target()) == normal(order, rules, b.target())
       }
     } by {
-      normal_form.kept_below(rules, rank(word), a.target(), meeting.form)
-      normal_form.kept_below(rules, rank(word), b.target(), meeting.form)
+      normal_form.kept_below(order, rules, rank(order, word), a.target(), meeting.form)
+      normal_form.kept_below(order, rules, rank(order, word), b.target(), meeting.form)
     }
   } else {
     prove has_rule_inside(rules, word)
     prove every rule in rules {
       every at in 1..word.size - rule.left.size {
-        if occurs_at(rule.left, word, at) { normal(rules, a.target()) == normal(rules, b.target()) }
+        if occurs_at(rule.left, word, at) {
+          normal(order, rules, a.target()) == normal(order, rules, b.target())
+        }
       }
     } by {
-      closes_within(rules, word, a, step_at(word, rule, at), 0, 1)
-      closes_within(rules, word, b, step_at(word, rule, at), 1, 0)
+      closes_within(order, rules, word, a, step_at(word, rule, at), 0, 1)
+      closes_within(order, rules, word, b, step_at(word, rule, at), 1, 0)
     }
   }
 }

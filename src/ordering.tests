@@ -1,3 +1,17 @@
+fn comes_first(a: Str, b: Str) -> Bool { Order.empty().is_simpler(a, b) }
+
+test "with no weights, a shorter word comes first, whatever its letters" {
+  expect comes_first("z", "aa") and not comes_first("aa", "z")
+  expect comes_first("", "a")
+}
+
+test "the first difference decides between words of one length" {
+  expect comes_first("abz", "aca") and not comes_first("aca", "abz")
+  expect comes_first("Z", "a")
+}
+
+test "length counts characters and not bytes" { expect comes_first("€", "ab") }
+
 test "the alphabet comes as it's listed, ahead of the others in their numerical order" {
   order = Order.new("zb")
   expect order.is_simpler("z", "b") and order.is_simpler("b", "\u{0}")

@@ -2,6 +2,7 @@
 import ./confluence { is_complete, is_settled, overlap_at }
 import ./equivalence
 import ./equivalence { are_equivalent }
+import ./ordering { Order, weigh, weight }
 import ./pairs { Pair }
 import ./rewriting
 import ./rewriting { Step, are_rules, is_reduced, leads_to, occurs_at }
@@ -16,6 +17,13 @@ pub data Overlap { first: Size, second: Size, end: Size }
 pub data Conflict { overlap: Overlap, first_form: Word, second_form: Word }
 
 pub fn Conflict.equation(self) -> Pair { Pair { left: @first_form, right: @second_form } }
+
+// The weight of the heavier side of the rule that would settle the conflict.
+pub fn Conflict.rule_size(self, order: Order) -> Int {
+  claim result == max(weight(order, @first_form), weight(order, @second_form))
+
+  max(weigh(order, @first_form), weigh(order, @second_form))
+}
 
 // Returns the overlaps in which this rule is the second, including those with itself. It leaves out
 // those where both rules leave the shared symbols in place, since neither then gets in the other's
@@ -169,13 +177,13 @@ proof fn harmless_is_settled(rules: [Pair], overlap: Overlap) {
   rewriting.step_leads(rules, then_first)
 }
 
-pub proof fn settled_is_complete(rules: [Pair]) {
-  require are_rules(rules), rules.size <= 1 << 48
+pub proof fn settled_is_complete(order: Order, rules: [Pair]) {
+  require are_rules(order, rules), rules.size <= 1 << 48
   require every overlap: Overlap {
     if overlap.is_real(rules) { overlap.is_settled(rules) }
   }
 
-  claim is_complete(rules)
+  claim is_complete(order, rules)
 
   prove every first in 0..rules.size {
     every second in 0..rules.size {

@@ -1,9 +1,9 @@
-import ./samples { Sample, pairs_from, spelled }
+import ./samples { Sample, pairs_from, plain, spelled }
 
 // Describes each conflict as its word and its two forms. The rules aren't simplified.
 fn conflicts(equations: [(Str, Str)]) -> List<Text> {
-  var set = RuleSet.new(), found = List<Text>()
-  for pair in pairs_from(equations) { _ = set.equate(pair) }
+  var set = RuleSet.new(plain), found = List<Text>()
+  for pair in pairs_from(equations) { _ = set.equate(plain, pair) }
   for second in 0..set.rules.size {
     for overlap in overlaps_into(set, second) {
       expect overlap.size(set) == overlap.word(set).size
@@ -55,7 +55,7 @@ test "a rule for a whole word is only tried against itself" (
 ) {
   marks = boundary.map(mark => if mark == :space { " " } else { "/" }).join("")
   equations = words.map(((a, b)) => (marks + spelled(a) + marks, marks + spelled(b) + marks))
-  set = RuleSet.simplified(pairs_from(equations.map(((a, b)) => (a[..], b[..]))))
+  set = RuleSet.simplified(plain, pairs_from(equations.map(((a, b)) => (a[..], b[..]))))
   for at, rule in set.rules {
     expect overlaps_into(set, at) == [Overlap { first: at, second: at, end: rule.left.size }]
   }

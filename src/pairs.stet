@@ -1,112 +1,149 @@
 // Equations between words, and the rules that they become once they have a direction.
 import ./equivalence { is_among }
+import ./ordering { Order, is_earlier, is_simpler, precedes, weigh, weight }
+import ./ranks
+import ./ranks { rank }
 import ./rewriting { are_rules }
-import ./words
-import ./words { Word, is_simpler, precedes, rank }
+import ./words { Word }
 
 pub data Pair { left: Word, right: Word }
 
 // Points an equation toward its simpler side, so that it can be used to rewrite `left` to `right`.
 // Returns none if the sides are the same, since that needs no rule.
-pub fn oriented(take a: Word, take b: Word) -> Pair? {
+pub fn oriented(order: Order, take a: Word, take b: Word) -> Pair? {
   claim (result is none) == (a == b)
   claim if result is some(rule) {
-    precedes(rule.right, rule.left)
+    precedes(order, rule.right, rule.left)
       and ((rule.left == a and rule.right == b) or (rule.left == b and rule.right == a))
   }
 
-  if is_simpler(b, a) { return Pair { left: a, right: b } }
-  if is_simpler(a, b) { return Pair { left: b, right: a } }
-  none
+  proof {
+    ranks.rank_decides(order, a, b)
+    ranks.rank_decides(order, b, a)
+  }
+
+  if a == b { return none }
+  if is_simpler(order, b, a) { Pair { left: a, right: b } } else { Pair { left: b, right: a } }
 }
 
 // Points each equation toward its simpler side, and leaves out those that need no rule.
-pub fn as_rules(equations: [Pair]) -> List<Pair> {
-  claim are_rules(result) and result.size <= equations.size
+pub fn as_rules(order: Order, equations: [Pair]) -> List<Pair> {
+  claim are_rules(order, result) and result.size <= equations.size
   claim every rule in result { is_among(rule, equations) }
   claim every equation in equations { is_among(equation, result) }
   claim every limit: Size {
-    count_longer(result, limit) <= count_longer(equations, limit)
+    count_heavier(order, result, limit) <= count_heavier(order, equations, limit)
   }
 
   var rules = List<Pair>()
   for at, equation in equations {
     invariant every limit: Size {
-      count_longer(rules, limit) <= count_longer(equations[..at], limit)
+      count_heavier(order, rules, limit) <= count_heavier(order, equations[..at], limit)
     }
 
-    if oriented(equation.left, equation.right) is some(rule) { rules.push(rule) }
+    if oriented(order, equation.left, equation.right) is some(rule) { rules.push(rule) }
   }
 
   rules
 }
 
-pub fn comes_before(a: Pair, b: Pair) -> Bool {
-  claim result == ranks_before(a, b)
+// Puts the simplest left side first. Each is weighed just once, since a sort may compare one long
+// side with all the others.
+pub fn sorted_rules(order: Order, take rules: List<Pair>) -> List<Pair> {
+  claim is_permutation(result, rules) and result.sorted((x, y) => ranks_before(order, x, y))
 
-  proof {
-    words.rank_decides(a.left, b.left)
-    words.rank_decides(a.right, b.right)
+  var weighed = List<Weighed>()
+  for rule in take rules {
+    weighed.push(Weighed { left_weight: weigh(order, rule.left), rule })
   }
 
-  if a.left == b.left { is_simpler(a.right, b.right) } else { is_simpler(a.left, b.left) }
+  weighed.sort_with((a, b) => comes_before(order, a, b))
+
+  var sorted = List<Pair>()
+  for each in take weighed { sorted.push(take each.rule) }
+  sorted
+}
+
+type Weighed { left_weight: Int, rule: Pair }
+
+fn comes_before(order: Order, a: Weighed, b: Weighed) -> Bool {
+  claim if a.left_weight == weight(order, a.rule.left)
+      and b.left_weight == weight(order, b.rule.left) {
+    result == ranks_before(order, a.rule, b.rule)
+  }
+
+  proof {
+    ranks.rank_decides(order, a.rule.left, b.rule.left)
+    ranks.rank_decides(order, a.rule.right, b.rule.right)
+  }
+
+  if a.left_weight != b.left_weight { return a.left_weight < b.left_weight }
+  if a.rule.left == b.rule.left { return is_simpler(order, a.rule.right, b.rule.right) }
+  is_earlier(order, a.rule.left, b.rule.left)
 }
 
 // Returns one rule for each different equation, in order, so that nothing is left of how they were
 // listed.
-pub fn distinct_rules(equations: [Pair]) -> List<Pair> {
-  claim are_rules(result) and result.strictly_sorted(ranks_before)
+pub fn distinct_rules(order: Order, equations: [Pair]) -> List<Pair> {
+  claim are_rules(order, result) and result.strictly_sorted((x, y) => ranks_before(order, x, y))
   claim every rule in result { is_among(rule, equations) }
   claim every equation in equations { is_among(equation, result) }
   claim result.size <= equations.size
   claim every limit: Size {
-    count_longer(result, limit) <= count_longer(equations, limit)
+    count_heavier(order, result, limit) <= count_heavier(order, equations, limit)
   }
 
-  var rules = as_rules(equations)
-  rules.sort_with(comes_before)
+  var rules = as_rules(order, equations)
+  rules = sorted_rules(order, rules)
   prove every limit: Size {
-    count_longer(rules.deduped(), limit) <= count_longer(rules, limit)
+    count_heavier(order, rules.deduped(), limit) <= count_heavier(order, rules, limit)
   } by {
-    dedup_adds_none(rules, limit)
+    dedup_adds_none(order, rules, limit)
   }
 
   rules.dedup()
-  prove every at in 1..rules.size { ranks_before(rules[at - 1], rules[at]) } by {
-    words.rank_decides(rules[at - 1].left, rules[at].left)
-    words.rank_decides(rules[at - 1].right, rules[at].right)
+  prove every at in 1..rules.size { ranks_before(order, rules[at - 1], rules[at]) } by {
+    ranks.rank_decides(order, rules[at - 1].left, rules[at].left)
+    ranks.rank_decides(order, rules[at - 1].right, rules[at].right)
   }
 
   rules
 }
 
-// No side has more symbols than this.
-pub spec fn fit(pairs: [Pair], limit: Int) -> Bool {
-  every pair in pairs { pair.left.size <= limit and pair.right.size <= limit }
+// No side weighs more than this.
+pub spec fn fit(order: Order, pairs: [Pair], limit: Int) -> Bool {
+  every pair in pairs {
+    weight(order, pair.left) <= limit and weight(order, pair.right) <= limit
+  }
 }
 
-// How many of the pairs have a side with more symbols than this.
-pub spec fn count_longer(pairs: [Pair], limit: Int) -> Int {
-  pairs.count(pair => pair.left.size > limit or pair.right.size > limit)
+// How many of the pairs have a side that weighs more than this.
+pub spec fn count_heavier(order: Order, pairs: [Pair], limit: Int) -> Int {
+  pairs.count(pair => weight(order, pair.left) > limit or weight(order, pair.right) > limit)
 }
 
-pub spec fn ranks_before(a: Pair, b: Pair) -> Bool {
-  rank(a.left) < rank(b.left) or (rank(a.left) == rank(b.left) and rank(a.right) < rank(b.right))
+pub spec fn ranks_before(order: Order, a: Pair, b: Pair) -> Bool {
+  rank(order, a.left) < rank(order, b.left)
+    or (rank(order, a.left) == rank(order, b.left) and rank(order, a.right) < rank(order, b.right))
 }
 
 // The same equations can only be listed in one way as sorted, distinct rules.
-pub proof fn one_listing(a: [Pair], b: [Pair]) {
-  require are_rules(a), a.strictly_sorted(ranks_before), every rule in a { is_among(rule, b) }
-  require are_rules(b), b.strictly_sorted(ranks_before), every rule in b { is_among(rule, a) }
+pub proof fn one_listing(order: Order, a: [Pair], b: [Pair]) {
+  require are_rules(order, a),
+    a.strictly_sorted((x, y) => ranks_before(order, x, y)),
+    every rule in a { is_among(rule, b) }
+  require are_rules(order, b),
+    b.strictly_sorted((x, y) => ranks_before(order, x, y)),
+    every rule in b { is_among(rule, a) }
   claim a == b
 
   // No rule is another turned around, so the two lists have the same members.
-  same_members_sorted(a, b, ranks_before)
+  same_members_sorted(a, b, (x, y) => ranks_before(order, x, y))
 }
 
-proof fn dedup_adds_none(pairs: [Pair], limit: Int) {
+proof fn dedup_adds_none(order: Order, pairs: [Pair], limit: Int) {
   decreases pairs.size
-  claim count_longer(pairs.deduped(), limit) <= count_longer(pairs, limit)
+  claim count_heavier(order, pairs.deduped(), limit) <= count_heavier(order, pairs, limit)
 
-  if pairs.size > 0 { dedup_adds_none(pairs[..pairs.size - 1], limit) }
+  if pairs.size > 0 { dedup_adds_none(order, pairs[..pairs.size - 1], limit) }
 }

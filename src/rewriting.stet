@@ -1,7 +1,8 @@
 // What it means to rewrite one word into another. The claims are written in these terms, and none
 // of this is compiled.
+import ./ordering { Order, precedes }
 import ./pairs { Pair }
-import ./words { precedes, rank, simpler_in_context }
+import ./ranks { rank, simpler_in_context }
 
 // One use of a pair, which replaces its left side with its right somewhere in a word.
 pub spec data Step { before: List<Char>, pair: Pair, after: List<Char> }
@@ -38,8 +39,8 @@ pub spec fn is_reduced(rules: [Pair], word: [Char]) -> Bool {
 }
 
 // Each pair points toward its simpler side.
-pub spec fn are_rules(pairs: [Pair]) -> Bool {
-  every pair in pairs { precedes(pair.right, pair.left) }
+pub spec fn are_rules(order: Order, pairs: [Pair]) -> Bool {
+  every pair in pairs { precedes(order, pair.right, pair.left) }
 }
 
 // The rules can rewrite each of the others' left sides, and so any word that the others can.
@@ -80,11 +81,12 @@ pub proof fn covers_in_turn(first: [Pair], second: [Pair], third: [Pair]) {
   }
 }
 
-pub proof fn step_is_simpler(rules: [Pair], step: Step) {
-  require are_rules(rules), rules.has(step.pair)
-  claim precedes(step.target(), step.source()) and rank(step.target()) < rank(step.source())
+pub proof fn step_is_simpler(order: Order, rules: [Pair], step: Step) {
+  require are_rules(order, rules), rules.has(step.pair)
+  claim precedes(order, step.target(), step.source())
+    and rank(order, step.target()) < rank(order, step.source())
 
-  simpler_in_context(step.before, step.pair.right, step.pair.left, step.after)
+  simpler_in_context(order, step.before, step.pair.right, step.pair.left, step.after)
 }
 
 proof fn route_leads(pairs: [Pair], route: Route, from: [Char], to: [Char]) {

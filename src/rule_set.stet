@@ -2,73 +2,85 @@
 import ./equivalence
 import ./equivalence { flipped, follow_from, say_the_same }
 import ./index { Index }
-import ./pairs { Pair, as_rules, comes_before, count_longer, oriented }
+import ./ordering { Order, precedes, weight }
+import ./pairs { Pair, as_rules, count_heavier, oriented, sorted_rules }
+import ./ranks
+import ./ranks { rank }
 import ./rewriting
 import ./rewriting { Step, are_rules, covers, is_reduced, leads_to, occurs_at }
 import ./tidiness
 import ./tidiness { are_reduced_in_turn, are_tidy }
-import ./words
-import ./words { Word, precedes, rank, share_end, shared_end }
+import ./words { Word, share_end, shared_end }
 
 // The index has each rule's left side, under the rule's position. Its margin is the symbols at its
-// end that the rule leaves in place.
-pub type RuleSet { pub readonly rules: List<Pair>, pub readonly index: Index }
-  claim are_rules(@rules) and are_reduced_in_turn(@rules)
+// end that the rule leaves in place. The order is passed to the calls that need it, since it may be
+// large, and completion makes a new set in each round.
+pub type RuleSet {
+  pub readonly rules: List<Pair>,
+  pub readonly index: Index,
+  pub readonly order: ProofOnly<Order>,
+}
+  claim are_rules(@order, @rules) and are_reduced_in_turn(@rules)
   claim @index.words.size == @rules.size
     and every at, rule in @rules { @index.words[at] == rule.left }
   claim @index.margins.size == @rules.size
     and every at, rule in @rules { share_end(rule.left, rule.right, @index.margins[at]) }
 
-pub fn RuleSet.new() -> RuleSet {
-  claim result.rules.is_empty()
+pub fn RuleSet.new(order: Order) -> RuleSet {
+  claim result.rules.is_empty() and result.order == order
 
-  RuleSet { rules: [], index: Index.new() }
+  RuleSet { rules: [], index: Index.new(), order: proof_only(order) }
 }
 
 // Returns rules that say just what the equations say, in which no rule can rewrite a side of
 // another. They're in order of their left sides, and don't depend on the equations' order. But a
 // repeat can change them, since the first copy may rewrite the second into a new rule.
-pub fn RuleSet.simplified(equations: [Pair]) -> RuleSet {
-  claim say_the_same(result.rules, equations) and are_tidy(result.rules)
-  claim if are_rules(equations) { covers(result.rules, equations) }
+pub fn RuleSet.simplified(order: Order, equations: [Pair]) -> RuleSet {
+  claim result.order == order
+  claim say_the_same(result.rules, equations) and are_tidy(order, result.rules)
+  claim if are_rules(order, equations) { covers(result.rules, equations) }
   claim result.rules.size <= equations.size
   claim every limit: Size {
-    count_longer(result.rules, limit) <= count_longer(equations, limit)
+    count_heavier(order, result.rules, limit) <= count_heavier(order, equations, limit)
   }
 
   claim terminates
 
-  var rules = as_rules(equations)
+  var rules = as_rules(order, equations)
   proof equivalence.same_if_turned(rules, equations)
-  proof if are_rules(equations) {
+  proof if are_rules(order, equations) {
     prove every equation in equations { rules.has(equation) } by {
-      words.rank_decides(equation.left, equation.right)
-      words.rank_decides(equation.right, equation.left)
+      ranks.rank_decides(order, equation.left, equation.right)
+      ranks.rank_decides(order, equation.right, equation.left)
     }
 
     rewriting.covers_itself(equations)
   }
 
   loop {
-    invariant if are_rules(equations) { covers(rules, equations) }
-    invariant are_rules(rules) and say_the_same(rules, equations) and rules.size <= equations.size
-    invariant every limit: Size { count_longer(rules, limit) <= count_longer(equations, limit) }
+    invariant if are_rules(order, equations) { covers(rules, equations) }
+    invariant are_rules(order, rules)
+      and say_the_same(rules, equations)
+      and rules.size <= equations.size
+    invariant every limit: Size {
+      count_heavier(order, rules, limit) <= count_heavier(order, equations, limit)
+    }
 
-    decreases weight(rules)
+    decreases total_rank(order, rules)
 
     // A rule can only apply within a side that's no simpler than its left. So in this order, each
     // rule meets all that could rewrite it, unless one of them changes on the way.
     spec unsorted = rules
-    rules.sort_with(comes_before)
-    set = RuleSet.in_turn(rules)
+    rules = sorted_rules(order, rules)
+    set = RuleSet.in_turn(order, rules)
     proof {
       equivalence.same_if_turned(rules, unsorted)
       equivalence.same_in_turn(rules, unsorted, equations)
-      if are_rules(equations) { rewriting.covers_in_turn(set.rules, unsorted, equations) }
+      if are_rules(order, equations) { rewriting.covers_in_turn(set.rules, unsorted, equations) }
     }
 
     if set.rules == rules {
-      proof tidiness.tidy_if_sorted(rules)
+      proof tidiness.tidy_if_sorted(order, rules)
       return set
     }
 
@@ -77,28 +89,31 @@ pub fn RuleSet.simplified(equations: [Pair]) -> RuleSet {
 }
 
 // Adds each rule after reducing it by those before it.
-fn RuleSet.in_turn(rules: [Pair]) -> RuleSet {
-  proved require are_rules(rules)
+fn RuleSet.in_turn(order: Order, rules: [Pair]) -> RuleSet {
+  proved require are_rules(order, rules)
+  claim result.order == order
   claim say_the_same(result.rules, rules) and covers(result.rules, rules)
   claim result.rules.size <= rules.size
   claim every limit: Size {
-    count_longer(result.rules, limit) <= count_longer(rules, limit)
+    count_heavier(order, result.rules, limit) <= count_heavier(order, rules, limit)
   }
 
-  claim result.rules == rules or weight(result.rules) < weight(rules)
+  claim result.rules == rules or total_rank(order, result.rules) < total_rank(order, rules)
 
-  var set = RuleSet.new()
+  var set = RuleSet.new(order)
   for at, rule in rules {
+    invariant set.order == order
     invariant follow_from(set.rules, rules) and follow_from(rules[..at], set.rules)
     invariant set.rules.size <= at and covers(set.rules, rules[..at])
     invariant every limit: Size {
-      count_longer(set.rules, limit) <= count_longer(rules[..at], limit)
+      count_heavier(order, set.rules, limit) <= count_heavier(order, rules[..at], limit)
     }
 
-    invariant set.rules == rules[..at] or weight(set.rules) < weight(rules[..at])
+    invariant set.rules == rules[..at]
+      or total_rank(order, set.rules) < total_rank(order, rules[..at])
 
     spec earlier = set.rules
-    _ = set.equate(rule)
+    _ = set.equate(order, rule)
     proof {
       equivalence.pair_holds(rules, rule)
       equivalence.follow_in_turn(set.rules, earlier + [rule], rules)
@@ -111,19 +126,24 @@ fn RuleSet.in_turn(rules: [Pair]) -> RuleSet {
 
 // Adds a rule between the reduced forms of an equation's sides, unless those are the same.
 // Returns whether it added one.
-pub fn RuleSet.equate(edit self, equation: Pair) -> Bool {
+pub fn RuleSet.equate(edit self, order: Order, equation: Pair) -> Bool {
+  proved require order == @order
+  claim @order == order
   claim say_the_same(@rules, old @rules + [equation])
   claim if result {
     @rules.last() is some(rule)
       and @rules == old @rules + [rule]
       and is_reduced(old @rules, rule.left)
-      and rule.left.size <= max(equation.left.size, equation.right.size)
-      and (rule == equation or rule == flipped(equation) or weight([rule]) < weight([equation]))
+      and weight(order, rule.left)
+        <= max(weight(order, equation.left), weight(order, equation.right))
+      and (rule == equation
+        or rule == flipped(equation)
+        or total_rank(order, [rule]) < total_rank(order, [equation]))
   } else {
     @rules == old @rules
   }
 
-  claim if precedes(equation.right, equation.left) { not is_reduced(@rules, equation.left) }
+  claim if precedes(order, equation.right, equation.left) { not is_reduced(@rules, equation.left) }
   claim if is_reduced(old @rules, equation.left) and is_reduced(old @rules, equation.right) {
     result == (equation.left != equation.right)
   }
@@ -133,12 +153,12 @@ pub fn RuleSet.equate(edit self, equation: Pair) -> Bool {
   spec reduced = Pair { left, right }
   spec earlier = @rules
   proof {
-    words.rank_decides(equation.right, equation.left)
-    words.rank_decides(left, right)
+    ranks.rank_decides(order, equation.right, equation.left)
+    ranks.rank_decides(order, left, right)
     prove occurs_at(left, left, 0)
   }
 
-  rule = oriented(left, right) else {
+  rule = oriented(order, left, right) else {
     proof equivalence.same_if_reduced(earlier, equation, reduced, earlier)
     return false
   }
@@ -152,13 +172,14 @@ pub fn RuleSet.equate(edit self, equation: Pair) -> Bool {
 // Rewrites a word until no rule applies.
 pub fn RuleSet.reduce(self, take word: Word) -> Word {
   claim leads_to(@rules, word, result) and is_reduced(@rules, result)
-  claim result.size <= word.size and (result == word or rank(result) < rank(word))
+  claim weight(@order, result) <= weight(@order, word)
+    and (result == word or rank(@order, result) < rank(@order, word))
   claim if is_reduced(@rules, word) { result == word }
   claim terminates
   claim never panics
 
-  // No rule applies within word[..done], and word[next..] is still to be read. No rule makes a word
-  // longer, so a replacement always fits in the gap between the two.
+  // No rule applies within word[..done], and word[next..] is still to be read. A replacement goes
+  // in the gap between the two.
   var done: Size = 0, next: Size = 0
   while next < word.size {
     invariant done <= next <= word.size
@@ -169,8 +190,9 @@ pub fn RuleSet.reduce(self, take word: Word) -> Word {
     // The two parts, without the gap, are the word as it's been rewritten so far.
     invariant leads_to(@rules, old word, word[..done] + word[next..])
     invariant word[..done] + word[next..] == old word
-      or (rank(word[..done] + word[next..]) < rank(old word) and not is_reduced(@rules, old word))
-    decreases (rank(word[..done] + word[next..]), word.size - next)
+      or (rank(@order, word[..done] + word[next..]) < rank(@order, old word)
+        and not is_reduced(@rules, old word))
+    decreases (rank(@order, word[..done] + word[next..]), word.size - next)
 
     spec current = word[..done] + word[next..]
     word[done] = word[next]
@@ -183,12 +205,19 @@ pub fn RuleSet.reduce(self, take word: Word) -> Word {
       prove step.source() == current
       prove occurs_at(rule.left, current, step.before.size)
       proof {
-        rewriting.step_is_simpler(@rules, step)
+        rewriting.step_is_simpler(@order, @rules, step)
         rewriting.step_leads(@rules, step)
         rewriting.leads_on(@rules, old word, current, step.target())
       }
 
       done -= rule.left.size
+      if next - done < rule.right.size {
+        // Widening the gap moves all that's unread, so it makes that much room again for later.
+        room = rule.right.size + word.size - next
+        word.replace_range(next, next, List.filled(room, ' '))
+        next += room
+      }
+
       next -= rule.right.size
       word[next..next + rule.right.size].copy_from(rule.right)
       prove word[..done] + word[next..] == step.target()
@@ -200,8 +229,8 @@ pub fn RuleSet.reduce(self, take word: Word) -> Word {
 }
 
 // Simplifying ends because this falls whenever a rule changes.
-spec fn weight(pairs: [Pair]) -> Int {
+spec fn total_rank(order: Order, pairs: [Pair]) -> Int {
   claim result >= 0
 
-  pairs.sum(pair => 1 + rank(pair.left) + rank(pair.right))
+  pairs.sum(pair => 1 + rank(order, pair.left) + rank(order, pair.right))
 }

@@ -1,9 +1,9 @@
-import ./samples { Letter, Sample, pairs_from, pairs_of, word_of }
-import ./words { is_simpler }
+import ./ordering { is_simpler }
+import ./samples { Letter, Sample, pairs_from, pairs_of, plain, spelled, weighted, word_of }
 
-fn equated(equations: [(Str, Str)]) -> RuleSet {
-  var set = RuleSet.new()
-  for pair in pairs_from(equations) { _ = set.equate(pair) }
+fn equated(equations: [(Str, Str)], order: Order = plain) -> RuleSet {
+  var set = RuleSet.new(order)
+  for pair in pairs_from(equations) { _ = set.equate(order, pair) }
   set
 }
 
@@ -14,31 +14,42 @@ test "a replacement can start a new match on either side" {
   expect reduced(equated([("ab", "ba")]), "bbabaa") == "aaabbb"
 }
 
+test "a replacement may be longer than what it replaces" (text: [Letter]) {
+  set = equated([("a", "bb"), ("b", "cc")], weighted())
+  expect reduced(set, spelled(text)) == spelled(text).replace("a", "bb").replace("b", "cc")
+}
+
+test "a longer replacement can start a new match on either side" {
+  set = equated([("a", "xy"), ("(x", ""), ("y)", "")], weighted())
+  expect reduced(set, "a((a)a(a))a") == "xyxy"
+}
+
 test "an equation that the rules already settle adds nothing" {
   expect equated([("aa", "a"), ("aaa", "a"), ("b", "b")]).rules.size == 1
 }
 
 test "a reduced word has no left side in it" (equations: [(Sample, Sample)], text: [Letter]) {
-  var set = RuleSet.new()
-  for pair in pairs_of(equations) { _ = set.equate(pair) }
+  order = each(plain, weighted())
+  var set = RuleSet.new(order)
+  for pair in pairs_of(equations) { _ = set.equate(order, pair) }
 
   form = set.reduce(word_of(text))
-  expect not is_simpler(word_of(text), form)
+  expect not is_simpler(order, word_of(text), form)
   expect not set.rules.any(rule => Text.from_chars(form).contains(Text.from_chars(rule.left)))
 }
 
 test "simplifying goes on while a rule that changed can rewrite another" {
-  set = RuleSet.simplified(pairs_from([("", "a".repeat(35)), ("a".repeat(21), "")]))
+  set = RuleSet.simplified(plain, pairs_from([("", "a".repeat(35)), ("a".repeat(21), "")]))
   expect set.rules == pairs_from([("aaaaaaa", "")])
 }
 
 test "two rules for one left side become rules for the simplest word" {
-  set = RuleSet.simplified(pairs_from([("c", "b"), ("c", "a")]))
+  set = RuleSet.simplified(plain, pairs_from([("c", "b"), ("c", "a")]))
   expect set.rules == pairs_from([("b", "a"), ("c", "a")])
 }
 
 test "no simplified rule can rewrite a side of another" (equations: [(Sample, Sample)]) {
-  rules = RuleSet.simplified(pairs_of(equations)).rules
+  rules = RuleSet.simplified(each(plain, weighted()), pairs_of(equations)).rules
   for i, rule in rules {
     left = Text.from_chars(rule.left)
     for j, other in rules {
@@ -50,5 +61,7 @@ test "no simplified rule can rewrite a side of another" (equations: [(Sample, Sa
 
 test "it doesn't matter how the equations are listed" (equations: [(Sample, Sample)]) {
   turned = equations.reversed().map(((left, right)) => (right, left))
-  expect RuleSet.simplified(pairs_of(turned)).rules == RuleSet.simplified(pairs_of(equations)).rules
+  order = each(plain, weighted())
+  expect RuleSet.simplified(order, pairs_of(turned)).rules
+    == RuleSet.simplified(order, pairs_of(equations)).rules
 }

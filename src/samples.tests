@@ -1,9 +1,17 @@
 // Small words for generated tests. They have few letters, so that they often overlap.
+import ./ordering { Order }
 import ./pairs { Pair }
 import ./words { Word }
 
 pub type Letter = a | b | c
 pub type Sample = List<Letter> where it.size <= 5
+
+pub const plain: Order = Order.empty()
+
+// Under this, a rule is as likely to make a word longer as shorter.
+pub fn weighted() -> Order {
+  Order.new("cb", [('a', 4), ('b', 2)]) catch e { panic("{e}") }
+}
 
 pub fn spelled(letters: [Letter]) -> Text { letters.map(letter => letter.name).join("") }
 

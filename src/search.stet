@@ -21,7 +21,7 @@ pub fn Search.new() -> Search { Search {} }
 // Returns some short conflicts. It's empty only if there are none at all.
 pub fn Search.next(edit self, set: RuleSet) -> List<Conflict> {
   claim every conflict in result { conflict.is_real(set.rules) }
-  claim if result.is_empty() { is_complete(set.rules) }
+  claim if result.is_empty() { is_complete(set.order, set.rules) }
 
   tried = set.rules.map(rule => @tried.get(rule.left) else 0)
   var conflicts = shortest_conflicts(set, tried)
@@ -43,7 +43,7 @@ fn shortest_conflicts(set: RuleSet, tried: [Int]) -> List<Conflict> {
   require tried.size == set.rules.size
   spec is_fresh = every size in tried { size == 0 }
   claim every conflict in result { conflict.is_real(set.rules) }
-  claim if result.is_empty() and is_fresh { is_complete(set.rules) }
+  claim if result.is_empty() and is_fresh { is_complete(set.order, set.rules) }
 
   var batch = Batch {}, waiting = List<Overlap>()
   for second in 0..set.rules.size {
@@ -67,7 +67,7 @@ fn shortest_conflicts(set: RuleSet, tried: [Int]) -> List<Conflict> {
   }
 
   batch.look_through(set, waiting)
-  proof if batch.conflicts.is_empty() and is_fresh { settled_is_complete(set.rules) }
+  proof if batch.conflicts.is_empty() and is_fresh { settled_is_complete(set.order, set.rules) }
   batch.conflicts
 }
 

@@ -1,14 +1,15 @@
 // What simplified rules look like. None of this is compiled.
+import ./ordering { Order, precedes }
 import ./pairs { Pair, ranks_before }
+import ./ranks
 import ./rewriting { are_rules, is_reduced, occurs_at }
-import ./words
-import ./words { precedes, rank }
 
 // The rules are in order of their left sides. None can rewrite a right side, or another's left.
-pub spec fn are_tidy(rules: [Pair]) -> Bool {
+pub spec fn are_tidy(order: Order, rules: [Pair]) -> Bool {
   every i, rule in rules {
     is_reduced(rules, rule.right) and every j, other in rules {
-      (j <= i or precedes(rule.left, other.left)) and (j == i or is_reduced([other], rule.left))
+      (j <= i or precedes(order, rule.left, other.left))
+        and (j == i or is_reduced([other], rule.left))
     }
   }
 }
@@ -20,18 +21,20 @@ pub spec fn are_reduced_in_turn(rules: [Pair]) -> Bool {
   }
 }
 
-// In sorted rules, a later left side is too large to be within either side of an earlier rule.
-pub proof fn tidy_if_sorted(rules: [Pair]) {
-  require are_rules(rules), are_reduced_in_turn(rules), rules.sorted(ranks_before)
-  claim are_tidy(rules)
+// In sorted rules, a later left side is too heavy to be within either side of an earlier rule.
+pub proof fn tidy_if_sorted(order: Order, rules: [Pair]) {
+  require are_rules(order, rules),
+    are_reduced_in_turn(rules),
+    rules.sorted((x, y) => ranks_before(order, x, y))
+  claim are_tidy(order, rules)
 
   prove every i, rule in rules {
     every j, other in rules {
       is_reduced([other], rule.right)
-        and (j <= i or precedes(rule.left, other.left))
+        and (j <= i or precedes(order, rule.left, other.left))
         and (j == i or is_reduced([other], rule.left))
     }
   } by {
-    if j >= i { words.rank_decides(rule.left, other.left) }
+    if j >= i { ranks.rank_decides(order, rule.left, other.left) }
   }
 }
