@@ -15,7 +15,7 @@ import ./src/equivalence { are_equivalent, say_the_same }
 import ./src/normal_form
 import ./src/normal_form { normal }
 import ./src/ordering
-import ./src/ordering { precedes }
+import ./src/ordering { precedes, weight }
 import ./src/pairs { Pair, count_heavier, distinct_rules, fit }
 import ./src/ranks
 import ./src/rewriting { Step, are_rules, is_reduced, leads_to }
@@ -32,53 +32,57 @@ pub type OrderProblem = ordering.OrderProblem
 
 pub type Outcome = finished(Normalizer) | unfinished(Partial)
 
-// Replaces `from` with `to`, which is shorter, or else as long and alphabetically earlier.
+// Replaces `from` with `to`, which is simpler under the order that the rule was made with.
 pub data Rule { from: Text, to: Text }
 
 // Rules that agree wherever they overlap. Only `complete` can make one.
-pub type Normalizer { set: RuleSet, equations: ProofOnly<List<Pair>> }
-  claim is_complete(Order.empty(), @set.rules)
-    and are_tidy(Order.empty(), @set.rules)
+pub type Normalizer { set: RuleSet, pub readonly order: Order, equations: ProofOnly<List<Pair>> }
+  claim @set.order == @order
+  claim is_complete(@order, @set.rules)
+    and are_tidy(@order, @set.rules)
     and say_the_same(@set.rules, @equations)
 
 // What completion had when the budget ran out. The rules say just what the equations said, but
-// their result still depends on their order, as the overlap shows.
-pub data Partial { rules: List<Rule>, overlap: Overlap, limit: Limit }
+// their result still depends on which runs first, as the overlap shows.
+pub data Partial { rules: List<Rule>, overlap: Overlap, limit: Limit, order: Order = Order.empty() }
 
 // A text in which two rules, or two uses of one rule, compete for the same characters. Starting
 // with `first` leads to `first_form`, and starting with `second` leads to a different form.
 pub data Overlap { text: Text, first: Rule, first_form: Text, second: Rule, second_form: Text }
 
-// Each equation is two strings that should count as equal wherever they appear in a text.
-pub fn complete(equations: [(Str, Str)], budget: Budget = Budget {}) -> Outcome {
+// Each equation is two strings that should count as equal wherever they appear in a text. The order
+// says which of two equal texts wins.
+pub fn complete(
+  equations: [(Str, Str)],
+  budget: Budget = Budget {},
+  order: Order = Order.empty(),
+) -> Outcome {
   spec given = pairs_of(equations)
+  claim result.order() == order
   claim match result {
     :finished(normalizer) => normalizer.equations == given
     :unfinished(partial) => say_the_same(rules_as_pairs(partial.rules), given)
-      and are_rules(Order.empty(), rules_as_pairs(partial.rules))
-      and are_tidy(Order.empty(), rules_as_pairs(partial.rules))
+      and are_rules(order, rules_as_pairs(partial.rules))
+      and are_tidy(order, rules_as_pairs(partial.rules))
       and partial.overlap.is_unresolved(rules_as_pairs(partial.rules))
   }
 
   // It only gives up at the limit that it names. proved.stet shows that this holds of the very
   // rules that it added. Naming those here would make `stet add` much slower for each user.
   claim any added: Additions {
-    result.keeps_to(budget, distinct_rules(Order.empty(), given), added.rules)
+    result.keeps_to(budget, distinct_rules(order, given), added.rules)
   }
 
   // The budget is never overspent.
   claim result.pairs().size <= equations.size + budget.added_rules
   claim every limit: Size {
-    if limit >= budget.rule_size and fit(Order.empty(), given, limit) {
-      fit(Order.empty(), result.pairs(), limit)
-    }
+    if limit >= budget.rule_size and fit(order, given, limit) { fit(order, result.pairs(), limit) }
   }
 
-  // A long equation accounts for one long rule, and doesn't excuse any others.
+  // A heavy equation accounts for one heavy rule, and doesn't excuse any others.
   claim every limit: Size {
     if limit >= budget.rule_size {
-      count_heavier(Order.empty(), result.pairs(), limit)
-        <= count_heavier(Order.empty(), given, limit)
+      count_heavier(order, result.pairs(), limit) <= count_heavier(order, given, limit)
     }
   }
 
@@ -86,20 +90,20 @@ pub fn complete(equations: [(Str, Str)], budget: Budget = Budget {}) -> Outcome 
   claim never panics
 
   pairs = pairs_of(equations)
-  rules = distinct_rules(Order.empty(), pairs)
-  done = completion.run(Order.empty(), rules, budget)
+  rules = distinct_rules(order, pairs)
+  done = completion.run(order, rules, budget)
   proof {
     equivalence.same_if_turned(rules, pairs)
     equivalence.same_in_turn(done.set.rules, rules, pairs)
   }
 
   match done.stop {
-    none => :finished(Normalizer { set: done.set, equations: proof_only(pairs) })
-    some(stop) => :unfinished(partial_of(done.set, stop))
+    none => :finished(Normalizer { set: done.set, order, equations: proof_only(pairs) })
+    some(stop) => :unfinished(partial_of(order, done.set, stop))
   }
 }
 
-// Returns the shortest text that the equations make equal to this one, and of those the earliest.
+// Returns the lightest text that the equations make equal to this one, and of those the earliest.
 pub fn Normalizer.normalize(self, text: Str) -> Text {
   claim symbols(result) == @form_of(symbols(text))
 
@@ -107,13 +111,13 @@ pub fn Normalizer.normalize(self, text: Str) -> Text {
   claim are_equivalent(@equations, symbols(text), symbols(result))
   claim every other: Word {
     if are_equivalent(@equations, symbols(text), other) {
-      not precedes(Order.empty(), other, symbols(result))
+      not precedes(@order, other, symbols(result))
     }
   } by {
     @decides(symbols(text), other)
-    normal_form.leads_to_normal(Order.empty(), @set.rules, other)
-    if precedes(Order.empty(), other, symbols(result)) {
-      ranks.simpler_has_lower_rank(Order.empty(), other, symbols(result))
+    normal_form.leads_to_normal(@order, @set.rules, other)
+    if precedes(@order, other, symbols(result)) {
+      ranks.simpler_has_lower_rank(@order, other, symbols(result))
     }
   }
 
@@ -123,7 +127,7 @@ pub fn Normalizer.normalize(self, text: Str) -> Text {
       ending == symbols(result)
     }
   } by {
-    confluence.any_order_ends_alike(Order.empty(), @set.rules, symbols(text), ending)
+    confluence.any_order_ends_alike(@order, @set.rules, symbols(text), ending)
   }
 
   claim terminates
@@ -133,8 +137,8 @@ pub fn Normalizer.normalize(self, text: Str) -> Text {
 
   // The rules are complete, so the order that `reduce` chose gives the one normal form.
   proof {
-    confluence.any_order_ends_alike(Order.empty(), @set.rules, symbols(text), form)
-    normal_form.reduced_is_normal(Order.empty(), @set.rules, form)
+    confluence.any_order_ends_alike(@order, @set.rules, symbols(text), form)
+    normal_form.reduced_is_normal(@order, @set.rules, form)
     @decides(symbols(text), form)
   }
 
@@ -153,8 +157,8 @@ pub fn Normalizer.are_equivalent(self, a: Str, b: Str) -> Bool {
 // gets the normal form if it goes on until none applies.
 pub fn Normalizer.rules(self) -> List<Rule> {
   claim rules_as_pairs(result) == @set.rules
-    and are_rules(Order.empty(), @set.rules)
-    and are_tidy(Order.empty(), @set.rules)
+    and are_rules(@order, @set.rules)
+    and are_tidy(@order, @set.rules)
 
   rules_of(@set.rules)
 }
@@ -180,12 +184,14 @@ fn rule_of(pair: Pair) -> Rule {
   Rule { from: text_of(pair.left), to: text_of(pair.right) }
 }
 
-fn partial_of(set: RuleSet, stop: completion.Stop) -> Partial {
+fn partial_of(order: Order, set: RuleSet, stop: completion.Stop) -> Partial {
   proved require stop.conflict.is_real(set.rules)
-  claim rules_as_pairs(result.rules) == set.rules and result.limit == stop.limit
+  claim rules_as_pairs(result.rules) == set.rules
+    and result.limit == stop.limit
+    and result.order == order
   claim result.overlap.is_unresolved(set.rules)
-  claim result.overlap.rule_size()
-    == max(stop.conflict.first_form.size, stop.conflict.second_form.size)
+  claim result.overlap.rule_size(order)
+    == max(weight(order, stop.conflict.first_form), weight(order, stop.conflict.second_form))
 
   conflict = stop.conflict
   overlap = Overlap {
@@ -196,7 +202,7 @@ fn partial_of(set: RuleSet, stop: completion.Stop) -> Partial {
     second_form: text_of(conflict.second_form),
   }
 
-  Partial { rules: rules_of(set.rules), overlap, limit: stop.limit }
+  Partial { rules: rules_of(set.rules), overlap, limit: stop.limit, order }
 }
 
 Rule is Shown {
@@ -226,6 +232,13 @@ internal spec fn Outcome.pairs(self) -> [Pair] {
   }
 }
 
+internal spec fn Outcome.order(self) -> Order {
+  match self {
+    :finished(normalizer) => normalizer.order
+    :unfinished(partial) => partial.order
+  }
+}
+
 spec data Additions { rules: List<Pair> }
 
 // Each added rule was a gain, they're all within the budget, and completion only gave up if the
@@ -233,19 +246,19 @@ spec data Additions { rules: List<Pair> }
 internal spec fn Outcome.keeps_to(self, budget: Budget, equations: [Pair], added: [Pair]) -> Bool {
   are_gains(added, equations, @pairs())
     and added.size <= budget.added_rules
-    and fit(Order.empty(), added, budget.rule_size)
+    and fit(@order(), added, budget.rule_size)
     and match self {
       :finished(_) => true
       :unfinished(partial) => match partial.limit {
         :added_rules => added.size == budget.added_rules
-        :rule_size =>
-          added.size < budget.added_rules and partial.overlap.rule_size() > budget.rule_size
+        :rule_size => added.size < budget.added_rules
+          and partial.overlap.rule_size(partial.order) > budget.rule_size
       }
     }
 }
 
 internal spec fn Normalizer.form_of(self, word: [Char]) -> [Char] {
-  normal(Order.empty(), @set.rules, word)
+  normal(@order, @set.rules, word)
 }
 
 // The two rules apply to the text where they share a symbol, rewrite it differently, and lead to
@@ -261,9 +274,9 @@ internal spec fn Overlap.is_unresolved(self, rules: [Pair]) -> Bool {
     }
 }
 
-// The size of the longer side of the rule that would settle the overlap.
-spec fn Overlap.rule_size(self) -> Int {
-  max(symbols(@first_form).size, symbols(@second_form).size)
+// The weight of the heavier side of the rule that would settle the overlap.
+spec fn Overlap.rule_size(self, order: Order) -> Int {
+  max(weight(order, symbols(@first_form)), weight(order, symbols(@second_form)))
 }
 
 spec fn Overlap.branches(self, rules: [Pair], first: Step, second: Step) -> Bool {
@@ -281,7 +294,7 @@ spec fn Overlap.branches(self, rules: [Pair], first: Step, second: Step) -> Bool
 internal proof fn Normalizer.decides(self, a: [Char], b: [Char]) {
   claim (@form_of(a) == @form_of(b)) == are_equivalent(@equations, a, b)
 
-  confluence.normal_decides(Order.empty(), @set.rules, a, b)
+  confluence.normal_decides(@order, @set.rules, a, b)
 
   // What the equations make equal, so do the rules.
   if are_equivalent(@equations, a, b) { equivalence.is_inherited(@equations, @set.rules, a, b) }
@@ -291,8 +304,8 @@ internal proof fn Normalizer.decides(self, a: [Char], b: [Char]) {
 }
 
 internal proof fn Normalizer.has_same_rules(self, other: Normalizer) {
-  require say_the_same(@equations, other.equations)
+  require say_the_same(@equations, other.equations), @order == other.order
   claim @set.rules == other.set.rules
 
-  uniqueness.rules_are_unique(Order.empty(), @set.rules, other.set.rules)
+  uniqueness.rules_are_unique(@order, @set.rules, other.set.rules)
 }

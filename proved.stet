@@ -5,6 +5,7 @@ import ./src/completion
 import ./src/equivalence
 import ./src/equivalence { both_ways, is_among }
 import ./src/pairs { distinct_rules, one_listing }
+import ./src/ranks
 import ./src/rewriting
 import ./src/words { symbols }
 
@@ -12,6 +13,7 @@ import ./src/words { symbols }
 pub fn equation_holds_anywhere(
   equations: [(Str, Str)],
   budget: Budget,
+  order: Order,
   chosen: Size,
   before: Str,
   after: Str,
@@ -19,7 +21,7 @@ pub fn equation_holds_anywhere(
   require chosen < equations.size
   claim result
 
-  :finished(normalizer) = canonical.complete(equations, budget) else return true
+  :finished(normalizer) = canonical.complete(equations, budget, order) else return true
   (left, right) = equations[chosen]
   spec pairs = pairs_of(equations)
   proof {
@@ -41,7 +43,7 @@ pub fn equation_holds_anywhere(
 
 // The outcome doesn't depend on the equations' order, on which way around they are, on how often
 // each is listed, or on those whose sides are the same.
-pub fn listing_is_ignored(a: [(Str, Str)], b: [(Str, Str)], budget: Budget) -> Bool {
+pub fn listing_is_ignored(a: [(Str, Str)], b: [(Str, Str)], budget: Budget, order: Order) -> Bool {
   require a.all(equation => is_listed(equation, b)), b.all(equation => is_listed(equation, a))
   claim result
 
@@ -49,12 +51,8 @@ pub fn listing_is_ignored(a: [(Str, Str)], b: [(Str, Str)], budget: Budget) -> B
   spec second = pairs_of(b)
   prove every pair in first { is_among(pair, second) }
   prove every pair in second { is_among(pair, first) }
-  proof one_listing(
-    Order.empty(),
-    distinct_rules(Order.empty(), first),
-    distinct_rules(Order.empty(), second),
-  )
-  match (canonical.complete(a, budget), canonical.complete(b, budget)) {
+  proof one_listing(order, distinct_rules(order, first), distinct_rules(order, second))
+  match (canonical.complete(a, budget, order), canonical.complete(b, budget, order)) {
     (:finished(one), :finished(other)) => one.rules() == other.rules()
     (:unfinished(one), :unfinished(other)) => one == other
     else => false
@@ -68,43 +66,89 @@ fn is_listed(equation: (Str, Str), equations: [(Str, Str)]) -> Bool {
 
 // The budget limits the rules that completion added on the way, which `run` keeps a record of. The
 // outcome has the rules that this very run ended with, so nothing was added off the record.
-pub fn budget_is_kept(equations: [(Str, Str)], budget: Budget) -> ProofOnly<Bool> {
+pub fn budget_is_kept(equations: [(Str, Str)], budget: Budget, order: Order) -> ProofOnly<Bool> {
   claim result
 
-  rules = distinct_rules(Order.empty(), pairs_of(equations))
-  done = completion.run(Order.empty(), rules, budget)
-  outcome = canonical.complete(equations, budget)
+  rules = distinct_rules(order, pairs_of(equations))
+  done = completion.run(order, rules, budget)
+  outcome = canonical.complete(equations, budget, order)
   proof_only(outcome.keeps_to(budget, rules, done.added) and outcome.pairs() == done.set.rules)
 }
 
 // Any two budgets that are enough give the same rules.
-pub fn budget_is_ignored(equations: [(Str, Str)], a: Budget, b: Budget) -> Bool {
+pub fn budget_is_ignored(equations: [(Str, Str)], a: Budget, b: Budget, order: Order) -> Bool {
   claim result
 
-  :finished(one) = canonical.complete(equations, a) else return true
-  :finished(other) = canonical.complete(equations, b) else return true
+  :finished(one) = canonical.complete(equations, a, order) else return true
+  :finished(other) = canonical.complete(equations, b, order) else return true
   proof one.has_same_rules(other)
   one.rules() == other.rules()
 }
 
 // If carrying on from partial rules finishes, it's at the rules that a larger budget would give.
+// That holds whether or not it carries on under the order that it began with.
 pub fn carrying_on_ends_alike(
   equations: [(Str, Str)],
   small: Budget,
   more: Budget,
   large: Budget,
+  first_order: Order,
+  order: Order,
 ) -> Bool {
   claim result
 
-  :unfinished(partial) = canonical.complete(equations, small) else return true
+  :unfinished(partial) = canonical.complete(equations, small, first_order) else return true
   left_over = partial.rules.map(rule => (rule.from[..], rule.to[..]))
-  :finished(resumed) = canonical.complete(left_over, more) else return true
-  :finished(direct) = canonical.complete(equations, large) else return true
+  :finished(resumed) = canonical.complete(left_over, more, order) else return true
+  :finished(direct) = canonical.complete(equations, large, order) else return true
 
   // The second call starts from the partial rules, which say just what the equations said.
   prove pairs_of(left_over) == rules_as_pairs(partial.rules)
   proof resumed.has_same_rules(direct)
   resumed.rules() == direct.rules()
+}
+
+// An order only chooses among equal texts, and has no say in which those are.
+pub fn orders_agree(
+  equations: [(Str, Str)],
+  budgets: (Budget, Budget),
+  orders: (Order, Order),
+  a: Str,
+  b: Str,
+) -> Bool {
+  claim result
+
+  :finished(one) = canonical.complete(equations, budgets.0, orders.0) else return true
+  :finished(other) = canonical.complete(equations, budgets.1, orders.1) else return true
+  one.are_equivalent(a, b) == other.are_equivalent(a, b)
+}
+
+// Wherever a rule is used, finished or partial, the order itself says that the text got simpler.
+pub fn rewriting_simplifies(
+  equations: [(Str, Str)],
+  budget: Budget,
+  order: Order,
+  chosen: Size,
+  before: Str,
+  after: Str,
+) -> Bool {
+  claim result
+
+  rules = match canonical.complete(equations, budget, order) {
+    :finished(normalizer) => normalizer.rules()
+    :unfinished(partial) => partial.rules
+  }
+
+  rule = rules.get(chosen) else return true
+  prove rules_as_pairs(rules)[chosen] == rule.pair()
+  proof ranks.simpler_in_context(
+    order,
+    symbols(before),
+    symbols(rule.to),
+    symbols(rule.from),
+    symbols(after),
+  )
+  order.is_simpler(surrounded(before, rule.to, after), surrounded(before, rule.from, after))
 }
 
 // Normalizing a second time changes nothing.
