@@ -1,6 +1,6 @@
 // Compares the package with plain rewriting on texts, which tries every rule at every place. It
 // uses only what a user can see, and shares no code with the package.
-import canonical { Budget, Normalizer, Outcome, Partial, Rule }
+import canonical { Budget, Normalizer, Order, Outcome, Partial, Rule }
 import random
 
 type Letter = a | b | c
@@ -21,9 +21,44 @@ fn drawn_side(edit rng: random.Rng) -> Side {
   List.filled_by(rng.below(5), _ => Letter.all[rng.below(3)])
 }
 
-fn completed(equations: [(Side, Side)], added_rules: Size = 30, rule_size: Size = 8) -> Outcome {
+// The parts of an order, from which the tests work out for themselves which text is the simpler.
+type Parts { alphabet: Text = "", weights: List<(Char, Int)> = [] }
+
+// Either part has some of the letters, in any order, and may have one that no equation uses.
+fn drawn_parts(seed: u64) -> Parts {
+  var rng = random.new(seed ^ 1), letters = "abcd".char_list()
+  rng.shuffle(edit letters)
+  alphabet = Text.from_chars(letters[..rng.below(5)])
+  rng.shuffle(edit letters)
+  Parts { alphabet, weights: letters[..rng.below(5)].map(letter => (letter, 1 + rng.below(3))) }
+}
+
+fn Parts.order(self) -> Order {
+  Order(@alphabet, @weights) catch e { panic("{e}") }
+}
+
+fn Parts.weight(self, text: Str) -> Int {
+  text.char_list().sum(letter => @weights.first_where(entry => entry.0 == letter)?.1 else 1)
+}
+
+// A simpler text has a lower key.
+fn Parts.key(self, text: Str) -> (Int, List<(Int, Char)>) {
+  listed = @alphabet.char_list()
+  (@weight(text), text.char_list().map(letter => (listed.find(letter) else listed.size, letter)))
+}
+
+fn completed(
+  equations: [(Side, Side)],
+  parts: Parts,
+  added_rules: Size = 30,
+  rule_size: Size = 8,
+) -> Outcome {
   texts = equations.map(((a, b)) => (spelled(a), spelled(b)))
-  canonical.complete(texts.map(((a, b)) => (a[..], b[..])), Budget { added_rules, rule_size })
+  canonical.complete(
+    texts.map(((a, b)) => (a[..], b[..])),
+    Budget { added_rules, rule_size },
+    parts.order(),
+  )
 }
 
 // Each text that replacing one `from` gives.
@@ -58,10 +93,23 @@ fn rules_of(outcome: Outcome) -> List<Rule> {
 }
 
 test "every rule points toward the simpler side" (generated: Equations, seed: u64) {
+  parts = each(Parts {}, drawn_parts(seed))
   equations = each(generated, drawn(seed))
-  for rule in rules_of(completed(equations)) {
-    expect (rule.to.size, rule.to) < (rule.from.size, rule.from)
+  for rule in rules_of(completed(equations, parts)) {
+    expect parts.key(rule.to) < parts.key(rule.from)
   }
+}
+
+test "the simplest left side is listed first" (generated: Equations, seed: u64) {
+  parts = each(Parts {}, drawn_parts(seed))
+  equations = each(generated, drawn(seed))
+  expect rules_of(completed(equations, parts)).map(rule => parts.key(rule.from)).is_sorted()
+}
+
+test "an order says which text is the simpler" (seed: u64, a: Sample, b: Sample) {
+  parts = each(Parts {}, drawn_parts(seed))
+  expect parts.order().is_simpler(spelled(a), spelled(b))
+    == (parts.key(spelled(a)) < parts.key(spelled(b)))
 }
 
 // All that a user can see of an outcome: its rules, and for an unfinished one its limit and
@@ -87,12 +135,13 @@ fn relisted(equations: Equations, seed: u64) -> List<(Side, Side)> {
 
 // A tight budget shows differences on the way that a finished completion would hide.
 test "it doesn't matter how the equations are listed" (generated: Equations, seed: u64) {
+  parts = each(Parts {}, drawn_parts(seed))
   equations = each(generated, drawn(seed))
   turned = equations.reversed().map(((a, b)) => (b, a))
   for (added_rules, rule_size) in [(0, 8), (1, 8), (3, 8), (30, 2), (30, 8)] {
-    expected = seen(completed(equations, added_rules, rule_size))
+    expected = seen(completed(equations, parts, added_rules, rule_size))
     for listed in [turned, equations + equations, relisted(equations, ~seed)] {
-      expect seen(completed(listed, added_rules, rule_size)) == expected
+      expect seen(completed(listed, parts, added_rules, rule_size)) == expected
     }
   }
 }
@@ -102,10 +151,50 @@ test "every order of rewriting ends at the normal form" (
   seed: u64,
   sample: Sample,
 ) {
+  parts = each(Parts {}, drawn_parts(seed))
   equations = each(generated, drawn(seed))
-  :finished(normalizer) = completed(equations) else return
+  :finished(normalizer) = completed(equations, parts) else return
   text = spelled(sample)
   expect endings(normalizer.rules(), text).keys() == [normalizer.normalize(text)]
+}
+
+// Some of the texts that the equations make equal to this one, with the nearest first.
+fn equals(equations: [(Side, Side)], start: Str) -> List<Text> {
+  var found: List<Text> = [start], at = 0
+  while at < found.size and found.size < 100 {
+    for (a, b) in equations {
+      next = replacements(found[at], spelled(a), spelled(b))
+        + replacements(found[at], spelled(b), spelled(a))
+      for text in next { found.push_unique(text) }
+    }
+
+    at += 1
+  }
+
+  found
+}
+
+test "no equal text is simpler than the normal form" (
+  generated: Equations,
+  seed: u64,
+  sample: Sample,
+) {
+  parts = each(Parts {}, drawn_parts(seed))
+  equations = each(generated, drawn(seed))
+  :finished(normalizer) = completed(equations, parts) else return
+  form = normalizer.normalize(spelled(sample))
+  for text in equals(equations, spelled(sample)) {
+    expect normalizer.normalize(text) == form and parts.key(form) <= parts.key(text)
+  }
+}
+
+test "an order has no say in which texts are equal" (generated: Equations, seed: u64) {
+  parts = each(Parts {}, drawn_parts(seed))
+  equations = each(generated, drawn(seed))
+  :finished(one) = completed(equations, parts) else return
+  :finished(other) = completed(equations, drawn_parts(~seed)) else return
+  for rule in one.rules() { expect other.are_equivalent(rule.from, rule.to) }
+  for rule in other.rules() { expect one.are_equivalent(rule.from, rule.to) }
 }
 
 test "an equation holds in any context" (
@@ -114,8 +203,9 @@ test "an equation holds in any context" (
   before: Sample,
   after: Sample,
 ) {
+  parts = each(Parts {}, drawn_parts(seed))
   equations = each(generated, drawn(seed))
-  :finished(normalizer) = completed(equations) else return
+  :finished(normalizer) = completed(equations, parts) else return
   for (a, b) in equations {
     expect normalizer.are_equivalent(spelled(before + a + after), spelled(before + b + after))
   }
@@ -137,17 +227,19 @@ test "no rule equates more than the equations do" (
   seed: u64,
   meaning: Meaning,
 ) {
+  parts = each(Parts {}, drawn_parts(seed))
   candidates = each(generated, drawn(seed))
   equations =
     candidates.filter(((a, b)) => effect(meaning, spelled(a)) == effect(meaning, spelled(b)))
-  for rule in rules_of(completed(equations)) {
+  for rule in rules_of(completed(equations, parts)) {
     expect effect(meaning, rule.from) == effect(meaning, rule.to)
   }
 }
 
 test "a reported overlap really has both forms" (generated: Equations, seed: u64) {
+  parts = each(Parts {}, drawn_parts(seed))
   equations = each(generated, drawn(seed))
-  :unfinished(partial) = completed(equations, each(0, 1, 5)) else return
+  :unfinished(partial) = completed(equations, parts, each(0, 1, 5)) else return
   overlap = partial.overlap
   expect overlap.first_form != overlap.second_form
   for (rule, form) in [(overlap.first, overlap.first_form), (overlap.second, overlap.second_form)] {
@@ -158,42 +250,60 @@ test "a reported overlap really has both forms" (generated: Equations, seed: u64
 }
 
 test "if the size limit is named, no number of rules would help" (generated: Equations, seed: u64) {
+  parts = each(Parts {}, drawn_parts(seed))
   equations = each(generated, drawn(seed))
   (added_rules, rule_size) = each((0, 0), (1, 8), (3, 3), (30, 2))
-  :unfinished(partial) = completed(equations, added_rules, rule_size) else return
+  :unfinished(partial) = completed(equations, parts, added_rules, rule_size) else return
   if partial.limit != :rule_size { return }
-  expect max(partial.overlap.first_form.size, partial.overlap.second_form.size) > rule_size
-  expect seen(completed(equations, 1000, rule_size)) == (partial.rules, partial)
+  expect max(parts.weight(partial.overlap.first_form), parts.weight(partial.overlap.second_form))
+    > rule_size
+  expect seen(completed(equations, parts, 1000, rule_size)) == (partial.rules, partial)
 }
 
-fn carried_on(rules: [Rule], budget: Budget) -> Outcome {
-  canonical.complete(rules.map(rule => (rule.from, rule.to)), budget)
+fn carried_on(rules: [Rule], parts: Parts, budget: Budget) -> Outcome {
+  canonical.complete(rules.map(rule => (rule.from, rule.to)), budget, parts.order())
 }
 
 test "carrying on from partial rules ends at the same rules" (generated: Equations, seed: u64) {
+  parts = each(Parts {}, drawn_parts(seed))
   equations = each(generated, drawn(seed))
-  :finished(normalizer) = completed(equations) else return
+  :finished(normalizer) = completed(equations, parts) else return
   for (added_rules, rule_size) in [(0, 8), (1, 8), (3, 8), (30, 1), (30, 3)] {
-    :unfinished(partial) = completed(equations, added_rules, rule_size) else continue
-    expect seen(carried_on(partial.rules, Budget {})) == (normalizer.rules(), none)
+    :unfinished(partial) = completed(equations, parts, added_rules, rule_size) else continue
+    expect seen(carried_on(partial.rules, parts, Budget {})) == (normalizer.rules(), none)
   }
 }
 
-test "carrying on one rule at a time gets there too" (generated: Equations, seed: u64) {
+test "carrying on under another order ends at that order's rules" (
+  generated: Equations,
+  seed: u64,
+) {
+  parts = each(Parts {}, drawn_parts(seed))
   equations = each(generated, drawn(seed))
-  :finished(normalizer) = completed(equations) else return
-  var outcome = completed(equations, 0)
+  :finished(direct) = completed(equations, parts) else return
+  :unfinished(partial) = completed(equations, drawn_parts(~seed), each(0, 3)) else return
+  :finished(resumed) =
+    carried_on(partial.rules, parts, Budget { added_rules: 30, rule_size: 12 }) else return
+  expect resumed.rules() == direct.rules()
+}
+
+test "carrying on one rule at a time gets there too" (generated: Equations, seed: u64) {
+  parts = each(Parts {}, drawn_parts(seed))
+  equations = each(generated, drawn(seed))
+  :finished(normalizer) = completed(equations, parts) else return
+  var outcome = completed(equations, parts, 0)
   for _ in 0..Budget {}.added_rules {
     :unfinished(partial) = outcome else break
-    outcome = carried_on(partial.rules, Budget { added_rules: 1 })
+    outcome = carried_on(partial.rules, parts, Budget { added_rules: 1 })
   }
 
   expect seen(outcome) == (normalizer.rules(), none)
 }
 
 test "with no budget, rules stay as they are" (generated: Equations, seed: u64) {
-  outcome = completed(each(generated, drawn(seed)), each(1, 30))
-  again = carried_on(rules_of(outcome), Budget { added_rules: 0, rule_size: 0 })
+  parts = each(Parts {}, drawn_parts(seed))
+  outcome = completed(each(generated, drawn(seed)), parts, each(1, 30))
+  again = carried_on(rules_of(outcome), parts, Budget { added_rules: 0, rule_size: 0 })
   expect rules_of(again) == rules_of(outcome)
   expect (again is :finished(_)) == (outcome is :finished(_))
 }
