@@ -50,6 +50,9 @@ pub data Partial { rules: List<Rule>, overlap: Overlap, limit: Limit, order: Ord
 // with `first` leads to `first_form`, and starting with `second` leads to a different form.
 pub data Overlap { text: Text, first: Rule, first_form: Text, second: Rule, second_form: Text }
 
+// A row of a table that says `from` should become `to`, though it becomes `form`.
+pub data Mismatch { position: Size, from: Text, to: Text, form: Text }
+
 // Each equation is two strings that should count as equal wherever they appear in a text. The order
 // says which of two equal texts wins.
 pub fn complete(
@@ -163,6 +166,22 @@ pub fn Normalizer.rules(self) -> List<Rule> {
   rules_of(@set.rules)
 }
 
+// Reads each row as "this should become that", and lists those whose first string doesn't normalize
+// to exactly the second. Their positions count from 0.
+pub fn Normalizer.mismatches(self, rows: [(Str, Str)]) -> List<Mismatch> {
+  claim @lists_mismatches(rows, result)
+
+  var found = List<Mismatch>()
+  for position, (from, to) in rows {
+    invariant @lists_mismatches(rows[..position], found)
+
+    form = @normalize(from)
+    if form != to { found.push(Mismatch { position, from, to, form }) }
+  }
+
+  found
+}
+
 internal fn pairs_of(equations: [(Str, Str)]) -> List<Pair> {
   claim result.size == equations.size
   claim every at, pair in result {
@@ -216,6 +235,12 @@ Overlap is Shown {
   }
 }
 
+Mismatch is Shown {
+  fn text(self) -> Text {
+    "row {@position}: {quoted(@from)} becomes {quoted(@form)}, not {quoted(@to)}"
+  }
+}
+
 // Cleanup tables are often about quotes and line breaks, so those have to be escaped to be seen.
 fn quoted(text: Text) -> Text { json.encode(text) }
 
@@ -259,6 +284,21 @@ internal spec fn Outcome.keeps_to(self, budget: Budget, equations: [Pair], added
 
 internal spec fn Normalizer.form_of(self, word: [Char]) -> [Char] {
   normal(@order, @set.rules, word)
+}
+
+// The list has just the rows that get another form than they ask for, once each and in turn.
+spec fn Normalizer.lists_mismatches(self, rows: [(Str, Str)], found: [Mismatch]) -> Bool {
+  found.strictly_sorted((a, b) => a.position < b.position)
+    and (every listed in found {
+      rows.get(listed.position) is some((from, to))
+        and listed.from == from
+        and listed.to == to
+        and symbols(listed.form) == @form_of(symbols(from))
+        and listed.form != to
+    })
+    and every position, (from, to) in rows {
+      @form_of(symbols(from)) == symbols(to) or any listed in found { listed.position == position }
+    }
 }
 
 // The two rules apply to the text where they share a symbol, rewrite it differently, and lead to

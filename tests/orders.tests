@@ -1,5 +1,5 @@
 // Examples of completion under an order, using only what a user can see.
-import canonical { Budget, Normalizer, Order, Partial, Rule }
+import canonical { Budget, Mismatch, Normalizer, Order, Partial, Rule }
 
 fn finished(equations: [(Str, Str)], order: Order, budget: Budget = Budget {}) -> Normalizer {
   :finished(normalizer) =
@@ -68,6 +68,28 @@ test "simplifying is free, even when it makes a rule longer" {
   )
   expect listed(normalizer.rules()) == ["b→" + "c".repeat(10), "a→" + "c".repeat(100)]
   expect normalizer.normalize("ab") == "c".repeat(110)
+}
+
+test "checking a table finds what needs a weight" {
+  rows = [("colour", "color"), ("organise", "organize"), ("ß", "ss"), ("licence", "license")]
+  expect finished(rows, Order.empty()).mismatches(rows) == [
+    Mismatch { position: 1, from: "organise", to: "organize", form: "organise" },
+    Mismatch { position: 2, from: "ß", to: "ss", form: "ß" },
+    Mismatch { position: 3, from: "licence", to: "license", form: "licence" },
+  ]
+  expect finished(rows, Order("zs", [('ß', 2)])).mismatches(rows).is_empty()
+}
+
+test "a row is listed unless it gets exactly its second string, and each time it's there" {
+  normalizer = finished([("a", "b"), ("b", "c")], Order.empty())
+  rows = [("c", "b"), ("c", "a"), ("b", "b"), ("", ""), ("c", "b"), ("\n", "")]
+  expect normalizer.mismatches(rows).map(row => "{row}") == [
+    `row 0: "c" becomes "a", not "b"`,
+    `row 2: "b" becomes "a", not "b"`,
+    `row 4: "c" becomes "a", not "b"`,
+    `row 5: "\n" becomes "\n", not ""`,
+  ]
+  expect normalizer.mismatches([]).is_empty()
 }
 
 test "any code point may be in an order" {
