@@ -1,5 +1,5 @@
 // Runs large tables and texts through a built program, and checks the answers that are known.
-import canonical { Budget, Limit, Normalizer, Outcome }
+import canonical { Budget, Limit, Normalizer, Order, Outcome }
 import tasks
 
 type Table = List<(Text, Text)>
@@ -7,11 +7,16 @@ type Table = List<(Text, Text)>
 // No table here should need a tenth of this.
 const cpu_limit = 20s
 
-fn timed(name: Str, table: Table, budget: Budget = Budget {}) -> Outcome {
+fn timed(
+  name: Str,
+  table: Table,
+  budget: Budget = Budget {},
+  order: Order = Order.empty(),
+) -> Outcome {
   start = Clock.monotonic()
   outcome = tasks.isolated(
     limits: tasks.Limits { cpu: :total(cpu_limit) },
-    () => canonical.complete(table.map(((a, b)) => (a[..], b[..])), budget),
+    () => canonical.complete(table.map(((a, b)) => (a[..], b[..])), budget, order),
   ) catch tasks.StopReport(_) {
     panic("completion was stopped")
   }
@@ -31,9 +36,9 @@ fn stops(outcome: Outcome, limit: Limit) {
   if partial.limit != limit { panic("it was stopped by {partial.limit}") }
 }
 
-fn letter(number: Int) -> Text {
-  "{Char.of(u32(0x100 + number)) else panic("not a character")}"
-}
+fn symbol(number: Int) -> Char { Char.of(u32(0x100 + number)) else panic("not a character") }
+
+fn letter(number: Int) -> Text { "{symbol(number)}" }
 
 // The ways to shuffle `count` things by swapping neighbors. That takes count^2 - 3 count + 3 rules.
 fn shuffles(count: Int) -> Table {
@@ -84,6 +89,44 @@ fn sorting_is_stopped() -> Bool {
   false
 }
 
+// It lists 10,000 letters backward. The first 400 weigh from 2 to 41, and the rest 2. It also makes
+// "[" so heavy that "[7]" loses to "<word 7>".
+fn large_order() -> Order {
+  alphabet = Text.from_chars(List.filled_by(10_000, i => symbol(9999 - i)))
+  weights = List.filled_by(10_000, i => (symbol(i), if i < 400 { 2 + i % 40 } else { 2 }))
+  Order(alphabet, weights + [('[', 100)]) catch e { panic("{e}") }
+}
+
+fn under_an_order(whole_words: Table, spellings: Table) {
+  order = large_order()
+  Console.print("Under an order of 10,000 characters:")
+
+  // These conflicts have many different weights, which mustn't each take a round of their own.
+  budget = Budget { added_rules: 40_000 }
+  _ = finishes(timed("four batches of conflicts", crossed(400), budget, order), 40_400)
+  stops(timed("an endless completion", [("aba", "bab")], order: order), :rule_size)
+  _ = finishes(timed("100,000 whole words", whole_words, order: order), 100_000)
+
+  // Sorting compares the long side with each of the others, so it mustn't weigh it each time.
+  long = "(" + Text.from_chars(List.filled_by(500_000, i => symbol(i % 10_000))) + ")"
+  _ = finishes(
+    timed("one long side among 100,000", [(long, "")] + spellings, order: order),
+    100_001,
+  )
+
+  // Every rule makes the text longer.
+  normalizer = finishes(timed("100,000 equations", spellings, order: order), 100_000)
+  start = Clock.monotonic()
+  form = normalizer.normalize("some [12345] and [7]. ".repeat(1_000_000))
+  Console.print("22 MB of text that grows to 32 MB: {Clock.monotonic() - start}")
+  if form != "some <word 12345> and <word 7>. ".repeat(1_000_000) {
+    panic("the grown text's form is wrong")
+  }
+
+  rows = spellings.map(((a, b)) => (a[..], b[..]))
+  if normalizer.mismatches(rows).size != 100_000 { panic("some rows weren't listed") }
+}
+
 fn main() {
   if not countdown_is_stopped() { panic("the countdown ended") }
   if not sorting_is_stopped() { panic("the sorting ended") }
@@ -111,4 +154,6 @@ fn main() {
   form = normalizer.normalize("some <word 12345> and <word 7>. ".repeat(1_000_000))
   Console.print("32 MB of text: {Clock.monotonic() - start}")
   if form != "some [12345] and [7]. ".repeat(1_000_000) { panic("the long text's form is wrong") }
+
+  under_an_order(whole_words, spellings)
 }
