@@ -16,7 +16,7 @@ import ./src/normal_form
 import ./src/normal_form { normal }
 import ./src/ordering
 import ./src/ordering { precedes, weight }
-import ./src/pairs { Pair, count_heavier, distinct_rules, fit }
+import ./src/pairs { Pair, count_heavier, distinct_rules, fit, fit_if_none_heavier }
 import ./src/ranks
 import ./src/rewriting { Step, are_rules, is_reduced, leads_to }
 import ./src/rule_set { RuleSet }
@@ -80,6 +80,9 @@ pub fn complete(
   claim result.pairs().size <= equations.size + budget.added_rules
   claim every limit: Size {
     if limit >= budget.rule_size and fit(order, given, limit) { fit(order, result.pairs(), limit) }
+  } by {
+    fit_if_none_heavier(order, given, limit)
+    fit_if_none_heavier(order, result.pairs(), limit)
   }
 
   // A heavy equation accounts for one heavy rule, and doesn't excuse any others.

@@ -52,15 +52,28 @@ pub fn as_rules(order: Order, equations: [Pair]) -> List<Pair> {
 pub fn sorted_rules(order: Order, take rules: List<Pair>) -> List<Pair> {
   claim is_permutation(result, rules) and result.sorted((x, y) => ranks_before(order, x, y))
 
+  spec given = rules
   var weighed = List<Weighed>()
-  for rule in take rules {
+  for at, rule in take rules {
+    invariant weighed.map(each => each.rule) == given[..at]
+    invariant every each in weighed { each.left_weight == weight(order, each.rule.left) }
+
     weighed.push(Weighed { left_weight: weigh(order, rule.left), rule })
   }
 
+  spec unsorted = weighed
   weighed.sort_with((a, b) => comes_before(order, a, b))
+  proof permutation_map(weighed, unsorted, each => each.rule)
 
+  spec in_order = weighed.map(each => each.rule)
+  prove in_order.sorted((x, y) => ranks_before(order, x, y))
   var sorted = List<Pair>()
-  for each in take weighed { sorted.push(take each.rule) }
+  for at, each in take weighed {
+    invariant sorted == in_order[..at]
+
+    sorted.push(take each.rule)
+  }
+
   sorted
 }
 
@@ -146,4 +159,8 @@ proof fn dedup_adds_none(order: Order, pairs: [Pair], limit: Int) {
   claim count_heavier(order, pairs.deduped(), limit) <= count_heavier(order, pairs, limit)
 
   if pairs.size > 0 { dedup_adds_none(order, pairs[..pairs.size - 1], limit) }
+}
+
+pub proof fn fit_if_none_heavier(order: Order, pairs: [Pair], limit: Int) {
+  claim fit(order, pairs, limit) == (count_heavier(order, pairs, limit) == 0)
 }

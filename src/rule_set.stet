@@ -225,6 +225,7 @@ pub fn RuleSet.reduce(self, take word: Word) -> Word {
   }
 
   word.truncate(done)
+  proof ranks.rank_decides(@order, word, old word)
   word
 }
 
