@@ -124,6 +124,8 @@ pub fn symbol_weight(order: Order, symbol: Char) -> Int {
   order.weights.get(symbol) else 1
 }
 
+pub fn has_no_weights(order: Order) -> Bool { order.weights.is_empty() }
+
 pub spec fn weight(order: Order, word: [Char]) -> Int {
   claim result >= word.size
 
@@ -133,7 +135,7 @@ pub spec fn weight(order: Order, word: [Char]) -> Int {
 pub fn weigh(order: Order, word: [Char]) -> Int {
   claim result == weight(order, word)
 
-  if order.weights.is_empty() { return word.size }
+  if has_no_weights(order) { return word.size }
   var total = 0
   for at, symbol in word {
     invariant total == weight(order, word[..at]) and 0 <= total <= at * max_weight

@@ -1,6 +1,6 @@
 // Equations between words, and the rules that they become once they have a direction.
 import ./equivalence { is_among }
-import ./ordering { Order, is_earlier, is_simpler, precedes, weigh, weight }
+import ./ordering { Order, has_no_weights, is_earlier, is_simpler, precedes, weigh, weight }
 import ./ranks
 import ./ranks { rank }
 import ./rewriting { are_rules }
@@ -52,6 +52,12 @@ pub fn as_rules(order: Order, equations: [Pair]) -> List<Pair> {
 pub fn sorted_rules(order: Order, take rules: List<Pair>) -> List<Pair> {
   claim is_permutation(result, rules) and result.sorted((x, y) => ranks_before(order, x, y))
 
+  if has_no_weights(order) {
+    prove every rule in rules { weight(order, rule.left) == rule.left.size }
+    rules.sort_with((a, b) => comes_before(order, a, a.left.size, b, b.left.size))
+    return rules
+  }
+
   spec given = rules
   var weighed = List<Weighed>()
   for at, rule in take rules {
@@ -62,7 +68,7 @@ pub fn sorted_rules(order: Order, take rules: List<Pair>) -> List<Pair> {
   }
 
   spec unsorted = weighed
-  weighed.sort_with((a, b) => comes_before(order, a, b))
+  weighed.sort_with((a, b) => comes_before(order, a.rule, a.left_weight, b.rule, b.left_weight))
   proof permutation_map(weighed, unsorted, each => each.rule)
 
   spec in_order = weighed.map(each => each.rule)
@@ -79,20 +85,23 @@ pub fn sorted_rules(order: Order, take rules: List<Pair>) -> List<Pair> {
 
 type Weighed { left_weight: Int, rule: Pair }
 
-fn comes_before(order: Order, a: Weighed, b: Weighed) -> Bool {
-  claim if a.left_weight == weight(order, a.rule.left)
-      and b.left_weight == weight(order, b.rule.left) {
-    result == ranks_before(order, a.rule, b.rule)
+// Compares two rules, given the weights of their left sides.
+fn comes_before(order: Order, a: Pair, a_weight: Int, b: Pair, b_weight: Int) -> Bool {
+  claim if a_weight == weight(order, a.left) and b_weight == weight(order, b.left) {
+    result == ranks_before(order, a, b)
   }
 
   proof {
-    ranks.rank_decides(order, a.rule.left, b.rule.left)
-    ranks.rank_decides(order, a.rule.right, b.rule.right)
+    ranks.rank_decides(order, a.left, b.left)
+    ranks.rank_decides(order, a.right, b.right)
   }
 
-  if a.left_weight != b.left_weight { return a.left_weight < b.left_weight }
-  if a.rule.left == b.rule.left { return is_simpler(order, a.rule.right, b.rule.right) }
-  is_earlier(order, a.rule.left, b.rule.left)
+  if a_weight != b_weight { return a_weight < b_weight }
+  if a.left == b.left {
+    is_simpler(order, a.right, b.right)
+  } else {
+    is_earlier(order, a.left, b.left)
+  }
 }
 
 // Returns one rule for each different equation, in order, so that nothing is left of how they were

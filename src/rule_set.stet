@@ -1,4 +1,5 @@
 // A set of rewrite rules, and rewriting with it.
+import hint
 import ./equivalence
 import ./equivalence { flipped, follow_from, say_the_same }
 import ./index { Index }
@@ -211,13 +212,7 @@ pub fn RuleSet.reduce(self, take word: Word) -> Word {
       }
 
       done -= rule.left.size
-      if next - done < rule.right.size {
-        // Widening the gap moves all that's unread, so it makes that much room again for later.
-        room = rule.right.size + word.size - next
-        word.replace_range(next, next, List.filled(room, ' '))
-        next += room
-      }
-
+      if next - done < rule.right.size { next = widen_gap(edit word, next, rule.right.size) }
       next -= rule.right.size
       word[next..next + rule.right.size].copy_from(rule.right)
       prove word[..done] + word[next..] == step.target()
@@ -227,6 +222,20 @@ pub fn RuleSet.reduce(self, take word: Word) -> Word {
   word.truncate(done)
   proof ranks.rank_decides(@order, word, old word)
   word
+}
+
+// Makes room in front of word[next..], and returns where that now starts. It has to move all of
+// that part, so it leaves as much room again for later replacements.
+fn widen_gap(edit word: Word, next: Size, needed: Size) -> Size {
+  require next <= word.size
+  claim next + needed <= result <= word.size
+  claim word[..next] == (old word)[..next] and word[result..] == (old word)[next..]
+
+  // Inlining this slows down the loop in `reduce`, even where no rule needs it.
+  hint.no_inline()
+  room = needed + word.size - next
+  word.replace_range(next, next, List.filled(room, ' '))
+  next + room
 }
 
 // Simplifying ends because this falls whenever a rule changes.
