@@ -17,14 +17,10 @@
 11. An empty order gives the same outcome as none, on any budget.
 
 ## Other rules
-- An order's alphabet comes as I list it, ahead of all other characters, which keep their numerical order. A weight is from 1 to 100, and any other character weighs 1.
-- An order is refused for its first problem, reading the alphabet and then the weights: a character that's twice in the alphabet, is given a weight twice, or has a weight out of range. An entry that's both repeated and out of range counts as repeated.
-- Checking a table lists, in its order, each row whose first string doesn't normalize to exactly its second, with its position from 0, both strings and the form that it gets.
-- The budget doesn't count time, and there's no third outcome. Normalizing needn't be fast on every text, and never fails. A larger budget may stop where a smaller one finished. A symbol is a code point.
-- Completion can stop at an overlap whose rule would be heavier than `rule_size`, even if others could still be settled within the budget, and the finished rules would all fit.
 - Either side of an equation may be empty. An equation whose sides are the same is ignored, and so is a repeated one.
 - An added rule counts against the budget even if a later rule makes it unnecessary, so a table can need a larger budget than its finished rules suggest.
-- Simplifying the equations by each other is free. If that leaves no disagreement, completion finishes even with a budget of 0.
+- If simplifying the equations by each other leaves no disagreement, completion finishes even with a budget of 0.
 - If both limits are reached at once, the one that's reported is `:added_rules`.
 - Text isn't put in a Unicode normal form, so "é" as one code point and as two are different unless an equation joins them.
-- A rule or an overlap prints its strings as JSON strings.
+- Two orders are `==` if they were given the same alphabet and the same weights, however the weights were listed.
+- A rule, an overlap, a mismatch or a refusal prints its strings as JSON strings.

@@ -20,25 +20,60 @@ demo/main.stet is a longer example, which also shows a table that can't be compl
 
 | Call | What it does |
 |-|-|
-| `complete(equations, budget)` | Takes pairs of strings that count as equal wherever they appear. Returns `:finished(Normalizer)` or `:unfinished(Partial)`. The budget is optional. |
-| `normalizer.normalize(text)` | Returns the shortest equivalent text, and of those the alphabetically earliest. |
+| `complete(equations, budget, order)` | Takes pairs of strings that count as equal wherever they appear. Returns `:finished(Normalizer)` or `:unfinished(Partial)`. The budget and the order are optional. |
+| `normalizer.normalize(text)` | Returns the simplest equivalent text. Without an order, that's the shortest, and of those the alphabetically earliest. |
 | `normalizer.are_equivalent(a, b)` | Says whether the equations make two texts equal. |
-| `normalizer.rules()` | Lists the rules, each with a `from` and a `to`, for you to read or to use elsewhere. |
+| `normalizer.rules()` | Lists the rules, each with a `from` and a `to`, for you to read or to use elsewhere. The simplest `from` is first. |
+| `normalizer.mismatches(rows)` | Reads each pair as "this should become that". Lists, in turn, the rows whose first string doesn't normalize to exactly the second, each with its `position` from 0, its `from` and `to`, and the `form` that it gets. |
+| `normalizer.order` | The order that it was completed under. |
+| `Order(alphabet, weights)` | Makes an order, or fails with an `OrderError`. Either part may be left out. `Order.empty()` is the default, and can't fail. |
+| `order.is_simpler(a, b)` | Says whether `a` is simpler than `b`. |
 
-An equation has no direction, so `("color", "colour")` and `("colour", "color")` both give the rule `colour` → `color`. The equations' order doesn't matter, and repeats are ignored. Length counts Unicode code points, and the alphabet is their numerical order. Strings match anywhere, even in the middle of a word.
+An equation has no direction, so `("color", "colour")` and `("colour", "color")` both give the rule `colour` → `color`. The equations' order doesn't matter, and repeats are ignored. A character is a Unicode code point, and without an order the alphabet is their numerical order. Strings match anywhere, even in the middle of a word.
+
+## Choosing which form wins
+Give `complete` an order. It only chooses among equal texts, and never changes which texts are equal. It can also decide whether completion ends.
+
+```stet
+import text/canonical { Order }
+
+fn main() {
+  spellings = [("colour", "color"), ("organise", "organize"), ("ß", "ss")]
+
+  // An alphabet puts "z" ahead of "s", but "ß" still wins, since it's lighter than "ss".
+  :finished(draft) = canonical.complete(spellings, order: Order("zs")) else return
+  for row in draft.mismatches(spellings) {
+    Console.print("{row}")  // row 2: "ß" becomes "ß", not "ss"
+  }
+
+  order = Order(alphabet: "zs", weights: [('ß', 2)])
+  :finished(normalizer) = canonical.complete(spellings, order: order) else return
+  Console.print(normalizer.normalize("organise the Straße"))  // organize the Strasse
+}
+```
+
+- The **alphabet**'s characters come as you list them, ahead of all others. The others keep their numerical order.
+- A **weight** is a whole number from 1 to 100. Any other character weighs 1, and a text weighs the sum of its characters.
+
+One text is simpler than another if it's lighter, or as heavy and earlier at the first character where they differ. So a rule may make a text longer, but never heavier. Any character may be in either part or both, whether or not an equation uses it.
+
+An `OrderError` has the `character` and the `reason` of the first problem, reading the alphabet and then the weights. The reason is `:repeated_in_alphabet`, `:repeated_weight` or `:weight_out_of_range`. An entry that's both repeated and out of range counts as repeated.
 
 ## The budget
-`Budget { added_rules: 1000, rule_size: 100 }` is the default. It limits how many rules completion may add, and how many characters a side of one may have. Your own equations are free.
+`Budget { added_rules: 1000, rule_size: 100 }` is the default. It limits how many rules completion may add, and how much a side of one may weigh. Without weights, that's its number of characters, so raise `rule_size` if you use large ones. Your own equations are free, and so is simplifying them by each other.
 
 If it runs out, the `Partial` has:
 - `rules`, the rules so far. To carry on, pass `partial.rules.map(rule => (rule.from, rule.to))` to `complete`, with a larger `rule_size` if that was the limit.
+- `order`, the order that it had. Pass that too to carry on under it, or pass another.
 - `overlap`, a `text` that the rule `first` takes to `first_form`, and the rule `second` takes to a different `second_form`.
 - `limit`, which is `:added_rules` or `:rule_size`.
 
-## How long it takes
-The budget doesn't limit time. **If strangers write your tables or your texts,** call `complete` and `normalize` in `tasks.isolated` with a CPU limit, as test/large.stet does.
+Completion may stop at the first overlap whose rule is too large, even if it could still settle others, and the finished rules would all fit. And a larger budget may stop where a smaller one finished, as it does for about 1 in 400 small random tables.
 
-A table of 100,000 equations completes in about half a second if they have no overlaps, or are whole words such as `(" colour ", " color ")`. It normalizes about 40 MB of text a second. These are slower:
+## How long it takes
+The budget doesn't limit time, and there's no third outcome for taking too long. Normalizing never fails, but isn't fast on every text. **If strangers write your tables or your texts,** call `complete` and `normalize` in `tasks.isolated` with a CPU limit, as test/large.stet does.
+
+A table of 100,000 equations completes in about half a second if they have no overlaps, or are whole words such as `(" colour ", " color ")`. It normalizes about 40 MB of text a second. An order makes little difference to either, even one of 10,000 characters. These are slower:
 - **Tables that overlap heavily.** Of 12,000 small random tables, about one in a hundred took over a second with the default budget, and the slowest took 10 seconds. Hard groups took up to 20 seconds to finish with a larger one.
 - **A large table that needs many rounds of new rules,** since each round goes over all of it. Adding `("xyx", "yxy")` to 100,000 equations makes it take about a minute to give up.
 - **A text in which a rule moves a character along a run.** That takes time by the square of the run's length. With the example's table, 40,000 hyphens in a row take 9 seconds.
@@ -46,25 +81,28 @@ A table of 100,000 equations completes in about half a second if they have no ov
 - **A table that's built to be slow.** Rewriting always ends, but a table can count down in binary, which takes exponentially long in `complete` or `normalize`.
 
 ## What's proved
-These hold for all equations, budgets and texts. The claims are in canonical.stet and proved.stet.
-- Every rule, finished or partial, makes a text shorter, or else keeps its length and moves it earlier. `complete` and `normalize` always end, and never panic, given enough memory.
+These hold for all equations, budgets, orders and texts. The claims are in canonical.stet, proved.stet and src/ordering.stet.
+- An order is refused just when it has a problem, and then for the first. Otherwise it has the alphabet and the weights that you gave, and `is_simpler` compares texts as described above.
+- Every rule, finished or partial, makes a text simpler wherever it's used. `complete` and `normalize` always end, and never panic, given enough memory.
 - When completion finishes, both sides of every equation have the same normal form in any context.
-- Two texts have the same normal form exactly when the equations make them equal, and that form is the shortest and earliest such text.
+- Two texts have the same normal form exactly when the equations make them equal, and that form is the simplest such text. So normalizers for the same equations agree on which texts are equal, whatever their orders.
 - Applying a finished normalizer's rules in any order, until none applies, gives that same form.
 - So a table is never reported as finished while its rules still disagree, whatever the budget.
 - An unfinished result's rules make just the same texts equal as the equations do. Its overlap is real: two of those rules, or one rule twice, compete for a character of its text, rewrite it differently, and lead to different forms that no rule applies to.
-- The rules, finished or partial, are sorted by `from`. None can rewrite a `to`, or another rule's `from`.
+- The rules, finished or partial, are sorted with the simplest `from` first. None can rewrite a `to`, or another rule's `from`.
 - The whole outcome, with its limit and overlap, is the same however the equations are ordered, turned around or repeated, and with or without those whose sides are the same.
-- Any two budgets that finish give the same rules. So does carrying on from partial rules, if that finishes.
-- Completion adds at most `added_rules` rules, and none has a side longer than `rule_size`. So a result has at most `added_rules` more rules than there were equations. It can only have a rule longer than `rule_size` for each equation that was at least as long.
-- It only gives up at the limit that it names. For `:added_rules`, it has added exactly that many, and each could rewrite a text that neither the equations nor the earlier ones could. For `:rule_size`, it has added fewer, and one of the overlap's forms is longer than `rule_size`.
+- An outcome gives back the order that it was given.
+- Under one order, any two budgets that finish give the same rules. So does carrying on under it from the partial rules of any order, if that finishes.
+- Completion adds at most `added_rules` rules, and none has a side heavier than `rule_size`. So a result has at most `added_rules` more rules than there were equations. It can only have a rule heavier than `rule_size` for each equation that was at least as heavy.
+- It only gives up at the limit that it names. For `:added_rules`, it has added exactly that many, and each could rewrite a text that neither the equations nor the earlier ones could. For `:rule_size`, it has added fewer, and one of the overlap's forms is heavier than `rule_size`.
+- `mismatches` lists just the rows that get another form than they ask for, in turn, each with its position, strings and form.
 
-The proofs don't say that a table will finish, how few rules would have done, or how long it takes. A larger budget can even stop short where a smaller one finished (see NOTES.md). The added rules are counted in a record that only the proofs keep, since some are simplified away before you see the result.
+The proofs don't say that a table will finish, how few rules would have done, or how long it takes. The added rules are counted in a record that only the proofs keep, since some are simplified away before you see the result.
 
 ## What's only tested
 - That completion does finish where it should: on well-known groups, on tables with more conflicts than the search holds at once, and when it carries on from the partial rules of small random tables.
-- The default budget, and how rules and overlaps are printed.
-- That the example above prints what it shows, and that a program which adds the package can be proved and released (test/user.sh).
-- That large tables complete in good time, and that a CPU limit stops a table or a text that would take too long (test/large.stet).
+- The default budget and order, and how rules, overlaps, mismatches and refusals are printed.
+- That the examples above print what they show, and that a program which adds the package can be proved and released (test/user.sh).
+- That large tables complete in good time, with and without an order, and that a CPU limit stops a table or a text that would take too long (test/large.stet).
 
 The times were measured with test/large.stet, apart from those of the slower cases, which were measured by hand.

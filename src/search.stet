@@ -1,5 +1,6 @@
 // Looks for the conflicts to settle next. The shortest go first, since their rules are short too,
-// and often settle the longer conflicts at no cost to the budget.
+// and often settle the longer conflicts at no cost to the budget. That goes by length under any
+// order. Going by weight finishes no more tables, and takes a round for each different weight.
 import ./confluence { is_complete }
 import ./overlaps { Conflict, Overlap, overlaps_into, settled_is_complete }
 import ./pairs { Pair }

@@ -19,18 +19,28 @@ ship() {
   diff -u expected printed
 }
 
-# The example is read from README.md, where a comment after a call shows what it prints.
-sed -n '/^```stet$/,/^```$/p' "$package/README.md" | sed '/^```/d' > src/main.stet
-sed -n 's|.*Console\.print(.*)  // ||p' src/main.stet > expected
-if [ ! -s expected ]; then
-  echo "README.md has no example that shows what it prints" >&2
-  exit 1
-fi
+# Reads the nth example from README.md, where a comment after a call shows what it prints.
+read_example() {
+  awk -v n="$1" '/^```/ { inside = /stet/ && ++seen == n; next } inside' "$package/README.md" \
+    > src/main.stet
+  sed -n 's|.*Console\.print(.*)  // ||p' src/main.stet > expected
+  if [ ! -s expected ]; then
+    echo "README.md has no example $1 that shows what it prints" >&2
+    exit 1
+  fi
+}
+
+read_example 1
 ship
+
+# Shipping is slow, and the last program ships every call that this example makes.
+read_example 2
+stet run src/main.stet > printed
+diff -u expected printed
 
 # A program only has to prove the code that it reaches, so this one makes every public call.
 cat > src/main.stet <<'END'
-import text/canonical { Budget }
+import text/canonical { Budget, Order, OrderError }
 
 fn main() {
   stopped = canonical.complete([("ab", "x"), ("bc", "y")], Budget { added_rules: 0 })
@@ -41,6 +51,12 @@ fn main() {
   :finished(normalizer) = resumed else panic("completion didn't finish")
   for rule in normalizer.rules() { Console.print("{rule}") }
   Console.print("{normalizer.normalize("abc")} {normalizer.are_equivalent("xc", "ay")}")
+
+  order = Order("x", [('a', 2)])
+  :finished(ordered) = canonical.complete([("a", "xx")], order: order) else panic("it stopped")
+  Console.print("{ordered.order.is_simpler("xx", "a")} {partial.order == Order.empty()}")
+  for row in ordered.mismatches([("xx", "a")]) { Console.print("{row}") }
+  _ = Order("xx") catch OrderError(refusal) { Console.print("{refusal.reason}: {refusal}") }
 }
 END
 cat > expected <<'END'
@@ -49,5 +65,8 @@ added_rules: "abc" becomes "xc" by "ab" -> "x", but "ay" by "bc" -> "y"
 "bc" -> "y"
 "xc" -> "ay"
 ay true
+true true
+row 0: "xx" becomes "xx", not "a"
+repeated_in_alphabet: "x" is twice in the alphabet
 END
 ship
