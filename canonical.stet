@@ -82,7 +82,6 @@ pub fn complete(
     if limit >= budget.rule_size and fit(order, given, limit) { fit(order, result.pairs(), limit) }
   } by {
     fit_if_none_heavier(order, given, limit)
-    fit_if_none_heavier(order, result.pairs(), limit)
   }
 
   // A heavy equation accounts for one heavy rule, and doesn't excuse any others.
@@ -176,8 +175,6 @@ pub fn Normalizer.mismatches(self, rows: [(Str, Str)]) -> List<Mismatch> {
 
   var found = List<Mismatch>()
   for position, (from, to) in rows {
-    invariant @lists_mismatches(rows[..position], found)
-
     form = @normalize(from)
     if form != to { found.push(Mismatch { position, from, to, form }) }
   }

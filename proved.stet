@@ -140,7 +140,6 @@ pub fn rewriting_simplifies(
   }
 
   rule = rules.get(chosen) else return true
-  prove rules_as_pairs(rules)[chosen] == rule.pair()
   proof ranks.simpler_in_context(
     order,
     symbols(before),

@@ -239,7 +239,6 @@ proof fn closes_on_overlap(order: Order, rules: [Pair], word: [Char], a: Step, b
   first = a.pair
   second = b.pair
   end = a.before.size + first.left.size - b.before.size
-  prove a.after == second.left[end..]
   prove is_settled(rules, first, second, end)
 
   // Either both results lead to one word, or a third step forks with each in a shorter word.

@@ -137,11 +137,7 @@ pub fn weigh(order: Order, word: [Char]) -> Int {
 
   if has_no_weights(order) { return word.size }
   var total = 0
-  for at, symbol in word {
-    invariant total == weight(order, word[..at]) and 0 <= total <= at * max_weight
-
-    total += symbol_weight(order, symbol)
-  }
+  for symbol in word { total += symbol_weight(order, symbol) }
 
   total
 }

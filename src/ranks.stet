@@ -38,6 +38,8 @@ pub proof fn rank_decides(order: Order, a: [Char], b: [Char]) {
 
   if a != b { one_is_simpler(order, a, b, 0) }
   if precedes(order, a, b) { simpler_has_lower_rank(order, a, b) }
+
+  // If `a` isn't the simpler then `b` is, which gives the other direction.
   if precedes(order, b, a) { simpler_has_lower_rank(order, b, a) }
 }
 
@@ -55,9 +57,6 @@ proof fn one_is_simpler(order: Order, a: [Char], b: [Char], same: Int) {
   require a != b, 0 <= same <= min(a.size, b.size), a[..same] == b[..same]
   decreases a.size - same
   claim precedes(order, a, b) or precedes(order, b, a)
-
-  prove weight(order, a) == weight(order, a[..same]) + weight(order, a[same..])
-  prove weight(order, b) == weight(order, b[..same]) + weight(order, b[same..])
 
   if same < min(a.size, b.size) and a[same] == b[same] { one_is_simpler(order, a, b, same + 1) }
 }

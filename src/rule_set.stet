@@ -50,16 +50,12 @@ pub fn RuleSet.simplified(order: Order, equations: [Pair]) -> RuleSet {
   var rules = as_rules(order, equations)
   proof equivalence.same_if_turned(rules, equations)
   proof if are_rules(order, equations) {
-    prove every equation in equations { rules.has(equation) } by {
-      ranks.rank_decides(order, equation.left, equation.right)
-      ranks.rank_decides(order, equation.right, equation.left)
-    }
+    prove every equation in equations { rules.has(equation) }
 
     rewriting.covers_itself(equations)
   }
 
   loop {
-    invariant if are_rules(order, equations) { covers(rules, equations) }
     invariant are_rules(order, rules)
       and say_the_same(rules, equations)
       and rules.size <= equations.size
@@ -103,7 +99,6 @@ fn RuleSet.in_turn(order: Order, rules: [Pair]) -> RuleSet {
 
   var set = RuleSet.new(order)
   for at, rule in rules {
-    invariant set.order == order
     invariant follow_from(set.rules, rules) and follow_from(rules[..at], set.rules)
     invariant set.rules.size <= at and covers(set.rules, rules[..at])
     invariant every limit: Size {
