@@ -1,5 +1,6 @@
 // The order that says which of two words is the simpler.
 import json
+import ./ranks
 import ./symbol_table { SymbolTable }
 import ./words { symbols }
 
@@ -157,6 +158,10 @@ pub spec fn differs_earlier(order: Order, a: [Char], b: [Char]) -> Bool {
 
 pub fn is_simpler(order: Order, a: [Char], b: [Char]) -> Bool {
   claim result == precedes(order, a, b)
+  claim result or a == b or precedes(order, b, a) by {
+    ranks.rank_decides(order, a, b)
+    ranks.rank_decides(order, b, a)
+  }
 
   (weight_a, weight_b) = (weigh(order, a), weigh(order, b))
   if weight_a != weight_b { weight_a < weight_b } else { is_earlier(order, a, b) }

@@ -17,11 +17,6 @@ pub fn oriented(order: Order, take a: Word, take b: Word) -> Pair? {
       and ((rule.left == a and rule.right == b) or (rule.left == b and rule.right == a))
   }
 
-  proof {
-    ranks.rank_decides(order, a, b)
-    ranks.rank_decides(order, b, a)
-  }
-
   if a == b { return none }
   if is_simpler(order, b, a) { Pair { left: a, right: b } } else { Pair { left: b, right: a } }
 }

@@ -1,5 +1,4 @@
 // A set of rewrite rules, and rewriting with it.
-import hint
 import ./equivalence
 import ./equivalence { flipped, follow_from, say_the_same }
 import ./index { Index }
@@ -226,8 +225,6 @@ fn widen_gap(edit word: Word, next: Size, needed: Size) -> Size {
   claim next + needed <= result <= word.size
   claim word[..next] == (old word)[..next] and word[result..] == (old word)[next..]
 
-  // Inlining this slows down the loop in `reduce`, even where no rule needs it.
-  hint.no_inline()
   room = needed + word.size - next
   word.replace_range(next, next, List.filled(room, ' '))
   next + room
