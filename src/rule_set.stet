@@ -206,7 +206,7 @@ pub fn RuleSet.reduce(self, take word: Word) -> Word {
       }
 
       done -= rule.left.size
-      if next - done < rule.right.size { next = widen_gap(edit word, next, rule.right.size) }
+      if next - done < rule.right.size { (word, next) = widen_gap(word, next, rule.right.size) }
       next -= rule.right.size
       word[next..next + rule.right.size].copy_from(rule.right)
       prove word[..done] + word[next..] == step.target()
@@ -219,15 +219,14 @@ pub fn RuleSet.reduce(self, take word: Word) -> Word {
 }
 
 // Makes room in front of word[next..], and returns where that now starts. It has to move all of
-// that part, so it leaves as much room again for later replacements.
-fn widen_gap(edit word: Word, next: Size, needed: Size) -> Size {
+// that part, so it leaves as much room again for later replacements. It takes the word, since
+// editing it would slow down the loop in `reduce`, even where no rule needs this.
+fn widen_gap(take word: Word, next: Size, needed: Size) -> (Word, Size) {
   require next <= word.size
-  claim next + needed <= result <= word.size
-  claim word[..next] == (old word)[..next] and word[result..] == (old word)[next..]
 
   room = needed + word.size - next
   word.replace_range(next, next, List.filled(room, ' '))
-  next + room
+  (word, next + room)
 }
 
 // Simplifying ends because this falls whenever a rule changes.
