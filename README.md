@@ -102,7 +102,7 @@ The proofs don't say that a table will finish, how few rules would have done, or
 ## What's only tested
 - That completion does finish where it should: on well-known groups, on tables with more conflicts than the search holds at once, and when it carries on from the partial rules of small random tables.
 - The default budget and order, and how rules, overlaps, mismatches and refusals are printed.
-- That the examples above print what they show, and that a program which adds the package can be proved and released (test/user.sh).
+- That the examples above print what they show (test/readme.sh), and that a program which adds the package can be proved and released (`sh slow/user.sh`, which is run by hand).
 - That large tables complete in good time, with and without an order, and that a CPU limit stops a table or a text that would take too long (test/large.stet).
 
 The times were measured with test/large.stet, apart from those of the slower cases, which were measured by hand.
