@@ -1,7 +1,7 @@
 # Notes
 
 ## Open questions
-- **May a partial result's order cost one kind of caller an edit?** The ticket asks that a partial result gives back its order, and that today's programs need no change. `Partial` has a new field for it, with a default, so code that reads, builds, compares or stores one is unaffected. But Stet refuses a pattern that leaves out a field, so `Partial { rules, overlap, limit } = partial` now needs a `..` at its end. The only way around that is a second kind of outcome and partial result, just for orders, which every caller who uses one would have to handle.
+- **Should an edited text load if its rules agree, but one can rewrite another?** Say that `["kolour","colour"]` is added beside `["colour","color"]`. Loading has to give just the text's rules, and no normalizer so far has had a rule that can rewrite a side of another. So the text is refused, and the error names both rules. Writing `["kolour","color"]` mends it. To load it, the package would have to either simplify the rules or give up that promise.
 
 ## Rules that must always hold
 1. Under every order, every rewrite makes a text simpler, so normalizing always ends, at the simplest equivalent text. A text is simpler if it's lighter, or as heavy and earlier at the first character that differs.
@@ -15,6 +15,9 @@
 9. Under one order, finished rules are the same whatever the budget was, and whether or not I carried on from partial rules, even those of another order.
 10. An order only chooses among equal texts. Any two normalizers finished from the same equations agree on which texts are equal, whatever their orders.
 11. An empty order gives the same outcome as none, on any budget.
+12. A normalizer that's saved and loaded has the same order and rules as before, and gives every text the same form.
+13. No text makes loading crash.
+14. A loaded normalizer has just the text's order and rules, and keeps rules 1 to 4, with those rules as its equations. So a text is refused if one of its rules doesn't make a text simpler, or if two disagree where they overlap. Loading never turns a rule around or adds one.
 
 ## Other rules
 - Either side of an equation may be empty. An equation whose sides are the same is ignored, and so is a repeated one.
@@ -24,3 +27,6 @@
 - Text isn't put in a Unicode normal form, so "é" as one code point and as two are different unless an equation joins them.
 - Two orders are `==` if they were given the same alphabet and the same weights, however the weights were listed.
 - A rule, an overlap, a mismatch or a refusal prints its strings as JSON strings.
+- A rule that a text lists twice is loaded once. A rule whose sides are the same is refused, since it makes nothing simpler.
+- A text is refused if it repeats a field, has half a surrogate pair, or writes a weight as `2.0` or `1e1`. A weight that doesn't fit in an Int counts as the wrong shape. A byte-order mark at the start is skipped.
+- If a text has several problems, the first of these is reported: its JSON or shape, its order, a rule that isn't simpler, a rule that another can rewrite, and an overlap.
