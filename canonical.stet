@@ -5,7 +5,7 @@ pub module
 
 must only panic explicitly
 
-import json
+import json { Json }
 import ./src/completion
 import ./src/completion { are_gains }
 import ./src/confluence
@@ -15,7 +15,7 @@ import ./src/equivalence { are_equivalent, say_the_same }
 import ./src/normal_form
 import ./src/normal_form { normal }
 import ./src/ordering
-import ./src/ordering { precedes, weight }
+import ./src/ordering { alphabet_of, precedes, weight, weight_list_of }
 import ./src/pairs { Pair, count_heavier, distinct_rules, fit, fit_if_none_heavier }
 import ./src/ranks
 import ./src/rewriting { Step, are_rules, is_reduced, leads_to }
@@ -52,6 +52,13 @@ pub data Overlap { text: Text, first: Rule, first_form: Text, second: Rule, seco
 
 // A row of a table that says `from` should become `to`, though it becomes `form`.
 pub data Mismatch { position: Size, from: Text, to: Text, form: Text }
+
+// A normalizer as it's saved. Each rule is a `from` and a `to`.
+internal data Saved is Json {
+  alphabet: Text,
+  weights: List<(Char, Int)>,
+  rules: List<(Text, Text)>,
+}
 
 // Each equation is two strings that should count as equal wherever they appear in a text. The order
 // says which of two equal texts wins.
@@ -180,6 +187,15 @@ pub fn Normalizer.mismatches(self, rows: [(Str, Str)]) -> List<Mismatch> {
   }
 
   found
+}
+
+// Returns the order and the rules as one JSON object, with no spacing outside its strings.
+pub fn Normalizer.save(self) -> Text {
+  json.encode(Saved {
+    alphabet: alphabet_of(@order),
+    weights: weight_list_of(@order),
+    rules: @set.rules.map(rule => (text_of(rule.left), text_of(rule.right))),
+  })
 }
 
 internal fn pairs_of(equations: [(Str, Str)]) -> List<Pair> {

@@ -7,8 +7,14 @@ import ./words { symbols }
 const max_weight = 100
 
 // An alphabet, and weights for characters. The alphabet's places are negative, which puts them
-// ahead of every code point.
-pub type Order { places: SymbolTable, weights: SymbolTable }
+// ahead of every code point. Both parts are also kept as they were given, to be saved, with the
+// weights sorted so that their listing makes no difference to `==`.
+pub type Order {
+  alphabet: Text,
+  weight_list: List<(Char, Int)>,
+  places: SymbolTable,
+  weights: SymbolTable,
+}
   claim are_places(@places) and are_weights(@weights)
 
 Order is Equal
@@ -23,7 +29,7 @@ pub fn Order.empty() -> Order {
   claim every symbol: Char { place(result, symbol) == Int(symbol) }
   claim every symbol: Char { symbol_weight(result, symbol) == 1 }
 
-  Order { places: SymbolTable.new(), weights: SymbolTable.new() }
+  Order { alphabet: "", weight_list: [], places: SymbolTable.new(), weights: SymbolTable.new() }
 }
 
 // The alphabet's characters come as they're listed, ahead of all others. A weight is from 1 to 100,
@@ -47,7 +53,12 @@ pub fn Order.new(alphabet: Str = "", weights: [(Char, Int)] = []) -> Order fails
     }
   }
 
-  Order { places: places_of(alphabet.char_list()), weights: weights_of(weights) }
+  Order {
+    alphabet,
+    weight_list: weights.sorted_by(((character, _)) => character),
+    places: places_of(alphabet.char_list()),
+    weights: weights_of(weights),
+  }
 }
 
 fn places_of(alphabet: [Char]) -> SymbolTable fails OrderError {
@@ -116,6 +127,11 @@ OrderError is Shown {
 }
 
 // The rest are functions and not methods, so that the package's users don't see them.
+
+pub fn alphabet_of(order: Order) -> Str { order.alphabet }
+
+// The weights that were given, even those of 1, in their characters' numerical order.
+pub fn weight_list_of(order: Order) -> [(Char, Int)] { order.weight_list }
 
 pub fn place(order: Order, symbol: Char) -> Int { order.places.get(symbol) else Int(symbol) }
 
