@@ -84,6 +84,34 @@ pub fn RuleSet.simplified(order: Order, equations: [Pair]) -> RuleSet {
   }
 }
 
+// A rule that has a side which another rule can rewrite.
+pub data Untidy { rule: Pair, by: Pair }
+
+// Returns a set of just these rules, which have to be sorted, or fails if they aren't simplified
+// already. It never rewrites a side to find that out, since that can take exponentially long.
+pub fn RuleSet.exactly(order: Order, rules: [Pair]) -> RuleSet fails Untidy {
+  proved require are_rules(order, rules)
+
+  var set = RuleSet.new(order)
+  for rule in rules {
+    found = set.find_rule(rule.left) else set.find_rule(rule.right)
+    if found is some(by) { fail Untidy { rule, by: set.rules[by] } }
+    set.index.add(rule.left, shared_end(rule.left, rule.right))
+    set.rules.push(rule)
+  }
+
+  set
+}
+
+// Returns the position of a rule that applies somewhere in the word, if there is one.
+fn RuleSet.find_rule(self, word: [Char]) -> Size? {
+  for end in 1..word.size + 1 {
+    if @index.find_ending(word[..end]) is some(found) { return found }
+  }
+
+  none
+}
+
 // Adds each rule after reducing it by those before it.
 fn RuleSet.in_turn(order: Order, rules: [Pair]) -> RuleSet {
   proved require are_rules(order, rules)

@@ -25,9 +25,9 @@ pub fn Search.next(edit self, set: RuleSet) -> List<Conflict> {
   claim if result.is_empty() { is_complete(set.order, set.rules) }
 
   tried = set.rules.map(rule => @tried.get(rule.left) else 0)
-  var conflicts = shortest_conflicts(set, tried)
+  var conflicts = shortest_conflicts(set, tried, batch_size)
   if conflicts.is_empty() and tried.any(size => size != 0) {
-    conflicts = shortest_conflicts(set, List.filled(set.rules.size, 0))
+    conflicts = shortest_conflicts(set, List.filled(set.rules.size, 0), batch_size)
   }
 
   if conflicts.first() is some(conflict) {
@@ -39,14 +39,20 @@ pub fn Search.next(edit self, set: RuleSet) -> List<Conflict> {
   conflicts
 }
 
-// Returns the conflicts whose overlaps are the shortest, of those that haven't been tried.
-fn shortest_conflicts(set: RuleSet, tried: [Int]) -> List<Conflict> {
+// Returns one of the shortest conflicts, if there are any. It holds no others on the way, since a
+// batch of long ones can take hundreds of times the memory of the rules.
+pub fn first_conflict(set: RuleSet) -> Conflict? {
+  shortest_conflicts(set, List.filled(set.rules.size, 0), 1).first()
+}
+
+// Returns up to `room` conflicts whose overlaps are the shortest, of those that haven't been tried.
+fn shortest_conflicts(set: RuleSet, tried: [Int], room: Size) -> List<Conflict> {
   require tried.size == set.rules.size
   spec is_fresh = every size in tried { size == 0 }
   claim every conflict in result { conflict.is_real(set.rules) }
   claim if result.is_empty() and is_fresh { is_complete(set.order, set.rules) }
 
-  var batch = Batch {}, waiting = List<Overlap>()
+  var batch = Batch { room }, waiting = List<Overlap>()
   for second in 0..set.rules.size {
     invariant if batch.conflicts.is_empty() and is_fresh { is_covered(set.rules, second, waiting) }
 
@@ -73,11 +79,11 @@ fn shortest_conflicts(set: RuleSet, tried: [Int]) -> List<Conflict> {
 }
 
 // The shortest conflicts so far, and the size of their overlaps.
-type Batch { conflicts: List<Conflict> = [], shortest: Int = 0 }
+type Batch { room: Size, conflicts: List<Conflict> = [], shortest: Int = 0 }
 
 // Whether a conflict of this size would be kept.
 fn Batch.wants(self, size: Int) -> Bool {
-  @conflicts.is_empty() or size < @shortest or (size == @shortest and @conflicts.size < batch_size)
+  @conflicts.is_empty() or size < @shortest or (size == @shortest and @conflicts.size < @room)
 }
 
 // Tries the shortest overlaps first, since the long ones are by far the slowest to rewrite, and

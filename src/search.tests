@@ -42,3 +42,9 @@ test "a long overlap isn't rewritten while a shorter one is in conflict" (
   words = overlap_words(edit search, set)
   expect not words.is_empty() and words.all(word => word.size <= 3)
 }
+
+test "the first conflict is the one that a whole batch starts with" (samples: [(Sample, Sample)]) {
+  set = RuleSet.simplified(plain, pairs_of(samples))
+  var search = Search.new()
+  expect first_conflict(set) == search.next(set).first()
+}
