@@ -15,11 +15,13 @@ import ./src/equivalence { are_equivalent, say_the_same }
 import ./src/normal_form
 import ./src/normal_form { normal }
 import ./src/ordering
-import ./src/ordering { alphabet_of, precedes, weight, weight_list_of }
+import ./src/ordering { alphabet_of, is_simpler, precedes, weight, weight_list_of }
+import ./src/overlaps { Conflict }
 import ./src/pairs { Pair, count_heavier, distinct_rules, fit, fit_if_none_heavier }
 import ./src/ranks
 import ./src/rewriting { Step, are_rules, is_reduced, leads_to }
 import ./src/rule_set { RuleSet }
+import ./src/search
 import ./src/tidiness { are_tidy }
 import ./src/uniqueness
 import ./src/words { Word, symbols, text_of }
@@ -35,7 +37,7 @@ pub type Outcome = finished(Normalizer) | unfinished(Partial)
 // Replaces `from` with `to`, which is simpler under the order that the rule was made with.
 pub data Rule { from: Text, to: Text }
 
-// Rules that agree wherever they overlap. Only `complete` can make one.
+// Rules that agree wherever they overlap. Only `complete` and `load` can make one.
 pub type Normalizer { set: RuleSet, pub readonly order: Order, equations: ProofOnly<List<Pair>> }
   claim @set.order == @order
   claim is_complete(@order, @set.rules)
@@ -53,12 +55,27 @@ pub data Overlap { text: Text, first: Rule, first_form: Text, second: Rule, seco
 // A row of a table that says `from` should become `to`, though it becomes `form`.
 pub data Mismatch { position: Size, from: Text, to: Text, form: Text }
 
+// Why a text can't be loaded.
+pub type LoadError =
+  // It isn't JSON, or doesn't have just the three fields, each in its shape.
+  | malformed(json.Error)
+  | bad_order(OrderError)
+  // The rule's `to` isn't simpler than its `from`, so rewriting might never end.
+  | not_simpler(Rule)
+  // One rule can rewrite a side of another, which it never can in a normalizer.
+  | rewritable(rule: Rule, by: Rule)
+  // A text's form would depend on which rule runs first.
+  | unresolved(Overlap)
+
 // A normalizer as it's saved. Each rule is a `from` and a `to`.
 internal data Saved is Json {
   alphabet: Text,
-  weights: List<(Char, Int)>,
+  weights: List<(Character, Int)>,
   rules: List<(Text, Text)>,
 }
+
+// JSON can read a Char, but wouldn't say what's wrong with a longer string.
+internal type Character = Text where it.char_list().size == 1, "must be one character"
 
 // Each equation is two strings that should count as equal wherever they appear in a text. The order
 // says which of two equal texts wins.
@@ -193,9 +210,31 @@ pub fn Normalizer.mismatches(self, rows: [(Str, Str)]) -> List<Mismatch> {
 pub fn Normalizer.save(self) -> Text {
   json.encode(Saved {
     alphabet: alphabet_of(@order),
-    weights: weight_list_of(@order),
+    weights: weight_list_of(@order).map(((symbol, given)) => (Character(text_of([symbol])), given)),
     rules: @set.rules.map(rule => (text_of(rule.left), text_of(rule.right))),
   })
+}
+
+// Returns a normalizer with just the order and the rules of a saved text, which may have been
+// edited. So it checks that the rules are finished, as the last round of completion does.
+pub fn load(text: [u8]) -> Normalizer fails LoadError {
+  saved = json.decode_strict<Saved>(text) catch e { fail LoadError.malformed(e) }
+  weights = saved.weights.map(((character, given)) => (character.char_list()[0], given))
+  order = Order.new(saved.alphabet, weights) catch e { fail LoadError.bad_order(e) }
+  listed = pairs_of(saved.rules.map(((from, to)) => (from[..], to[..])))
+  if listed.first_where(rule => not is_simpler(order, rule.right, rule.left)) is some(rule) {
+    fail LoadError.not_simpler(rule_of(rule))
+  }
+
+  set = RuleSet.exactly(order, distinct_rules(order, listed)) catch untidy {
+    fail LoadError.rewritable(rule_of(untidy.rule), rule_of(untidy.by))
+  }
+
+  if search.first_conflict(set) is some(conflict) {
+    fail LoadError.unresolved(overlap_of(set, conflict))
+  }
+
+  Normalizer { set, order, equations: proof_only(listed) }
 }
 
 internal fn pairs_of(equations: [(Str, Str)]) -> List<Pair> {
@@ -228,16 +267,20 @@ fn partial_of(order: Order, set: RuleSet, stop: completion.Stop) -> Partial {
   claim result.overlap.rule_size(order)
     == max(weight(order, stop.conflict.first_form), weight(order, stop.conflict.second_form))
 
-  conflict = stop.conflict
-  overlap = Overlap {
+  overlap = overlap_of(set, stop.conflict)
+  Partial { rules: rules_of(set.rules), overlap, limit: stop.limit, order }
+}
+
+fn overlap_of(set: RuleSet, conflict: Conflict) -> Overlap {
+  proved require conflict.is_real(set.rules)
+
+  Overlap {
     text: text_of(conflict.overlap.word(set)),
     first: rule_of(set.rules[conflict.overlap.first]),
     first_form: text_of(conflict.first_form),
     second: rule_of(set.rules[conflict.overlap.second]),
     second_form: text_of(conflict.second_form),
   }
-
-  Partial { rules: rules_of(set.rules), overlap, limit: stop.limit, order }
 }
 
 Rule is Shown {
@@ -254,6 +297,18 @@ Overlap is Shown {
 Mismatch is Shown {
   fn text(self) -> Text {
     "row {@position}: {quoted(@from)} becomes {quoted(@form)}, not {quoted(@to)}"
+  }
+}
+
+LoadError is Shown {
+  fn text(self) -> Text {
+    match self {
+      :malformed(e) => "the text isn't a saved normalizer: {e.public_message()}"
+      :bad_order(e) => "in the order, {e}"
+      :not_simpler(rule) => "the rule {rule} doesn't make a text simpler"
+      :rewritable(rule, by) => "a side of the rule {rule} can be rewritten by {by}"
+      :unresolved(overlap) => "the rules disagree: {overlap}"
+    }
   }
 }
 
