@@ -1,6 +1,7 @@
 // Compares the package with plain rewriting on texts, which tries every rule at every place. It
 // uses only what a user can see, and shares no code with the package.
 import canonical { Budget, Normalizer, Order, Outcome, Partial, Rule }
+import json
 import random
 
 type Letter = a | b | c
@@ -306,6 +307,87 @@ test "with no budget, rules stay as they are" (generated: Equations, seed: u64) 
   again = carried_on(rules_of(outcome), parts, Budget { added_rules: 0, rule_size: 0 })
   expect rules_of(again) == rules_of(outcome)
   expect (again is :finished(_)) == (outcome is :finished(_))
+}
+
+test "a normalizer is the same after it's saved and loaded" (
+  generated: Equations,
+  seed: u64,
+  sample: Sample,
+) {
+  parts = each(Parts {}, drawn_parts(seed))
+  :finished(normalizer) = completed(each(generated, drawn(seed)), parts) else return
+  expect normalizer.save() == parts.saved(normalizer.rules())
+
+  loaded = canonical.load(normalizer.save())
+  expect loaded.order == parts.order() and loaded.rules() == normalizer.rules()
+  expect loaded.normalize(spelled(sample)) == normalizer.normalize(spelled(sample))
+}
+
+// The letters need no escapes.
+fn Parts.saved(self, rules: [Rule]) -> Text {
+  weights = @weights.sorted().map(((letter, weight)) => "[\"{letter}\",{weight}]").join(",")
+  listed = rules.map(rule => "[\"{rule.from}\",\"{rule.to}\"]").join(",")
+  "\{\"alphabet\":\"{@alphabet}\",\"weights\":[{weights}],\"rules\":[{listed}]}"
+}
+
+// Each text in which the end of one `from` is the start of another.
+fn overlapping(rules: [Rule]) -> List<Text> {
+  var texts = List<Text>()
+  for first in rules {
+    for second in rules {
+      for shared in 1..second.from.size {
+        if first.from.ends_with(second.from[..shared]) {
+          texts.push(first.from + second.from[shared..])
+        }
+      }
+    }
+  }
+
+  texts
+}
+
+fn can_rewrite(by: Rule, rule: Rule) -> Bool {
+  rule.to.contains(by.from) or (by != rule and rule.from.contains(by.from))
+}
+
+// The edits add a rule, drop one, change the order or change nothing, and then shuffle the rules.
+test "an edited text is loaded just if a normalizer could have its rules" (
+  generated: Equations,
+  seed: u64,
+  sample: Sample,
+) {
+  var parts = each(Parts {}, drawn_parts(seed)), rng = random.new(~seed)
+  var rules = rules_of(completed(each(generated, drawn(seed)), parts, each(0, 10), 6))
+  match each(0..4) {
+    0 => rules.push(Rule { from: spelled(drawn_side(edit rng)), to: spelled(drawn_side(edit rng)) })
+    1 => if not rules.is_empty() { rules.remove(rng.below(rules.size)) }
+    2 => parts = drawn_parts(~seed)
+    else => {}
+  }
+
+  rng.shuffle(edit rules)
+  all_simplify = rules.all(rule => parts.key(rule.to) < parts.key(rule.from))
+  are_simplified = rules.all(rule => not rules.any(by => can_rewrite(by, rule)))
+  loaded = canonical.load(json.pretty(parts.saved(rules))) catch e {
+    expect match e {
+      :not_simpler(rule) => rules.has(rule) and parts.key(rule.to) >= parts.key(rule.from)
+      :rewritable(rule, by) =>
+        all_simplify and rules.has(rule) and rules.has(by) and can_rewrite(by, rule)
+      :unresolved(overlap) => all_simplify
+        and are_simplified
+        and overlap.first_form != overlap.second_form
+        and endings(rules, overlap.text).has_all(Set.of([overlap.first_form, overlap.second_form]))
+      :malformed(_) | :bad_order(_) => false
+    }
+
+    return
+  }
+
+  expect all_simplify and are_simplified and loaded.order == parts.order()
+  expect loaded.rules() == Set.of(rules).keys().sorted_by(rule => parts.key(rule.from))
+  for text in overlapping(rules) + [spelled(sample)] {
+    expect endings(rules, text).keys() == [loaded.normalize(text)]
+  }
 }
 
 // Counts the different elements that the letters generate. It stops after 1000, since wrong rules

@@ -1,5 +1,5 @@
 // Examples of saving and loading, using only what a user can see.
-import canonical { LoadError, Normalizer, Order, OrderError, Rule }
+import canonical { Budget, LoadError, Normalizer, Order, OrderError, Rule }
 
 fn finished(equations: [(Str, Str)], order: Order = Order.empty()) -> Normalizer {
   :finished(normalizer) = canonical.complete(equations, order: order) else panic("it didn't finish")
@@ -169,4 +169,15 @@ test "rules that disagree are refused, and none is added to reconcile them" {
 test "a rule is refused without rewriting its sides" {
   counter = `["h0","0h"],["h1","1h"],["h$","!$"],["0!","!1"],["1!","0h"]`
   expect refusal(with_rule("{counter},[\"{"1".repeat(60)}h$\",\"\"]")) is :rewritable(_, _)
+}
+
+// A long run of one character is slow to complete. test/large.stet has those.
+type Side = Text where it.size <= 40
+
+test "any strings and any order are loaded as they were" (a: Side, b: Side, characters: [Char]) {
+  listed = Set.of(characters).keys()
+  order = Order(Text.from_chars(listed), listed.map(character => (character, 2)))
+  :finished(normalizer) = canonical.complete([(a, b)], Budget { added_rules: 5 }, order) else return
+  loaded = canonical.load(normalizer.save())
+  expect loaded.order == order and loaded.rules() == normalizer.rules()
 }
