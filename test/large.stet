@@ -1,5 +1,6 @@
 // Runs large tables and texts through a built program, and checks the answers that are known.
-import canonical { Budget, Limit, Normalizer, Order, Outcome }
+import canonical { Budget, Limit, LoadError, Normalizer, Order, Outcome }
+import json
 import tasks
 
 type Table = List<(Text, Text)>
@@ -28,7 +29,50 @@ fn timed(
 fn finishes(outcome: Outcome, rule_count: Int) -> Normalizer {
   :finished(normalizer) = outcome else panic("completion didn't finish")
   if normalizer.rules().size != rule_count { panic("it has {normalizer.rules().size} rules") }
+  _ = reloaded(normalizer)
   normalizer
+}
+
+fn reloaded(normalizer: Normalizer) -> Normalizer {
+  start = Clock.monotonic()
+  loaded = tasks.isolated(
+    limits: tasks.Limits { cpu: :total(5s) },
+    () => canonical.load(normalizer.save()),
+  ) catch _ {
+    panic("loading was refused or stopped")
+  }
+
+  Console.print("  saved and loaded: {Clock.monotonic() - start}")
+  if loaded.rules() != normalizer.rules() { panic("the loaded rules differ") }
+  if loaded.order != normalizer.order { panic("the loaded order differs") }
+  loaded
+}
+
+// Loads rules that were never completed, and expects to be shown where they disagree.
+fn is_unresolved(name: Str, weights: [(Char, Int)], rules: Table) {
+  text = json.object().put("alphabet", "").put("weights", copy weights).put("rules", rules).finish()
+  start = Clock.monotonic()
+  _ = tasks.isolated(
+    limits: tasks.Limits { cpu: :total(cpu_limit), memory: 200_000_000 },
+    () => canonical.load(text),
+  ) catch LoadError.unresolved(_) {
+    Console.print("refusing {name}: {Clock.monotonic() - start}")
+    return
+  }
+
+  panic("the rules were loaded")
+}
+
+// Each of the 10,000 conflicts has two forms of 20,000 characters, which is 1.6 GB in all.
+fn refuses_long_conflicts() {
+  rules = List.filled_by(200, i => {
+    (
+      if i % 2 == 0 { "{letter(i)}{"x".repeat(200)}a" } else { "a{"x".repeat(200)}{letter(i)}" },
+      "-".repeat(20_000),
+    )
+  })
+
+  is_unresolved("10,000 long conflicts", [('x', 100)], rules)
 }
 
 fn stops(outcome: Outcome, limit: Limit) {
@@ -155,5 +199,9 @@ fn main() {
   Console.print("32 MB of text: {Clock.monotonic() - start}")
   if form != "some [12345] and [7]. ".repeat(1_000_000) { panic("the long text's form is wrong") }
 
+  if reloaded(normalizer).normalize("<word 12345>") != "[12345]" { panic("a loaded form is wrong") }
+
+  is_unresolved("25 million conflicts", [], crossed(10_000))
+  refuses_long_conflicts()
   under_an_order(whole_words, spellings)
 }
