@@ -20,8 +20,9 @@ import ./src/overlaps { Conflict }
 import ./src/pairs { Pair, count_heavier, distinct_rules, fit, fit_if_none_heavier }
 import ./src/ranks
 import ./src/rewriting { Step, are_rules, is_reduced, leads_to }
-import ./src/rule_set { RuleSet }
+import ./src/rule_set { RuleSet, Untidy }
 import ./src/search
+import ./src/tidiness
 import ./src/tidiness { are_tidy }
 import ./src/uniqueness
 import ./src/words { Word, symbols, text_of }
@@ -208,6 +209,10 @@ pub fn Normalizer.mismatches(self, rows: [(Str, Str)]) -> List<Mismatch> {
 
 // Returns the order and the rules as one JSON object, with no spacing outside its strings.
 pub fn Normalizer.save(self) -> Text {
+  claim any saved: Saved { json.spells(result, saved) and saved.is_of(self) }
+  claim terminates
+  claim never panics
+
   json.encode(Saved {
     alphabet: alphabet_of(@order),
     weights: weight_list_of(@order).map(((symbol, given)) => (Character(text_of([symbol])), given)),
@@ -216,17 +221,48 @@ pub fn Normalizer.save(self) -> Text {
 }
 
 // Returns a normalizer with just the order and the rules of a saved text, which may have been
-// edited. So it checks that the rules are finished, as the last round of completion does.
+// edited.
 pub fn load(text: [u8]) -> Normalizer fails LoadError {
+  claim terminates
+  claim never panics
+
   saved = json.decode_strict<Saved>(text) catch e { fail LoadError.malformed(e) }
-  weights = saved.weights.map(((character, given)) => (character.char_list()[0], given))
-  order = Order.new(saved.alphabet, weights) catch e { fail LoadError.bad_order(e) }
-  listed = pairs_of(saved.rules.map(((from, to)) => (from[..], to[..])))
+  order = Order.new(saved.alphabet, saved.weight_list()) catch e { fail LoadError.bad_order(e) }
+  checked(order, saved.pairs())
+}
+
+internal fn Saved.weight_list(self) -> List<(Char, Int)> {
+  @weights.map(((character, given)) => (character.char_list()[0], given))
+}
+
+internal fn Saved.pairs(self) -> List<Pair> {
+  pairs_of(@rules.map(((from, to)) => (from[..], to[..])))
+}
+
+// Makes a normalizer of rules that are finished already. That takes as long as completion's last
+// round, which finds nothing to add.
+fn checked(order: Order, listed: [Pair]) -> Normalizer fails LoadError {
+  claim if succeeds {
+    result.order == order and result.equations == listed and are_same(result.set.rules, listed)
+  }
+
+  claim if fails error { error.is_true_of(order, listed) }
+  claim if is_complete(order, listed) and are_tidy(order, listed) {
+    succeeds and result.set.rules == listed
+  }
+
   if listed.first_where(rule => not is_simpler(order, rule.right, rule.left)) is some(rule) {
     fail LoadError.not_simpler(rule_of(rule))
   }
 
-  set = RuleSet.exactly(order, distinct_rules(order, listed)) catch untidy {
+  rules = distinct_rules(order, listed)
+  prove are_same(rules, listed)
+  proof {
+    equivalence.same_if_turned(rules, listed)
+    if are_tidy(order, listed) { tidiness.tidy_is_listed_once(order, listed, rules) }
+  }
+
+  set = RuleSet.exactly(order, rules) catch untidy {
     fail LoadError.rewritable(rule_of(untidy.rule), rule_of(untidy.by))
   }
 
@@ -273,6 +309,9 @@ fn partial_of(order: Order, set: RuleSet, stop: completion.Stop) -> Partial {
 
 fn overlap_of(set: RuleSet, conflict: Conflict) -> Overlap {
   proved require conflict.is_real(set.rules)
+  claim result.is_unresolved(set.rules)
+  claim symbols(result.first_form) == conflict.first_form
+    and symbols(result.second_form) == conflict.second_form
 
   Overlap {
     text: text_of(conflict.overlap.word(set)),
@@ -332,6 +371,39 @@ internal spec fn Outcome.order(self) -> Order {
   match self {
     :finished(normalizer) => normalizer.order
     :unfinished(partial) => partial.order
+  }
+}
+
+// It has the normalizer's alphabet, weights and rules, each in turn.
+internal spec fn Saved.is_of(self, normalizer: Normalizer) -> Bool {
+  weights = weight_list_of(normalizer.order)
+  rules = normalizer.set.rules
+  @alphabet == alphabet_of(normalizer.order)
+    and @weights.size == weights.size
+    and (every at, (character, given) in @weights {
+      symbols(character) == [weights[at].0] and given == weights[at].1
+    })
+    and @rules.size == rules.size
+    and every at, (from, to) in @rules {
+      symbols(from) == rules[at].left and symbols(to) == rules[at].right
+    }
+}
+
+// Each list has all of the other's rules, the same way around.
+internal spec fn are_same(rules: [Pair], others: [Pair]) -> Bool {
+  (every rule in rules { others.has(rule) }) and every other in others { rules.has(other) }
+}
+
+// The error shows something that really is wrong with these rules.
+internal spec fn LoadError.is_true_of(self, order: Order, listed: [Pair]) -> Bool {
+  match self {
+    :malformed(_) | :bad_order(_) => false
+    :not_simpler(rule) =>
+      listed.has(rule.pair()) and not precedes(order, symbols(rule.to), symbols(rule.from))
+    :rewritable(rule, by) => Untidy { rule: rule.pair(), by: by.pair() }.is_real(listed)
+    :unresolved(overlap) => any tried: Additions {
+      are_same(tried.rules, listed) and overlap.is_unresolved(tried.rules)
+    }
   }
 }
 

@@ -1,7 +1,9 @@
 // The places where two rules compete for the same symbols. Only there can their order matter.
+import ./confluence
 import ./confluence { is_complete, is_settled, overlap_at }
 import ./equivalence
 import ./equivalence { are_equivalent }
+import ./normal_form
 import ./ordering { Order, weigh, weight }
 import ./pairs { Pair }
 import ./rewriting
@@ -218,4 +220,17 @@ pub proof fn forms_are_equivalent(rules: [Pair], conflict: Conflict) {
 
   // And to the second.
   equivalence.rewriting_is_sound(rules, first.source(), conflict.second_form)
+}
+
+// Complete rules would have taken both forms to the same word.
+pub proof fn conflict_is_incomplete(order: Order, rules: [Pair], conflict: Conflict) {
+  require conflict.is_real(rules)
+  claim not is_complete(order, rules)
+
+  if is_complete(order, rules) {
+    forms_are_equivalent(rules, conflict)
+    confluence.normal_decides(order, rules, conflict.first_form, conflict.second_form)
+    normal_form.reduced_is_normal(order, rules, conflict.first_form)
+    normal_form.reduced_is_normal(order, rules, conflict.second_form)
+  }
 }

@@ -3,7 +3,7 @@ import ./equivalence
 import ./equivalence { flipped, follow_from, say_the_same }
 import ./index { Index }
 import ./ordering { Order, precedes, weight }
-import ./pairs { Pair, as_rules, count_heavier, oriented, sorted_rules }
+import ./pairs { Pair, as_rules, count_heavier, oriented, ranks_before, sorted_rules }
 import ./ranks
 import ./ranks { rank }
 import ./rewriting
@@ -90,23 +90,42 @@ pub data Untidy { rule: Pair, by: Pair }
 // Returns a set of just these rules, which have to be sorted, or fails if they aren't simplified
 // already. It never rewrites a side to find that out, since that can take exponentially long.
 pub fn RuleSet.exactly(order: Order, rules: [Pair]) -> RuleSet fails Untidy {
-  proved require are_rules(order, rules)
+  proved require are_rules(order, rules), rules.strictly_sorted((x, y) => ranks_before(order, x, y))
+  claim if succeeds {
+    result.order == order and result.rules == rules and are_tidy(order, rules)
+  }
+
+  claim if fails untidy { untidy.is_real(rules) }
 
   var set = RuleSet.new(order)
-  for rule in rules {
+  for at, rule in rules {
+    invariant set.order == order and set.rules == rules[..at]
+
     found = set.find_rule(rule.left) else set.find_rule(rule.right)
     if found is some(by) { fail Untidy { rule, by: set.rules[by] } }
     set.index.add(rule.left, shared_end(rule.left, rule.right))
     set.rules.push(rule)
   }
 
+  proof tidiness.tidy_if_sorted(order, rules)
   set
 }
 
 // Returns the position of a rule that applies somewhere in the word, if there is one.
 fn RuleSet.find_rule(self, word: [Char]) -> Size? {
+  claim if result is some(found) {
+    found < @rules.size and not is_reduced([@rules[found]], word)
+  }
+
+  claim if result is none { is_reduced(@rules, word) }
+
   for end in 1..word.size + 1 {
-    if @index.find_ending(word[..end]) is some(found) { return found }
+    invariant is_reduced(@rules, word[..end - 1])
+
+    if @index.find_ending(word[..end]) is some(found) {
+      prove occurs_at(@rules[found].left, word, end - @rules[found].left.size)
+      return found
+    }
   }
 
   none
@@ -255,6 +274,13 @@ fn widen_gap(take word: Word, next: Size, needed: Size) -> (Word, Size) {
   room = needed + word.size - next
   word.replace_range(next, next, List.filled(room, ' '))
   (word, next + room)
+}
+
+pub spec fn Untidy.is_real(self, rules: [Pair]) -> Bool {
+  rules.has(@rule)
+    and rules.has(@by)
+    and @rule != @by
+    and not (is_reduced([@by], @rule.left) and is_reduced([@by], @rule.right))
 }
 
 // Simplifying ends because this falls whenever a rule changes.

@@ -2,7 +2,7 @@
 // and often settle the longer conflicts at no cost to the budget. That goes by length under any
 // order. Going by weight finishes no more tables, and takes a round for each different weight.
 import ./confluence { is_complete }
-import ./overlaps { Conflict, Overlap, overlaps_into, settled_is_complete }
+import ./overlaps { Conflict, Overlap, conflict_is_incomplete, overlaps_into, settled_is_complete }
 import ./pairs { Pair }
 import ./rule_set { RuleSet }
 import ./words { Word }
@@ -42,7 +42,12 @@ pub fn Search.next(edit self, set: RuleSet) -> List<Conflict> {
 // Returns one of the shortest conflicts, if there are any. It holds no others on the way, since a
 // batch of long ones can take hundreds of times the memory of the rules.
 pub fn first_conflict(set: RuleSet) -> Conflict? {
-  shortest_conflicts(set, List.filled(set.rules.size, 0), 1).first()
+  claim if result is some(conflict) { conflict.is_real(set.rules) }
+  claim (result is none) == is_complete(set.order, set.rules)
+
+  conflict = try shortest_conflicts(set, List.filled(set.rules.size, 0), 1).first()
+  proof conflict_is_incomplete(set.order, set.rules, conflict)
+  conflict
 }
 
 // Returns up to `room` conflicts whose overlaps are the shortest, of those that haven't been tried.

@@ -1,6 +1,7 @@
 // What simplified rules look like. None of this is compiled.
 import ./ordering { Order, precedes }
-import ./pairs { Pair, ranks_before }
+import ./equivalence { is_among }
+import ./pairs { Pair, one_listing, ranks_before }
 import ./ranks
 import ./rewriting { are_rules, is_reduced, occurs_at }
 
@@ -37,4 +38,19 @@ pub proof fn tidy_if_sorted(order: Order, rules: [Pair]) {
   } by {
     if j >= i { ranks.rank_decides(order, rule.left, other.left) }
   }
+}
+
+// Sorting tidy rules and dropping their repeats changes nothing.
+pub proof fn tidy_is_listed_once(order: Order, tidy: [Pair], sorted: [Pair]) {
+  require are_rules(order, tidy), are_tidy(order, tidy)
+  require are_rules(order, sorted), sorted.strictly_sorted((x, y) => ranks_before(order, x, y))
+  require every rule in tidy { is_among(rule, sorted) },
+    every rule in sorted { is_among(rule, tidy) }
+  claim sorted == tidy
+
+  prove every at in 1..tidy.size { ranks_before(order, tidy[at - 1], tidy[at]) } by {
+    ranks.rank_decides(order, tidy[at - 1].left, tidy[at].left)
+  }
+
+  one_listing(order, tidy, sorted)
 }
