@@ -215,7 +215,7 @@ pub fn Normalizer.save(self) -> Text {
 
   json.encode(Saved {
     alphabet: alphabet_of(@order),
-    weights: weight_list_of(@order).map(((symbol, given)) => (Character(text_of([symbol])), given)),
+    weights: weight_list_of(@order).map(((symbol, given)) => (Character("{symbol}"), given)),
     rules: @set.rules.map(rule => (text_of(rule.left), text_of(rule.right))),
   })
 }
@@ -223,19 +223,34 @@ pub fn Normalizer.save(self) -> Text {
 // Returns a normalizer with just the order and the rules of a saved text, which may have been
 // edited.
 pub fn load(text: [u8]) -> Normalizer fails LoadError {
+  claim if succeeds {
+    any saved: Saved {
+      json.means_strictly(json.unmarked(text), saved) and saved.gives(result)
+    }
+  }
+
   claim terminates
   claim never panics
 
   saved = json.decode_strict<Saved>(text) catch e { fail LoadError.malformed(e) }
-  order = Order.new(saved.alphabet, saved.weight_list()) catch e { fail LoadError.bad_order(e) }
-  checked(order, saved.pairs())
+  weights = saved.weight_list()
+  order = Order.new(saved.alphabet, weights) catch e { fail LoadError.bad_order(e) }
+  normalizer = checked(order, saved.pairs())
+  prove saved.weights.map(entry => (symbols(entry.0)[0], entry.1)) == weights
+  prove saved.gives(normalizer)
+  prove json.means_strictly(json.unmarked(text), saved)
+  normalizer
 }
 
 internal fn Saved.weight_list(self) -> List<(Char, Int)> {
+  claim @has_weights(result)
+
   @weights.map(((character, given)) => (character.char_list()[0], given))
 }
 
 internal fn Saved.pairs(self) -> List<Pair> {
+  claim @has_rules(result)
+
   pairs_of(@rules.map(((from, to)) => (from[..], to[..])))
 }
 
@@ -376,23 +391,41 @@ internal spec fn Outcome.order(self) -> Order {
 
 // It has the normalizer's alphabet, weights and rules, each in turn.
 internal spec fn Saved.is_of(self, normalizer: Normalizer) -> Bool {
-  weights = weight_list_of(normalizer.order)
-  rules = normalizer.set.rules
   @alphabet == alphabet_of(normalizer.order)
-    and @weights.size == weights.size
-    and (every at, (character, given) in @weights {
-      symbols(character) == [weights[at].0] and given == weights[at].1
-    })
-    and @rules.size == rules.size
-    and every at, (from, to) in @rules {
-      symbols(from) == rules[at].left and symbols(to) == rules[at].right
-    }
+    and @has_weights(weight_list_of(normalizer.order))
+    and @has_rules(normalizer.set.rules)
+}
+
+// The normalizer has this alphabet, and these weights and rules in some sequence. The rules are its
+// equations too.
+internal spec fn Saved.gives(self, normalizer: Normalizer) -> Bool {
+  @alphabet == alphabet_of(normalizer.order)
+    and is_permutation(
+      @weights.map(entry => (symbols(entry.0)[0], entry.1)),
+      weight_list_of(normalizer.order),
+    )
+    and @has_rules(normalizer.equations)
+    and are_same(normalizer.set.rules, normalizer.equations)
+}
+
+internal spec fn Saved.has_weights(self, weights: [(Char, Int)]) -> Bool {
+  @weights.size == weights.size and every at, (character, given) in @weights {
+    symbols(character) == [weights[at].0] and given == weights[at].1
+  }
+}
+
+internal spec fn Saved.has_rules(self, rules: [Pair]) -> Bool {
+  @rules.size == rules.size and every at, (from, to) in @rules {
+    symbols(from) == rules[at].left and symbols(to) == rules[at].right
+  }
 }
 
 // Each list has all of the other's rules, the same way around.
 internal spec fn are_same(rules: [Pair], others: [Pair]) -> Bool {
   (every rule in rules { others.has(rule) }) and every other in others { rules.has(other) }
 }
+
+spec data Listing { rules: List<Pair> }
 
 // The error shows something that really is wrong with these rules.
 internal spec fn LoadError.is_true_of(self, order: Order, listed: [Pair]) -> Bool {
@@ -401,7 +434,7 @@ internal spec fn LoadError.is_true_of(self, order: Order, listed: [Pair]) -> Boo
     :not_simpler(rule) =>
       listed.has(rule.pair()) and not precedes(order, symbols(rule.to), symbols(rule.from))
     :rewritable(rule, by) => Untidy { rule: rule.pair(), by: by.pair() }.is_real(listed)
-    :unresolved(overlap) => any tried: Additions {
+    :unresolved(overlap) => any tried: Listing {
       are_same(tried.rules, listed) and overlap.is_unresolved(tried.rules)
     }
   }

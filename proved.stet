@@ -1,9 +1,11 @@
 // Laws about several calls, in terms of texts alone. This file is only here for its proofs, and the
 // package's users can't import it.
-import ./canonical { Budget, Normalizer, Order, pairs_of, rules_as_pairs }
+import json
+import ./canonical { Budget, Normalizer, Order, Saved, pairs_of, rules_as_pairs }
 import ./src/completion
 import ./src/equivalence
 import ./src/equivalence { both_ways, is_among }
+import ./src/ordering
 import ./src/pairs { distinct_rules, one_listing }
 import ./src/ranks
 import ./src/rewriting
@@ -148,6 +150,33 @@ pub fn rewriting_simplifies(
     symbols(after),
   )
   order.is_simpler(surrounded(before, rule.to, after), surrounded(before, rule.from, after))
+}
+
+// A normalizer that's saved is always loaded, with the same order and rules, and gives every text
+// the same form.
+pub fn loads_as_saved(normalizer: Normalizer, text: Str) -> Bool {
+  claim result
+
+  written = normalizer.save()
+
+  // These are the steps that `load` takes, to show that each gives back what was saved.
+  saved = json.decode_strict<Saved>(written) catch _ { return false }
+  prove saved.is_of(normalizer)
+  weights = saved.weight_list()
+  prove weights == ordering.weight_list_of(normalizer.order)
+  proof ordering.parts_are_sound(normalizer.order)
+  order = Order.new(saved.alphabet, weights) catch _ { return false }
+  proof ordering.equal_if_same_parts(order, normalizer.order)
+  (pairs, rules) = (saved.pairs(), normalizer.rules())
+  prove pairs == rules_as_pairs(rules)
+
+  loaded = canonical.load(written) catch _ { return false }
+  prove loaded.order == normalizer.order
+  loaded_rules = loaded.rules()
+  prove rules_as_pairs(loaded_rules) == pairs
+  loaded.order == normalizer.order
+    and loaded_rules == rules
+    and loaded.normalize(text) == normalizer.normalize(text)
 }
 
 // Normalizing a second time changes nothing.

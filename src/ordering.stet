@@ -1,6 +1,7 @@
 // The order that says which of two words is the simpler.
 import json
 import ./ranks
+import ./symbol_table
 import ./symbol_table { SymbolTable }
 import ./words { symbols }
 
@@ -16,6 +17,7 @@ pub type Order {
   weights: SymbolTable,
 }
   claim are_places(@places) and are_weights(@weights)
+  claim are_tables_of(@places, @weights, symbols(@alphabet), @weight_list)
 
 Order is Equal
 
@@ -53,6 +55,12 @@ pub fn Order.new(alphabet: Str = "", weights: [(Char, Int)] = []) -> Order fails
     }
   }
 
+  claim if succeeds {
+    alphabet_of(result) == alphabet
+      and is_permutation(weight_list_of(result), weights)
+      and weight_list_of(result).strictly_sorted((a, b) => a.0 < b.0)
+  }
+
   Order {
     alphabet,
     weight_list: weights.sorted_by(((character, _)) => character),
@@ -88,6 +96,10 @@ fn weights_of(entries: [(Char, Int)]) -> SymbolTable fails OrderError {
     fails error and error == first
   } else {
     succeeds and has_weights(result, entries) and are_weights(result)
+  }
+
+  claim if succeeds {
+    every at, entry in entries { entries[..at].all(earlier => earlier.0 != entry.0) }
   }
 
   var weights = SymbolTable.new()
@@ -244,4 +256,60 @@ spec fn has_weights(weights: SymbolTable, entries: [(Char, Int)]) -> Bool {
   (every entry in entries { weights.get(entry.0) == entry.1 }) and every symbol: Char {
     entries.any(entry => entry.0 == symbol) or weights.get(symbol) is none
   }
+}
+
+// The tables hold just these parts, whose weights are sorted.
+spec fn are_tables_of(
+  places: SymbolTable,
+  weights: SymbolTable,
+  alphabet: [Char],
+  entries: [(Char, Int)],
+) -> Bool {
+  opaque
+
+  has_places(places, alphabet, alphabet.size)
+    and has_weights(weights, entries)
+    and entries.strictly_sorted((a, b) => a.0 < b.0)
+}
+
+// An order's parts can be given to `Order.new` again.
+pub proof fn parts_are_sound(order: Order) {
+  claim alphabet_problem(symbols(alphabet_of(order))) is none
+    and weight_problem(weight_list_of(order)) is none
+  claim weight_list_of(order).strictly_sorted((a, b) => a.0 < b.0)
+
+  prove has_places(order.places, symbols(order.alphabet), symbols(order.alphabet).size)
+  prove has_weights(order.weights, order.weight_list)
+
+  sound_if_distinct(symbols(order.alphabet))
+  sound_if_sorted(order.weight_list)
+}
+
+proof fn sound_if_distinct(alphabet: [Char]) {
+  require every at, symbol in alphabet { not alphabet[..at].has(symbol) }
+  claim alphabet_problem(alphabet) is none
+
+  if alphabet.size > 0 { sound_if_distinct(alphabet[..alphabet.size - 1]) }
+}
+
+proof fn sound_if_sorted(entries: [(Char, Int)]) {
+  require entries.strictly_sorted((a, b) => a.0 < b.0),
+    every entry in entries { 1 <= entry.1 <= 100 }
+  claim weight_problem(entries) is none
+
+  if entries.size > 0 { sound_if_sorted(entries[..entries.size - 1]) }
+}
+
+// An order is no more than its alphabet and its weights.
+pub proof fn equal_if_same_parts(a: Order, b: Order) {
+  require alphabet_of(a) == alphabet_of(b), is_permutation(weight_list_of(a), weight_list_of(b))
+  claim a == b
+
+  prove has_places(a.places, symbols(a.alphabet), symbols(a.alphabet).size)
+  prove has_places(b.places, symbols(a.alphabet), symbols(a.alphabet).size)
+
+  same_members_sorted(a.weight_list, b.weight_list, (x, y) => x.0 < y.0)
+  prove has_weights(a.weights, a.weight_list) and has_weights(b.weights, a.weight_list)
+  symbol_table.equal_if_alike(a.places, b.places)
+  symbol_table.equal_if_alike(a.weights, b.weights)
 }

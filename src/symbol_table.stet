@@ -5,6 +5,7 @@ const page_size = 256
 
 // Each page is for a run of code points, and ends at the last of them that has a number.
 pub type SymbolTable { pages: List<List<Int?>> = [] }
+  claim are_trimmed(@pages)
 
 SymbolTable is Equal
 
@@ -35,4 +36,64 @@ pub fn SymbolTable.set(edit self, symbol: Char, number: Int) {
   @pages.grow_to(page + 1, [])
   @pages[page].grow_to(slot + 1, none)
   @pages[page][slot] = number
+}
+
+// The last page has a number, each page ends with one, and only a symbol's slot has one.
+spec fn are_trimmed(pages: [List<Int?>]) -> Bool {
+  opaque
+
+  (pages.is_empty() or not pages[pages.size - 1].is_empty()) and every page, slots in pages {
+    slots.size <= page_size
+      and (slots.is_empty() or slots[slots.size - 1] is not none)
+      and every slot, held in slots { held is none or is_code_point(page * page_size + slot) }
+  }
+}
+
+spec fn is_code_point(code: Int) -> Bool { 0 <= code < 0xD800 or 0xE000 <= code <= 0x10FFFF }
+
+// A table's layout doesn't depend on the sequence in which its numbers were set.
+pub proof fn equal_if_alike(a: SymbolTable, b: SymbolTable) {
+  require every symbol: Char { a.get(symbol) == b.get(symbol) }
+  claim a == b
+
+  fits_within(a, b)
+  fits_within(b, a)
+  prove every page in 0..a.pages.size { a.pages[page] == b.pages[page] }
+}
+
+proof fn fits_within(a: SymbolTable, b: SymbolTable) {
+  require every symbol: Char { a.get(symbol) == b.get(symbol) }
+  claim a.pages.size <= b.pages.size
+  claim every page, slots in a.pages { page < b.pages.size and slots.size <= b.pages[page].size }
+  claim every page, slots in a.pages {
+    every slot, held in slots { held is none or is_held(b, page, slot, held) }
+  }
+
+  prove every page, slots in a.pages {
+    every slot, held in slots { held is none or is_held(b, page, slot, held) }
+  } by {
+    if held is not none {
+      prove is_code_point(page * page_size + slot)
+      symbol = Char(u32(page * page_size + slot))
+      prove a.get(symbol) == held
+    }
+  }
+
+  if a.pages.last() is some(slots) {
+    prove is_held(b, a.pages.size - 1, slots.size - 1, slots[slots.size - 1])
+  }
+
+  prove every page, slots in a.pages {
+    page < b.pages.size and slots.size <= b.pages[page].size
+  } by {
+    if not slots.is_empty() {
+      prove is_held(b, page, slots.size - 1, slots[slots.size - 1])
+    }
+  }
+}
+
+spec fn is_held(numbers: SymbolTable, page: Int, slot: Int, held: Int?) -> Bool {
+  0 <= page < numbers.pages.size
+    and 0 <= slot < numbers.pages[page].size
+    and numbers.pages[page][slot] == held
 }
