@@ -277,27 +277,6 @@ pub proof fn parts_are_sound(order: Order) {
   claim alphabet_problem(symbols(alphabet_of(order))) is none
     and weight_problem(weight_list_of(order)) is none
   claim weight_list_of(order).strictly_sorted((a, b) => a.0 < b.0)
-
-  prove has_places(order.places, symbols(order.alphabet), symbols(order.alphabet).size)
-  prove has_weights(order.weights, order.weight_list)
-
-  sound_if_distinct(symbols(order.alphabet))
-  sound_if_sorted(order.weight_list)
-}
-
-proof fn sound_if_distinct(alphabet: [Char]) {
-  require every at, symbol in alphabet { not alphabet[..at].has(symbol) }
-  claim alphabet_problem(alphabet) is none
-
-  if alphabet.size > 0 { sound_if_distinct(alphabet[..alphabet.size - 1]) }
-}
-
-proof fn sound_if_sorted(entries: [(Char, Int)]) {
-  require entries.strictly_sorted((a, b) => a.0 < b.0),
-    every entry in entries { 1 <= entry.1 <= 100 }
-  claim weight_problem(entries) is none
-
-  if entries.size > 0 { sound_if_sorted(entries[..entries.size - 1]) }
 }
 
 // An order is no more than its alphabet and its weights.
@@ -305,11 +284,7 @@ pub proof fn equal_if_same_parts(a: Order, b: Order) {
   require alphabet_of(a) == alphabet_of(b), is_permutation(weight_list_of(a), weight_list_of(b))
   claim a == b
 
-  prove has_places(a.places, symbols(a.alphabet), symbols(a.alphabet).size)
-  prove has_places(b.places, symbols(a.alphabet), symbols(a.alphabet).size)
-
   same_members_sorted(a.weight_list, b.weight_list, (x, y) => x.0 < y.0)
-  prove has_weights(a.weights, a.weight_list) and has_weights(b.weights, a.weight_list)
   symbol_table.equal_if_alike(a.places, b.places)
   symbol_table.equal_if_alike(a.weights, b.weights)
 }

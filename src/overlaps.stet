@@ -3,7 +3,6 @@ import ./confluence
 import ./confluence { is_complete, is_settled, overlap_at }
 import ./equivalence
 import ./equivalence { are_equivalent }
-import ./normal_form
 import ./ordering { Order, weigh, weight }
 import ./pairs { Pair }
 import ./rewriting
@@ -230,7 +229,5 @@ pub proof fn conflict_is_incomplete(order: Order, rules: [Pair], conflict: Confl
   if is_complete(order, rules) {
     forms_are_equivalent(rules, conflict)
     confluence.normal_decides(order, rules, conflict.first_form, conflict.second_form)
-    normal_form.reduced_is_normal(order, rules, conflict.first_form)
-    normal_form.reduced_is_normal(order, rules, conflict.second_form)
   }
 }

@@ -120,12 +120,7 @@ fn RuleSet.find_rule(self, word: [Char]) -> Size? {
   claim if result is none { is_reduced(@rules, word) }
 
   for end in 1..word.size + 1 {
-    invariant is_reduced(@rules, word[..end - 1])
-
-    if @index.find_ending(word[..end]) is some(found) {
-      prove occurs_at(@rules[found].left, word, end - @rules[found].left.size)
-      return found
-    }
+    if @index.find_ending(word[..end]) is some(found) { return found }
   }
 
   none

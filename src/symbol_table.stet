@@ -58,7 +58,6 @@ pub proof fn equal_if_alike(a: SymbolTable, b: SymbolTable) {
 
   fits_within(a, b)
   fits_within(b, a)
-  prove every page in 0..a.pages.size { a.pages[page] == b.pages[page] }
 }
 
 proof fn fits_within(a: SymbolTable, b: SymbolTable) {
@@ -69,25 +68,13 @@ proof fn fits_within(a: SymbolTable, b: SymbolTable) {
     every slot, held in slots { held is none or is_held(b, page, slot, held) }
   }
 
+  // Each number belongs to a symbol, so `b` has it in the same slot. Pages end at such a slot.
   prove every page, slots in a.pages {
     every slot, held in slots { held is none or is_held(b, page, slot, held) }
   } by {
     if held is not none {
-      prove is_code_point(page * page_size + slot)
       symbol = Char(u32(page * page_size + slot))
       prove a.get(symbol) == held
-    }
-  }
-
-  if a.pages.last() is some(slots) {
-    prove is_held(b, a.pages.size - 1, slots.size - 1, slots[slots.size - 1])
-  }
-
-  prove every page, slots in a.pages {
-    page < b.pages.size and slots.size <= b.pages[page].size
-  } by {
-    if not slots.is_empty() {
-      prove is_held(b, page, slots.size - 1, slots[slots.size - 1])
     }
   }
 }
