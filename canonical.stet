@@ -265,6 +265,9 @@ fn checked(order: Order, listed: [Pair]) -> Normalizer fails LoadError {
     succeeds and result.set.rules == listed
   }
 
+  claim terminates
+  claim never panics
+
   if listed.first_where(rule => not is_simpler(order, rule.right, rule.left)) is some(rule) {
     fail LoadError.not_simpler(rule_of(rule))
   }

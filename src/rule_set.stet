@@ -96,6 +96,8 @@ pub fn RuleSet.exactly(order: Order, rules: [Pair]) -> RuleSet fails Untidy {
   }
 
   claim if fails untidy { untidy.is_real(rules) }
+  claim terminates
+  claim never panics
 
   var set = RuleSet.new(order)
   for at, rule in rules {
@@ -103,8 +105,7 @@ pub fn RuleSet.exactly(order: Order, rules: [Pair]) -> RuleSet fails Untidy {
 
     found = set.find_rule(rule.left) else set.find_rule(rule.right)
     if found is some(by) { fail Untidy { rule, by: set.rules[by] } }
-    set.index.add(rule.left, shared_end(rule.left, rule.right))
-    set.rules.push(rule)
+    set.add(rule)
   }
 
   proof tidiness.tidy_if_sorted(order, rules)
@@ -200,10 +201,18 @@ pub fn RuleSet.equate(edit self, order: Order, equation: Pair) -> Bool {
     return false
   }
 
-  @index.add(rule.left, shared_end(rule.left, rule.right))
-  @rules.push(rule)
+  @add(rule)
   proof equivalence.same_if_reduced(earlier, equation, reduced, @rules)
   true
+}
+
+fn RuleSet.add(edit self, take rule: Pair) {
+  proved require precedes(@order, rule.right, rule.left)
+  proved require is_reduced(@rules, rule.left), is_reduced(@rules, rule.right)
+  claim @rules == old @rules + [old rule] and @order == old @order
+
+  @index.add(rule.left, shared_end(rule.left, rule.right))
+  @rules.push(rule)
 }
 
 // Rewrites a word until no rule applies.
