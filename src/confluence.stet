@@ -5,7 +5,7 @@ import ./equivalence
 import ./equivalence { are_equivalent, both_ways, flipped }
 import ./normal_form
 import ./normal_form { agree_below, first_step, normal, step_at }
-import ./ordering { Order }
+import ./ordering { Order, weight }
 import ./pairs { Pair }
 import ./ranks
 import ./ranks { rank }
@@ -203,6 +203,14 @@ proof fn normal_within(
   }
 
   form = normal(order, rules, inner.target())
+
+  // The inner word is a part of the whole, and so is lighter.
+  prove weight(order, inner.source()) < weight(order, word) by {
+    prove word == word[..front] + inner.source() + word[end..]
+    prove weight(order, word)
+      == weight(order, word[..front]) + weight(order, inner.source()) + weight(order, word[end..])
+  }
+
   ranks.simpler_has_lower_rank(order, inner.source(), word)
   normal_form.leads_to_normal(order, rules, inner.target())
   rewriting.leads_in_context(rules, word[..front], inner.target(), form, word[end..])

@@ -61,12 +61,15 @@ pub fn Order.new(alphabet: Str = "", weights: [(Char, Int)] = []) -> Order fails
       and weight_list_of(result).strictly_sorted((a, b) => a.0 < b.0)
   }
 
-  Order {
-    alphabet,
-    weight_list: weights.sorted_by(((character, _)) => character),
-    places: places_of(alphabet.char_list()),
-    weights: weights_of(weights),
-  }
+  (places, weight_table) = (places_of(alphabet.char_list()), weights_of(weights))
+  weight_list = weights.sorted_by(((character, _)) => character)
+
+  // Sorting keeps the entries, whose characters all differ. Each user's proof is quicker for these.
+  prove is_permutation(weight_list, weights)
+  prove has_weights(weight_table, weight_list)
+  prove weight_list.strictly_sorted((a, b) => a.0 < b.0)
+  prove are_tables_of(places, weight_table, listed, weight_list)
+  Order { alphabet, weight_list, places, weights: weight_table }
 }
 
 fn places_of(alphabet: [Char]) -> SymbolTable fails OrderError {
