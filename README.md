@@ -26,6 +26,8 @@ demo/main.stet is a longer example, which also shows a table that can't be compl
 | `normalizer.rules()` | Lists the rules, each with a `from` and a `to`, for you to read or to use elsewhere. The simplest `from` is first. |
 | `normalizer.mismatches(rows)` | Reads each pair as "this should become that". Lists, in turn, the rows whose first string doesn't normalize to exactly the second, each with its `position` from 0, its `from` and `to`, and the `form` that it gets. |
 | `normalizer.order` | The order that it was completed under. |
+| `normalizer.save()` | Returns its order and its rules as JSON. |
+| `load(text)` | Returns a normalizer with just the order and the rules in such a text, or fails with a `LoadError`. It takes a file's bytes too. |
 | `Order(alphabet, weights)` | Makes an order, or fails with an `OrderError`. Either part may be left out. `Order.empty()` is the default, and can't fail. |
 | `order.is_simpler(a, b)` | Says whether `a` is simpler than `b`. |
 
@@ -59,6 +61,43 @@ One text is simpler than another if it's lighter, or as heavy and earlier at the
 
 An `OrderError` has the `character` and the `reason` of the first problem, reading the alphabet and then the weights. The reason is `:repeated_in_alphabet`, `:repeated_weight` or `:weight_out_of_range`. An entry that's both repeated and out of range counts as repeated.
 
+## Saving and loading
+Complete a table once, keep what `save` returns, and `load` it where it's needed.
+
+```stet
+import text/canonical { Order }
+
+fn main() {
+  spellings = [("colour", "color"), ("ß", "ss")]
+  order = Order("zs", [('ß', 2)])
+  :finished(normalizer) = canonical.complete(spellings, order: order) else return
+  saved = normalizer.save()
+  Console.print(saved)  // {"alphabet":"zs","weights":[["ß",2]],"rules":[["ß","ss"],["colour","color"]]}
+
+  loaded = canonical.load(saved)
+  Console.print(loaded.normalize("colour Straße"))  // color Strasse
+
+  // With this edit, "ß" is lighter than "ss".
+  _ = canonical.load(saved.replace("2", "1")) catch e {
+    Console.print("{e}")  // the rule "ß" -> "ss" doesn't make a text simpler
+  }
+}
+```
+
+The alphabet and the weights are those that you gave, with the weights in their characters' numerical order, and the rules are as `rules()` lists them. You may edit the text, with any JSON spacing, and with its fields, weights and rules in any sequence. The equations aren't saved, so a loaded normalizer makes equal just what its rules do.
+
+Loading never adds, changes or turns around a rule. It checks that the rules are finished as they stand, and otherwise fails with one of these:
+
+| `LoadError` | What's wrong |
+|-|-|
+| `:malformed(error)` | The text isn't JSON, lacks a field, has an unknown one, or has an entry of the wrong shape. The `json.Error` says where and why. |
+| `:bad_order(error)` | The order is refused, with the `OrderError` that `Order` gives. |
+| `:not_simpler(rule)` | The rule's `to` isn't simpler than its `from` under the text's order. |
+| `:rewritable(rule, by)` | The rule `by` can rewrite a side of `rule`. Write that side as it would become, or drop the rule. |
+| `:unresolved(overlap)` | The rules give two forms for the overlap's text, as they may after you add or drop one. |
+
+For the last three, you can also give the rules to `complete` as equations, and save what it returns.
+
 ## The budget
 `Budget { added_rules: 1000, rule_size: 100 }` is the default. It limits how many rules completion may add, and how much a side of one may weigh. Without weights, that's its number of characters, so raise `rule_size` if you use large ones. Your own equations are free, and so is simplifying them by each other.
 
@@ -71,14 +110,18 @@ If it runs out, the `Partial` has:
 Completion may stop at the first overlap whose rule is too large, even if it could still settle others, and the finished rules would all fit. And a larger budget may stop where a smaller one finished, as it does for about 1 in 400 small random tables.
 
 ## How long it takes
-The budget doesn't limit time, and there's no third outcome for taking too long. Normalizing never fails, but isn't fast on every text. **If strangers write your tables or your texts,** call `complete` and `normalize` in `tasks.isolated` with a CPU limit, as test/large.stet does.
+The budget doesn't limit time, and there's no third outcome for taking too long. Normalizing never fails, but isn't fast on every text. **If strangers write your tables or your texts,** call `complete`, `load` and `normalize` in `tasks.isolated` with a CPU limit, as test/large.stet does.
 
-A table of 100,000 equations completes in about half a second if they have no overlaps, or are whole words such as `(" colour ", " color ")`. It normalizes about 40 MB of text a second. An order makes little difference to either, even one of 10,000 characters. These are slower:
+A table of 100,000 equations completes in about half a second if they have no overlaps, or are whole words such as `(" colour ", " color ")`. It normalizes about 40 MB of text a second. An order makes little difference to either, even one of 10,000 characters.
+
+Loading takes about as long as completion's last round, in which it tries every overlap and finds nothing to add. A table of 602 rules that takes 12 seconds to complete loads in 1.3. An easy table gains little: saving and loading those 100,000 rules also takes half a second.
+
+These are slower:
 - **Tables that overlap heavily.** Of 12,000 small random tables, about one in a hundred took over a second with the default budget, and the slowest took 10 seconds. Hard groups took up to 20 seconds to finish with a larger one.
 - **A large table that needs many rounds of new rules,** since each round goes over all of it. Adding `("xyx", "yxy")` to 100,000 equations makes it take about a minute to give up.
 - **A text in which a rule moves a character along a run.** That takes time by the square of the run's length. With the example's table, 40,000 hyphens in a row take 9 seconds.
 - **A side with a long run of one character.** With a rule for a line break and 1,000 spaces, 1 MB of spaces takes 15 seconds. A side of 20,000 `a`s takes 4 seconds to complete.
-- **A table that's built to be slow.** Rewriting always ends, but a table can count down in binary, which takes exponentially long in `complete` or `normalize`.
+- **A table that's built to be slow.** Rewriting always ends, but a table can count down in binary, which takes exponentially long in `complete`, `load` or `normalize`.
 
 ## What's proved
 These hold for all equations, budgets, orders and texts. The claims are in canonical.stet, proved.stet and src/ordering.stet.
@@ -96,13 +139,18 @@ These hold for all equations, budgets, orders and texts. The claims are in canon
 - Completion adds at most `added_rules` rules, and none has a side heavier than `rule_size`. So a result has at most `added_rules` more rules than there were equations. It can only have a rule heavier than `rule_size` for each equation that was at least as heavy.
 - It only gives up at the limit that it names. For `:added_rules`, it has added exactly that many, and each could rewrite a text that neither the equations nor the earlier ones could. For `:rule_size`, it has added fewer, and one of the overlap's forms is heavier than `rule_size`.
 - `mismatches` lists just the rows that get another form than they ask for, in turn, each with its position, strings and form.
+- `save` writes JSON that stands for the normalizer's alphabet and rules, and for the weights that you gave, sorted. That text always loads, with the same order and rules, and gives every text the same form.
+- `save` and `load` always end, and never panic, whatever the text, given enough memory.
+- A text only loads if it's JSON of the saved shape, and the normalizer then has just its alphabet, weights and rules. What's said above of a finished normalizer's forms and rules holds for it too, with those rules as its equations.
+- Once a text's order and rules have been read, they're only refused with an error that's true of them. Which error a bad shape or a bad order gets is only tested.
 
 The proofs don't say that a table will finish, how few rules would have done, or how long it takes. The added rules are counted in a record that only the proofs keep, since some are simplified away before you see the result.
 
 ## What's only tested
 - That completion does finish where it should: on well-known groups, on tables with more conflicts than the search holds at once, and when it carries on from the partial rules of small random tables.
 - The default budget and order, and how rules, overlaps, mismatches and refusals are printed.
-- That the examples above print what they show (test/readme.sh), and that a program which adds the package can be proved and released (`sh slow/user.sh`, which is run by hand).
-- That large tables complete in good time, with and without an order, and that a CPU limit stops a table or a text that would take too long (test/large.stet).
+- The saved text's exact spelling, and that an edited text of the right shape is read whatever its spacing and sequence.
+- That the examples above print what they show (test/readme.sh), and that the first can be proved and released in a program that adds the package (test/user.sh). `sh slow/user.sh`, which is run by hand, does that for every call, and waits for all of `stet add`.
+- That large tables complete, save and load in good time, with and without an order, and that a CPU limit stops a table or a text that would take too long (test/large.stet).
 
-The times were measured with test/large.stet, apart from those of the slower cases, which were measured by hand.
+The times were measured with test/large.stet and slow/hard_table.stet, apart from those of the slower cases, which were measured by hand.

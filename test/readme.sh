@@ -4,7 +4,7 @@
 set -eu
 
 mkdir -p tmp
-for n in 1 2; do
+for n in 1 2 3; do
   awk -v n="$n" '/^```/ { inside = /stet/ && ++seen == n; next } inside' README.md \
     | sed 's|import text/canonical|import canonical|' > tmp/example.stet
   sed -n 's|.*Console\.print(.*)  // ||p' tmp/example.stet > tmp/expected
