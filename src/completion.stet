@@ -101,6 +101,13 @@ pub fn run(order: Order, equations: [Pair], budget: Budget) -> Completion {
         equivalence.is_inherited(searched, equations, conflict.first_form, conflict.second_form)
         equivalence.same_with_consequence(earlier, conflict.equation(), equations)
         if set.rules.size > earlier.size {
+          // The new rule is within the limit on size. Each user's proof is quicker for this.
+          prove every limit: Size {
+            if limit >= budget.rule_size {
+              count_heavier(order, set.rules, limit) == count_heavier(order, earlier, limit)
+            }
+          }
+
           one_more_gain(added, equations, earlier, set.rules[earlier.size])
         }
       }

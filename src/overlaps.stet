@@ -50,6 +50,12 @@ pub fn overlaps_into(set: RuleSet, second: Size) -> List<Overlap> {
       }
     }
 
+    // What the index skips is harmless. Each user's proof is quicker for this.
+    prove every first, rule in set.rules {
+      if end <= set.index.margins[first] { share_end(rule.left, rule.right, end) }
+    }
+
+    prove if end <= kept { set.rules[second].right[..end] == left[..end] }
     for first in set.index.aligned_with(left[..end], skips_margins: end <= kept) {
       overlaps.push(Overlap { first, second, end })
     }
