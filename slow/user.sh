@@ -1,6 +1,7 @@
 #!/bin/sh
 # Adds the package to an empty program, as README.md tells a user to, and then proves, releases and
 # runs that program. A claim that's proved here can still be refused there, which has happened.
+# The gate only runs the part of this that's in test/user.sh.
 set -eu
 
 package=$PWD
@@ -33,10 +34,12 @@ read_example() {
 read_example 1
 ship
 
-# Shipping is slow, and the last program ships every call that this example makes.
-read_example 2
-stet run src/main.stet > printed
-diff -u expected printed
+# Shipping is slow, and the last program ships every call that these examples make.
+for n in 2 3; do
+  read_example "$n"
+  stet run src/main.stet > printed
+  diff -u expected printed
+done
 
 # A program only has to prove the code that it reaches, so this one makes every public call.
 cat > src/main.stet <<'END'
@@ -57,6 +60,13 @@ fn main() {
   Console.print("{ordered.order.is_simpler("xx", "a")} {partial.order == Order.empty()}")
   for row in ordered.mismatches([("xx", "a")]) { Console.print("{row}") }
   _ = Order("xx") catch OrderError(refusal) { Console.print("{refusal.reason}: {refusal}") }
+
+  saved = ordered.save()
+  Console.print("{saved} {canonical.load(saved).normalize("aa")}")
+  _ = canonical.load(saved.replace("2", "1")) catch refusal { Console.print("{refusal}") }
+  _ = canonical.load("") catch refusal {
+    if refusal is :malformed(problem) { Console.print("{problem.cause}") }
+  }
 }
 END
 cat > expected <<'END'
@@ -68,5 +78,8 @@ ay true
 true true
 row 0: "xx" becomes "xx", not "a"
 repeated_in_alphabet: "x" is twice in the alphabet
+{"alphabet":"x","weights":[["a",2]],"rules":[["a","xx"]]} xxxx
+the rule "a" -> "xx" doesn't make a text simpler
+not_json
 END
 ship

@@ -1,6 +1,6 @@
 #!/bin/sh
 # Runs each example in README.md, where a comment after a call shows what it prints. They import the
-# package from this folder, since adding it to a program is slow. slow/user.sh does that.
+# package from this folder, since adding it to a program is slow. test/user.sh does that.
 set -eu
 
 mkdir -p tmp
