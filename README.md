@@ -141,7 +141,7 @@ These hold for all equations, budgets, orders and texts. The claims are in canon
 - `mismatches` lists just the rows that get another form than they ask for, in turn, each with its position, strings and form.
 - `save` writes JSON that stands for the normalizer's alphabet and rules, and for the weights that you gave, sorted. That text always loads, with the same order and rules, and gives every text the same form.
 - `save` and `load` always end, and never panic, whatever the text, given enough memory.
-- A text only loads if it's JSON of the saved shape, and the normalizer then has just its alphabet, weights and rules. What's said above of a finished normalizer's forms and rules holds for it too, with those rules as its equations.
+- A text only loads if it's JSON of the saved shape, and the normalizer then has just its alphabet, weights and rules. As with any normalizer, each rule makes a text simpler, none can rewrite a side of another, and applying them in any order gives the simplest text that they make equal.
 - Once a text's order and rules have been read, they're only refused with an error that's true of them. Which error a bad shape or a bad order gets is only tested.
 
 The proofs don't say that a table will finish, how few rules would have done, or how long it takes. The added rules are counted in a record that only the proofs keep, since some are simplified away before you see the result.
