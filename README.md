@@ -124,32 +124,44 @@ These are slower:
 - **A table that's built to be slow.** Rewriting always ends, but a table can count down in binary, which takes exponentially long in `complete`, `load` or `normalize`.
 
 ## What's proved
-These hold for all equations, budgets, orders and texts. The claims are in canonical.stet, proved.stet and src/ordering.stet.
-- An order is refused just when it has a problem, and then for the first. Otherwise it has the alphabet and the weights that you gave, and `is_simpler` compares texts as described above.
-- Every rule, finished or partial, makes a text simpler wherever it's used. `complete` and `normalize` always end, and never panic, given enough memory.
-- When completion finishes, both sides of every equation have the same normal form in any context.
-- Two texts have the same normal form exactly when the equations make them equal, and that form is the simplest such text. So normalizers for the same equations agree on which texts are equal, whatever their orders.
-- Applying a finished normalizer's rules in any order, until none applies, gives that same form.
-- So a table is never reported as finished while its rules still disagree, whatever the budget.
-- An unfinished result's rules make just the same texts equal as the equations do. Its overlap is real: two of those rules, or one rule twice, compete for a character of its text, rewrite it differently, and lead to different forms that no rule applies to.
-- The rules, finished or partial, are sorted with the simplest `from` first. None can rewrite a `to`, or another rule's `from`.
-- The whole outcome, with its limit and overlap, is the same however the equations are ordered, turned around or repeated, and with or without those whose sides are the same.
-- An outcome gives back the order that it was given.
-- Under one order, any two budgets that finish give the same rules. So does carrying on under it from the partial rules of any order, if that finishes.
-- Completion adds at most `added_rules` rules, and none has a side heavier than `rule_size`. So a result has at most `added_rules` more rules than there were equations. It can only have a rule heavier than `rule_size` for each equation that was at least as heavy.
-- It only gives up at the limit that it names. For `:added_rules`, it has added exactly that many, and each could rewrite a text that neither the equations nor the earlier ones could. For `:rule_size`, it has added fewer, and one of the overlap's forms is heavier than `rule_size`.
-- `mismatches` lists just the rows that get another form than they ask for, in turn, each with its position, strings and form.
-- `save` writes JSON that stands for the normalizer's alphabet and rules, and for the weights that you gave, sorted. That text always loads, with the same order and rules, and gives every text the same form.
-- `save` and `load` always end, and never panic, whatever the text, given enough memory.
-- A text only loads if it's JSON of the saved shape, and the normalizer then has just its alphabet, weights and rules. As with any normalizer, each rule makes a text simpler, none can rewrite a side of another, and applying them in any order gives the simplest text that they make equal.
-- Once a text's order and rules have been read, they're only refused with an error that's true of them. Which error a bad shape or a bad order gets is only tested.
+These hold for all equations, budgets, orders and texts, given enough memory. The claims are in canonical.stet, proved.stet and src/ordering.stet.
 
-The proofs don't say that a table will finish, how few rules would have done, or how long it takes. The added rules are counted in a record that only the proofs keep, since some are simplified away before you see the result.
+`complete`, `normalize`, `save` and `load` always end, and never panic. But nothing is proved about how long a call takes, and even a short table or saved text can take longer than you could wait. Nor do the proofs say that a table will finish, or how few rules would have done.
+
+**Orders and rules**
+- An order is refused just when it has a problem, and the error names the first. Otherwise it has the alphabet and the weights that you gave, and `is_simpler` compares texts as described above.
+- An outcome gives back the order that it was given.
+- Every rule, finished or partial, makes a text simpler wherever it's used.
+- The rules are sorted with the simplest `from` first. None can rewrite a `to`, or another rule's `from`.
+- The outcome is the same however you order, turn around or repeat your equations, and with or without those whose sides are the same. That includes a partial result's limit and overlap.
+
+**When completion finishes**
+- Both sides of every equation have the same normal form in any context.
+- Two texts have the same normal form exactly when the equations make them equal, and that form is the simplest such text. So normalizers for the same equations agree on which texts are equal, whatever their orders.
+- Applying the rules in any sequence, until none applies, gives that same form. So a table is never reported as finished while its rules still disagree.
+- Under one order, any two budgets that finish give the same rules. So does carrying on from partial rules, if that finishes, even if they were made under another order.
+- `mismatches` lists just the rows that get another form than they ask for, in turn, each with its position, strings and form.
+
+**When it doesn't**
+- The partial rules make just the same texts equal as the equations do.
+- The overlap is real. Two of the rules, or one rule twice, compete for a character of its text, and lead to different forms that no rule applies to.
+- If the limit is `:added_rules`, it has added exactly that many rules. If it's `:rule_size`, it has added fewer, and one of the overlap's forms is heavier than `rule_size`.
+
+**The budget**
+- Completion adds at most `added_rules` rules, and none has a side heavier than `rule_size`. That counts rules that are simplified away before you see the result.
+- Each added rule can rewrite a text that neither the equations nor the rules added before it could.
+- A result has at most `added_rules` more rules than there were equations. Each of its rules that's heavier than `rule_size` is accounted for by a different equation that was at least as heavy.
+
+**Saving and loading**
+- `save` writes JSON with the normalizer's alphabet and rules, and the weights that you gave, sorted.
+- That text always loads, with the same order and rules, and gives every text the same form.
+- A text only loads if it's JSON of the saved shape, and the normalizer then has just its alphabet, weights and rules. As with any normalizer, each rule makes a text simpler, and none can rewrite a side of another. Applying them in any sequence gives the simplest text that they make equal.
+- The check of a text's rules only refuses them for a fault that they really have. The code in `load` around that check isn't proved to accept an edited text, or to report the right error.
 
 ## What's only tested
 - That completion does finish where it should: on well-known groups, on tables with more conflicts than the search holds at once, and when it carries on from the partial rules of small random tables.
 - The default budget and order, and how rules, overlaps, mismatches and refusals are printed.
-- The saved text's exact spelling, and that an edited text of the right shape is read whatever its spacing and sequence.
+- The saved text's exact spelling, that a sound edited text loads whatever its spacing and sequence, and which error a refused text gets.
 - That the examples above print what they show (test/readme.sh), and that the first can be proved and released in a program that adds the package (test/user.sh). `sh slow/user.sh`, which is run by hand, does that for every call, and waits for all of `stet add`.
 - That large tables complete, save and load in good time, with and without an order, and that a CPU limit stops a table or a text that would take too long (test/large.stet).
 
