@@ -37,3 +37,48 @@ I used a built caller, and compared it with a plain model in Python. Neither is 
 - About 65 texts by hand: odd numbers, surrogates, escaped and repeated field names, byte-order marks, UTF-16, Latin-1 and a merge conflict's marker.
 - Large texts: a million rules, a million copies of one, an order of every character, a side of 2 million characters, nesting a million deep, 500,000 unknown fields, and 100,000 whole words with one rule added. None took over 5 s to load or refuse.
 - `sh slow/user.sh`, which passes.
+
+## 2027-01-07, of fcea315
+A second review, which looked where the one above didn't. The code is the same, so that one's bug and questions still stand. I found three more bugs, all about time or memory in `complete`. I saw no wrong answer, lost rule or panic. The budget is the default unless one is given, and there's no order.
+
+### Bug 1: one long passage beside 10,000 whole words takes minutes and 8 GB to give up
+**Input.** For each N from 0000 to 9999, in four digits, `" wordN "` = `" wN "`. One more equation removes a passage of boilerplate: it says that `"Clause 0 applies. Clause 1 applies. "` and so on, with its last space, equals nothing. With 5,000 clauses, the whole table is 350 KB.
+
+**The right answer** is `:unfinished` at `:added_rules`, within seconds and in a few hundred MB at most. The passage's last space can start any of the words. A budget of 0 needs just one such conflict, and `load` finds one in these same pairs in 0.1 s and 36 MB. Without that space, the table finishes in 0.05 s.
+
+**What it did.** It gave that answer, at this cost:
+
+| Passage | Budget | Time | Peak memory |
+|-|-|-|-|
+| 500 clauses (10 KB) | default | 13 s | 0.8 GB |
+| 1,750 clauses (36 KB) | default | 52 s | 2.7 GB |
+| 5,000 clauses (104 KB) | default | 251 s | 8 GB |
+| 5,000 clauses | `added_rules: 0` | 114 s | 8 GB |
+
+That's enough to run many machines out of memory, which I didn't try. README.md gives no warning about memory, and the only long sides that it calls slow are runs of one character.
+
+### Bug 2: two numberings joined by one equation take minutes, though no rule has to be added
+**Input.** Two calendars each say which day comes before which, and one equation lines them up. For each N from 0 to 9,999, `[aM]-` = `[aN]` and `[bM]-` = `[bN]`, where M is N + 1. Then `[a10000]` = `[b10000]`.
+
+**The right answer** is `:finished` with 20,001 rules, within seconds. They are `[bN]` → `[aN]` and `[aM]-` → `[aN]`, which have no overlaps and load in 0.03 s. The same table counted upward, with `[aN]+` = `[aM]`, `[bN]+` = `[bM]` and `[a0]` = `[b0]`, finishes in 0.05 s.
+
+**What it did.** It finished with that many rules, but took 11 s for 5,001 equations, 52 s for 10,001 and **282 s for 20,001**. It's as slow with `added_rules: 0`, and still finishes, so this isn't README.md's table that "needs many rounds of new rules". It's also slow if the days have random names: 30 s for 8,001 equations.
+
+### Bug 3: a table of aliases takes minutes if its two columns are numbered in opposite directions
+**Input.** For each N from 00000 to 19999, in five digits, `<old name N>` = `[M]` and `<old name N>` = `[retired]`, where M is 19999 − N, also in five digits. This is the least likely of the three to be met.
+
+**The right answer** is `:finished` with 40,000 rules, which take every name to `[00000]`, within seconds. With M = N, the equations make just the same texts equal, so they have the very same rules, and finish in 0.4 s.
+
+**What it did.** It finished with that many rules, but took 4 s for 10,000 equations, 19 s for 20,000 and **145 s for 40,000**. No rule has to be added here either, and it's as slow with `added_rules: 0`.
+
+### For the owner to decide
+1. **Should README.md tell those who take strangers' input to limit memory too?** It advises only a CPU limit, and its proofs hold "given enough memory". Under a CPU limit of 10 s, a text of 20 MB with the one rule `<abab…ab>` → nothing loaded, and took 5.4 GB. Ordinary tables are costly too: a saved table of every Unicode character's `\N{NAME}` is 5.9 MB, and takes 0.9 GB to load.
+
+### What I tried
+I used built callers, which aren't committed. Apart from the above, nothing went wrong.
+- Real tables: HTML entities, Unicode's decompositions, case folding and names, percent and `\u` escapes, garbled UTF-8, aliases of locales and encodings, and `&#N;` for all 1.1 million characters. None took over 5 s to complete or give up, and each one that finished loaded back with the same rules.
+- 100,000 aliases as a chain, a shuffled chain, a star and a random graph. Then 100,000 whole words with rules for spaces, tabs, commas, line breaks, capitals, hyphens or a stop word. None took over 3 s.
+- Nine presentations whose sizes are known, from the quaternions to the Coxeter group E6, each under six orders. All finished, had just that many normal forms, and loaded back.
+- The ticket's third "must hold", against 87f99ca, from before saving was added. 5,000 random tables, with orders and tight budgets, gave the same outcomes and forms. Cases 7 and 8 and 32 MB of text took as long as before, within the noise.
+- A normalizer that's loaded into a `const` at build time, and used from 1,000 tasks. A caller can't get around `load` by decoding a `Normalizer` or an `Order` from JSON.
+- A CPU limit of 1 s, which stops bugs 1 and 2 and the earlier review's bug on time.
