@@ -1,67 +1,7 @@
 // Runs large tables and texts through a built program, and checks the answers that are known.
-import canonical { Budget, Limit, LoadError, Normalizer, Order, Outcome }
-import json
+import canonical { Budget, Order }
 import tasks
-
-type Table = List<(Text, Text)>
-
-// No table here should need a tenth of this.
-const cpu_limit = 20s
-
-fn timed(
-  name: Str,
-  table: Table,
-  budget: Budget = Budget {},
-  order: Order = Order.empty(),
-) -> Outcome {
-  start = Clock.monotonic()
-  outcome = tasks.isolated(
-    limits: tasks.Limits { cpu: :total(cpu_limit) },
-    () => canonical.complete(table.map(((a, b)) => (a[..], b[..])), budget, order),
-  ) catch tasks.StopReport(_) {
-    panic("completion was stopped")
-  }
-
-  Console.print("{name}: {Clock.monotonic() - start}")
-  outcome
-}
-
-fn finishes(outcome: Outcome, rule_count: Int) -> Normalizer {
-  :finished(normalizer) = outcome else panic("completion didn't finish")
-  if normalizer.rules().size != rule_count { panic("it has {normalizer.rules().size} rules") }
-  _ = reloaded(normalizer)
-  normalizer
-}
-
-fn reloaded(normalizer: Normalizer) -> Normalizer {
-  start = Clock.monotonic()
-  loaded = tasks.isolated(
-    limits: tasks.Limits { cpu: :total(5s) },
-    () => canonical.load(normalizer.save()),
-  ) catch _ {
-    panic("loading was refused or stopped")
-  }
-
-  Console.print("  saved and loaded: {Clock.monotonic() - start}")
-  if loaded.rules() != normalizer.rules() { panic("the loaded rules differ") }
-  if loaded.order != normalizer.order { panic("the loaded order differs") }
-  loaded
-}
-
-// Loads rules that were never completed, and expects to be shown where they disagree.
-fn is_unresolved(name: Str, weights: [(Char, Int)], rules: Table) {
-  text = json.object().put("alphabet", "").put("weights", copy weights).put("rules", rules).finish()
-  start = Clock.monotonic()
-  _ = tasks.isolated(
-    limits: tasks.Limits { cpu: :total(cpu_limit), memory: 200_000_000 },
-    () => canonical.load(text),
-  ) catch LoadError.unresolved(_) {
-    Console.print("refusing {name}: {Clock.monotonic() - start}")
-    return
-  }
-
-  panic("the rules were loaded")
-}
+import ./timing { Table, finishes, is_unresolved, reloaded, stops, timed }
 
 // Each of the 10,000 conflicts has two forms of 20,000 characters, which is 1.6 GB in all.
 fn refuses_long_conflicts() {
@@ -73,11 +13,6 @@ fn refuses_long_conflicts() {
   })
 
   is_unresolved("10,000 long conflicts", [('x', 100)], rules)
-}
-
-fn stops(outcome: Outcome, limit: Limit) {
-  :unfinished(partial) = outcome else panic("completion finished")
-  if partial.limit != limit { panic("it was stopped by {partial.limit}") }
 }
 
 fn symbol(number: Int) -> Char { Char.of(u32(0x100 + number)) else panic("not a character") }
