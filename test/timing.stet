@@ -1,5 +1,5 @@
 // Completes and loads tables under limits on time and memory, for the scripts in this folder.
-import canonical { Budget, Limit, LoadError, Normalizer, Order, Outcome }
+import canonical { Budget, Limit, LoadError, Normalizer, Order, Outcome, Partial, Rule }
 import json
 import tasks
 
@@ -8,17 +8,22 @@ pub type Table = List<(Text, Text)>
 // No table here should need a tenth of this.
 const cpu_limit = 20s
 
+// What's allowed for a table that's awkward, but needs little work.
+pub const quickly: tasks.Limits = tasks.Limits { cpu: :total(10s), memory: 500_000_000 }
+
 pub fn timed(
   name: Str,
   table: Table,
   budget: Budget = Budget {},
   order: Order = Order.empty(),
+  limits: tasks.Limits = tasks.Limits { cpu: :total(cpu_limit) },
 ) -> Outcome {
   start = Clock.monotonic()
   outcome = tasks.isolated(
-    limits: tasks.Limits { cpu: :total(cpu_limit) },
+    limits: limits,
     () => canonical.complete(table.map(((a, b)) => (a[..], b[..])), budget, order),
   ) catch tasks.StopReport(_) {
+    Log.line("{name}: stopped after {Clock.monotonic() - start}")
     panic("completion was stopped")
   }
 
@@ -66,4 +71,19 @@ pub fn is_unresolved(name: Str, weights: [(Char, Int)], rules: Table) {
 pub fn stops(outcome: Outcome, limit: Limit) {
   :unfinished(partial) = outcome else panic("completion finished")
   if partial.limit != limit { panic("it was stopped by {partial.limit}") }
+}
+
+// Expects a budget of 0 to run out, with the table's own equations as the rules.
+pub fn stops_at_once(name: Str, table: Table) -> Partial {
+  outcome = timed(name, table, Budget { added_rules: 0 }, limits: quickly)
+  :unfinished(partial) = outcome else panic("completion finished")
+  if partial.limit != :added_rules { panic("it was stopped by {partial.limit}") }
+  expect_rules(partial.rules, table)
+  partial
+}
+
+pub fn expect_rules(rules: [Rule], expected: Table) {
+  if rules.map(rule => (rule.from, rule.to)).sorted() != expected.sorted() {
+    panic("the rules differ")
+  }
 }
