@@ -1,0 +1,66 @@
+// Draws large tables of awkward kinds, and expects each to get its answer in little time and
+// memory. What a table costs shouldn't depend on how its entries are numbered, on which way its
+// strings are read, or on the order. Give it a number to draw that many of each kind.
+import canonical { Budget, Order, Outcome }
+import random
+import ./timing { Table, quickly, stops, timed }
+
+// The choices that any kind of table can be written with.
+type Style { rng: random.Rng, seed: Int, is_mirrored: Bool, order: Order }
+
+fn Style.new(seed: Int) -> Style {
+  var rng = random.new(u64(seed)), digits = "0123456789".char_list()
+  rng.shuffle(edit digits)
+  weights = digits[..4].map(digit => (digit, 2 + rng.below(2)))
+  order = Order(Text.from_chars(digits), weights) catch e { panic("{e}") }
+  Style {
+    rng,
+    seed,
+    is_mirrored: seed % 2 == 1,
+    order: if seed % 4 < 2 { Order.empty() } else { order },
+  }
+}
+
+fn Style.one_of<T: Copy>(edit self, choices: [T]) -> T {
+  @rng.choice(choices) else panic("there's no choice")
+}
+
+// Different numbers, which run upward, downward or at random, and may all be as wide.
+fn Style.numbers(edit self, count: Int) -> List<Text> {
+  width = @one_of([1, 6])
+  var numbers = List.filled_by(count, i => i.zero_pad(width))
+  match @rng.below(3) {
+    0 => numbers.reverse()
+    1 => @rng.shuffle(edit numbers)
+    else => {}
+  }
+
+  numbers
+}
+
+fn Style.written(self, text: Str) -> Text {
+  if @is_mirrored { Text.from_chars(text.char_list().reversed()) } else { text }
+}
+
+fn Style.completed(self, kind: Str, equations: Table, added_rules: Size) -> Outcome {
+  written = equations.map(((a, b)) => (@written(a), @written(b)))
+  timed("{kind}, seed {@seed}", written, Budget { added_rules }, @order, quickly)
+}
+
+// A long side overlaps each of many short ones. The rule for such a conflict may make its short
+// rule unnecessary, or leave it in place, or be too large to add.
+fn long_among_short(edit style: Style) {
+  words: Table = style.numbers(10_000).map(number => (" word{number} ", " w{number} "))
+  passage = style.numbers(2500).map(number => "Clause {number} applies. ").join("")
+  variants = [("", 0), ("§", 300), ("", 300), ("§".repeat(40_000), 300)]
+  (replacement, added_rules) = variants[style.seed / 2 % variants.size]
+  outcome = style.completed("a long passage", words + [(passage, replacement)], added_rules)
+  stops(outcome, if replacement.size > 100 { :rule_size } else { :added_rules })
+}
+
+fn main() {
+  for seed in 0..(Env.args().first()?.to_int() else 8) {
+    var style = Style(seed)
+    long_among_short(edit style)
+  }
+}
