@@ -10,7 +10,12 @@ import ./words { Word }
 // The most conflicts to hold at once, since n rules can have n * n. The rest are found again later.
 pub const batch_size = 10_000
 
-// For the same reason, overlaps are sorted and tried whenever this many are waiting.
+// A batch of long conflicts is smaller, since each takes time and memory by its length, and the
+// budget may only have room for a few. This many symbols are enough for a whole batch of ordinary
+// ones.
+const batch_symbols = 4_000_000
+
+// There can be n * n overlaps too, so they're sorted and tried whenever this many are waiting.
 const most_waiting = 100_000
 
 // For each left side, the size up to which its overlaps have been tried. That's only a hint, since
@@ -25,39 +30,38 @@ pub fn Search.next(edit self, set: RuleSet) -> List<Conflict> {
   claim if result.is_empty() { is_complete(set.order, set.rules) }
 
   tried = set.rules.map(rule => @tried.get(rule.left) else 0)
-  var conflicts = shortest_conflicts(set, tried, batch_size)
-  if conflicts.is_empty() and tried.any(size => size != 0) {
-    conflicts = shortest_conflicts(set, List.filled(set.rules.size, 0), batch_size)
+  var batch = shortest_conflicts(set, tried, batch_size)
+  if batch.conflicts.is_empty() and tried.any(size => size != 0) {
+    batch = shortest_conflicts(set, List.filled(set.rules.size, 0), batch_size)
   }
 
-  if conflicts.first() is some(conflict) {
-    reached = conflict.overlap.size(set) - Int(conflicts.size == batch_size)
+  if batch.conflicts.first() is some(conflict) {
+    reached = conflict.overlap.size(set) - Int(batch.is_full())
     @tried = Map()
     for at, rule in set.rules { @tried[rule.left] = max(tried[at], reached) }
   }
 
-  conflicts
+  batch.conflicts
 }
 
-// Returns one of the shortest conflicts, if there are any. It holds no others on the way, since a
-// batch of long ones can take hundreds of times the memory of the rules.
+// Returns one of the shortest conflicts, if there are any. It holds no others on the way.
 pub fn first_conflict(set: RuleSet) -> Conflict? {
   claim if result is some(conflict) { conflict.is_real(set.rules) }
   claim (result is none) == is_complete(set.order, set.rules)
 
-  conflict = try shortest_conflicts(set, List.filled(set.rules.size, 0), 1).first()
+  conflict = try shortest_conflicts(set, List.filled(set.rules.size, 0), 1).conflicts.first()
   proof conflict_is_incomplete(set.order, set.rules, conflict)
   conflict
 }
 
 // Returns up to `room` conflicts whose overlaps are the shortest, of those that haven't been tried.
-fn shortest_conflicts(set: RuleSet, tried: [Int], room: Size) -> List<Conflict> {
+fn shortest_conflicts(set: RuleSet, tried: [Int], room: Size) -> Batch {
   require tried.size == set.rules.size
   spec is_fresh = every size in tried { size == 0 }
-  claim every conflict in result { conflict.is_real(set.rules) }
-  claim if result.is_empty() and is_fresh { is_complete(set.order, set.rules) }
+  claim every conflict in result.conflicts { conflict.is_real(set.rules) }
+  claim if result.conflicts.is_empty() and is_fresh { is_complete(set.order, set.rules) }
 
-  var batch = Batch { room }, waiting = List<Overlap>()
+  var batch = Batch.new(set, room), waiting = List<Overlap>()
   for second in 0..set.rules.size {
     invariant if batch.conflicts.is_empty() and is_fresh { is_covered(set.rules, second, waiting) }
 
@@ -80,15 +84,29 @@ fn shortest_conflicts(set: RuleSet, tried: [Int], room: Size) -> List<Conflict> 
 
   batch.look_through(set, waiting)
   proof if batch.conflicts.is_empty() and is_fresh { settled_is_complete(set.order, set.rules) }
-  batch.conflicts
+  batch
 }
 
-// The shortest conflicts so far, and the size of their overlaps.
-type Batch { room: Size, conflicts: List<Conflict> = [], shortest: Int = 0 }
+// The shortest conflicts so far, the size of their overlaps, and how many symbols they come to.
+type Batch {
+  room: Size,
+  symbol_room: i128,
+  conflicts: List<Conflict> = [],
+  shortest: Int = 0,
+  symbols: i128 = 0,
+}
+
+// Each batch costs a round over all the rules, so there's more room beside a larger table.
+fn Batch.new(set: RuleSet, room: Size) -> Batch {
+  table_size = set.rules.sum(rule => i128(rule.left.size))
+  Batch { room, symbol_room: batch_symbols + 8 * table_size }
+}
+
+fn Batch.is_full(self) -> Bool { @conflicts.size >= @room or @symbols >= @symbol_room }
 
 // Whether a conflict of this size would be kept.
 fn Batch.wants(self, size: Int) -> Bool {
-  @conflicts.is_empty() or size < @shortest or (size == @shortest and @conflicts.size < @room)
+  @conflicts.is_empty() or size < @shortest or (size == @shortest and not @is_full())
 }
 
 // Tries the shortest overlaps first, since the long ones are by far the slowest to rewrite, and
@@ -112,7 +130,12 @@ fn Batch.look_through(edit self, set: RuleSet, overlaps: [Overlap]) {
     if not @wants(size) { break }
 
     conflict = overlap.conflict(set) else continue
-    if size < @shortest { @conflicts.clear() }
+    if size < @shortest {
+      @conflicts.clear()
+      @symbols = 0
+    }
+
+    @symbols += size + conflict.first_form.size + conflict.second_form.size
     @conflicts.push(conflict)
     @shortest = size
   }

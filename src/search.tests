@@ -48,3 +48,15 @@ test "the first conflict is the one that a whole batch starts with" (samples: [(
   var search = Search.new()
   expect first_conflict(set) == search.next(set).first()
 }
+
+// Each of the 100 short rules conflicts with the long one, in over 100,000 symbols.
+fn long_conflicts() -> List<Pair> {
+  long = List.filled_by(100_000, i => Char(u8(128 + i % 100)))
+  [Pair { left: ['('] + long + ['a'], right: ['<'] }]
+    + List.filled_by(100, i => Pair { left: ['a', Char(u8(128 + i))], right: ['>'] })
+}
+
+test "a batch of long conflicts is smaller" {
+  var search = Search.new()
+  expect search.next(RuleSet.simplified(plain, long_conflicts())).size == 25
+}
