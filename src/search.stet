@@ -18,9 +18,20 @@ const batch_symbols = 4_000_000
 // There can be n * n overlaps too, so they're sorted and tried whenever this many are waiting.
 const most_waiting = 100_000
 
-// For each left side, the size up to which its overlaps have been tried. That's only a hint, since
-// the rules keep changing, so it never decides that there are no conflicts.
-pub type Search { tried: Map<Word, Int> = Map() }
+// What's been tried in earlier rounds. That's only a hint, since the rules keep changing, so it
+// never decides that there are no conflicts.
+pub type Search { progress: Map<Word, Progress> = Map(), bookmark: Bookmark? = none }
+
+// The size up to which a left side's overlaps have been tried, and its position among the rules
+// when the bookmark was made.
+type Progress { size: Int = 0, position: Size? = none }
+
+// The overlap at which the latest full batch ended. Without it, each batch of that size would first
+// rewrite all that the batches before it had settled.
+type Bookmark { size: Int, overlap: Overlap }
+
+// A Search's hints, with the progress of each rule in a set.
+type Tried { progress: List<Progress>, bookmark: Bookmark? }
 
 pub fn Search.new() -> Search { Search {} }
 
@@ -29,16 +40,23 @@ pub fn Search.next(edit self, set: RuleSet) -> List<Conflict> {
   claim every conflict in result { conflict.is_real(set.rules) }
   claim if result.is_empty() { is_complete(set.order, set.rules) }
 
-  tried = set.rules.map(rule => @tried.get(rule.left) else 0)
+  progress = set.rules.map(rule => @progress.get(rule.left) else Progress {})
+  tried = Tried { progress, bookmark: @bookmark }
   var batch = shortest_conflicts(set, tried, batch_size)
-  if batch.conflicts.is_empty() and tried.any(size => size != 0) {
-    batch = shortest_conflicts(set, List.filled(set.rules.size, 0), batch_size)
+  if batch.conflicts.is_empty() and not tried.is_nothing() {
+    batch = shortest_conflicts(set, Tried.nothing(set), batch_size)
   }
 
-  if batch.conflicts.first() is some(conflict) {
-    reached = conflict.overlap.size(set) - Int(batch.is_full())
-    @tried = Map()
-    for at, rule in set.rules { @tried[rule.left] = max(tried[at], reached) }
+  if batch.conflicts.last() is some(last) {
+    size = last.overlap.size(set)
+    if batch.is_full() { @bookmark = Bookmark { size, overlap: last.overlap } }
+    @progress = Map()
+    for at, rule in set.rules {
+      @progress[rule.left] = Progress {
+        size: max(tried.progress[at].size, size - Int(batch.is_full())),
+        position: if batch.is_full() { at } else { tried.progress[at].position },
+      }
+    }
   }
 
   batch.conflicts
@@ -49,15 +67,36 @@ pub fn first_conflict(set: RuleSet) -> Conflict? {
   claim if result is some(conflict) { conflict.is_real(set.rules) }
   claim (result is none) == is_complete(set.order, set.rules)
 
-  conflict = try shortest_conflicts(set, List.filled(set.rules.size, 0), 1).conflicts.first()
+  conflict = try shortest_conflicts(set, Tried.nothing(set), 1).conflicts.first()
   proof conflict_is_incomplete(set.order, set.rules, conflict)
   conflict
 }
 
+fn Tried.nothing(set: RuleSet) -> Tried {
+  Tried { progress: List.filled(set.rules.size, Progress {}), bookmark: none }
+}
+
+fn Tried.is_nothing(self) -> Bool { @bookmark is none and @progress.all(each => each.size == 0) }
+
+fn Tried.has(self, overlap: Overlap, size: Int) -> Bool {
+  require overlap.first < @progress.size, overlap.second < @progress.size
+
+  (first, second) = (@progress[overlap.first], @progress[overlap.second])
+  if size <= min(first.size, second.size) { return true }
+
+  // Overlaps of one size are tried in this sequence.
+  @bookmark is some(mark)
+    and size == mark.size
+    and first.position is some(first_at)
+    and second.position is some(second_at)
+    and (second_at, overlap.end, first_at)
+      <= (mark.overlap.second, mark.overlap.end, mark.overlap.first)
+}
+
 // Returns up to `room` conflicts whose overlaps are the shortest, of those that haven't been tried.
-fn shortest_conflicts(set: RuleSet, tried: [Int], room: Size) -> Batch {
-  require tried.size == set.rules.size
-  spec is_fresh = every size in tried { size == 0 }
+fn shortest_conflicts(set: RuleSet, tried: Tried, room: Size) -> Batch {
+  require tried.progress.size == set.rules.size
+  spec is_fresh = tried.is_nothing()
   claim every conflict in result.conflicts { conflict.is_real(set.rules) }
   claim if result.conflicts.is_empty() and is_fresh { is_complete(set.order, set.rules) }
 
@@ -71,9 +110,7 @@ fn shortest_conflicts(set: RuleSet, tried: [Int], room: Size) -> Batch {
       invariant if batch.conflicts.is_empty() and is_fresh { waiting == earlier + overlaps[..at] }
 
       size = overlap.size(set)
-      if size > min(tried[overlap.first], tried[second]) and batch.wants(size) {
-        waiting.push(overlap)
-      }
+      if batch.wants(size) and not tried.has(overlap, size) { waiting.push(overlap) }
     }
 
     if waiting.size >= most_waiting {

@@ -23,7 +23,7 @@ test "a full batch doesn't count as having tried all overlaps of its size" {
   }
 
   expect search.next(set).size == batch_size
-  expect search.tried.all((_, size) => size == 2)
+  expect search.progress.all((_, progress) => progress.size == 2)
 }
 
 // The first five rules count a binary number down, and conflict within three symbols. The last two
@@ -59,4 +59,23 @@ fn long_conflicts() -> List<Pair> {
 test "a batch of long conflicts is smaller" {
   var search = Search.new()
   expect search.next(RuleSet.simplified(plain, long_conflicts())).size == 25
+}
+
+// Nothing is settled here, so a search that tried an overlap again would return it again.
+test "each batch goes on from where the last ended, though the rules have moved" {
+  var equations = long_conflicts(), search = Search.new(), found = List<Char>()
+  if each(false, true) {
+    equations = equations.map(pair => Pair { left: pair.left.reversed(), right: pair.right })
+  }
+
+  for round in 0..4 {
+    equations.push(Pair { left: [Char(u8('0' + round))], right: [] })
+    set = RuleSet.simplified(plain, equations)
+    for conflict in search.next(set) {
+      short = set.rules[min(conflict.overlap.first, conflict.overlap.second)]
+      found.extend(short.left.filter(symbol => symbol != 'a'))
+    }
+  }
+
+  expect found == List.filled_by(100, i => Char(u8(128 + i)))
 }
