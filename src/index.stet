@@ -4,8 +4,14 @@ import ./words { are_aligned, ends_with }
 
 // A node stands for the ending that leads to it. It lists the words that are just that ending, and
 // those that have more in front of it. Such a word is in `in_margin` if the ending is within its
-// margin, and otherwise in `longer`.
-type Node { whole: List<Size> = [], longer: List<Size> = [], in_margin: List<Size> = [] }
+// margin, and otherwise in `longer`. If an edge leads to the very next node, `to_next` is its
+// symbol.
+type Node {
+  whole: List<Size> = [],
+  longer: List<Size> = [],
+  in_margin: List<Size> = [],
+  to_next: Char? = none,
+}
 
 type Edges = Map<(Size, Char), Size>
 
@@ -22,6 +28,7 @@ pub type Index {
   claim @words.size == @size and @margins.size == @size
   claim spells(@nodes.size, @edges, @endings)
   claim lists_rightly(@nodes, @endings, @words, @margins)
+  claim are_shortcuts_right(@nodes, @edges)
   claim every number in 0..@size { @nodes[root].lists(number) }
   claim every at, node in @nodes {
     every number in node.longer + node.in_margin {
@@ -52,7 +59,7 @@ pub fn Index.add(edit self, word: [Char], margin: Size) {
   @margins = proof_only(@margins + [margin])
   var node = root
   for read, symbol in reverse word {
-    invariant spells(@nodes.size, @edges, @endings)
+    invariant spells(@nodes.size, @edges, @endings) and are_shortcuts_right(@nodes, @edges)
     invariant node < @nodes.size and @endings[node] == word[read..]
     invariant lists_rightly(@nodes, @endings, @words, @margins)
     invariant every number in 0..@size { @nodes[root].lists(number) }
@@ -70,8 +77,10 @@ pub fn Index.add(edit self, word: [Char], margin: Size) {
       @nodes[node].longer.push(@size)
     }
 
+    parent = node
     node = @edges.get_or_insert((node, symbol), @nodes.size)
     if node == @nodes.size {
+      if node == parent + 1 { @nodes[parent].to_next = symbol }
       @nodes.push(Node {})
       @endings = proof_only(@endings + [word[read..]])
     }
@@ -79,6 +88,15 @@ pub fn Index.add(edit self, word: [Char], margin: Size) {
 
   @nodes[node].whole.push(@size)
   @size += 1
+}
+
+// The nodes that one word adds lie in a row, so following a long word seldom has to look in the
+// map.
+fn Index.child(self, node: Size, symbol: Char) -> Size? {
+  require node < @nodes.size
+  claim result == @edges.get((node, symbol))
+
+  if @nodes[node].to_next == symbol { node + 1 } else { @edges.get((node, symbol)) }
 }
 
 // Returns a word that `text` ends with, if there is one.
@@ -96,7 +114,7 @@ pub fn Index.find_ending(self, text: [Char]) -> Size? {
     }
 
     if not @nodes[node].whole.is_empty() { break }
-    node = try @edges.get((node, symbol))
+    node = try @child(node, symbol)
   }
 
   @nodes[node].whole.first()
@@ -120,7 +138,7 @@ pub fn Index.aligned_with(self, text: [Char], skips_margins: Bool) -> List<Size>
     }
 
     found.extend(@nodes[node].whole)
-    node = @edges.get((node, symbol)) else return found
+    node = @child(node, symbol) else return found
   }
 
   if not skips_margins { found.extend(@nodes[node].in_margin) }
@@ -139,6 +157,12 @@ spec fn spells(node_count: Int, edges: Edges, endings: [List<Char>]) -> Bool {
     and every key, child in edges {
       key.0 < node_count and child < node_count and endings[child] == [key.1] + endings[key.0]
     }
+}
+
+spec fn are_shortcuts_right(nodes: [Node], edges: Edges) -> Bool {
+  every at, node in nodes {
+    if node.to_next is some(symbol) { edges.get((at, symbol)) == at + 1 }
+  }
 }
 
 // A node only lists words that have its ending.
