@@ -1,6 +1,6 @@
 // Tables that need little work, but are easy to spend minutes on.
 import canonical { Budget }
-import ./timing { Table, finishes, quickly, stops, stops_at_once, timed }
+import ./timing { Table, finishes, is_unresolved, quickly, stops, stops_at_once, timed }
 
 fn passage(clauses: Int) -> Text {
   List.filled_by(clauses, i => "Clause {i} applies. ").join("")
@@ -21,4 +21,15 @@ fn passage_beside_words() {
   stops(timed("one rule less", short, Budget { added_rules: 9999 }, limits: quickly), :added_rules)
 }
 
-fn main() { passage_beside_words() }
+// Each of these overlaps each of the others, in a colon that neither leaves in place.
+fn shortcodes() {
+  table: Table = List.filled_by(100_000, i => (":word {i}:", "[{i}]"))
+  _ = stops_at_once("100,000 shortcodes", table)
+  stops(timed("with the default budget", table, limits: quickly), :added_rules)
+  is_unresolved("100,000 shortcodes", [], table, quickly)
+}
+
+fn main() {
+  passage_beside_words()
+  shortcodes()
+}

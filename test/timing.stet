@@ -54,13 +54,15 @@ pub fn reloaded(normalizer: Normalizer) -> Normalizer {
 }
 
 // Loads rules that were never completed, and expects to be shown where they disagree.
-pub fn is_unresolved(name: Str, weights: [(Char, Int)], rules: Table) {
+pub fn is_unresolved(
+  name: Str,
+  weights: [(Char, Int)],
+  rules: Table,
+  limits: tasks.Limits = tasks.Limits { cpu: :total(cpu_limit), memory: 200_000_000 },
+) {
   text = json.object().put("alphabet", "").put("weights", copy weights).put("rules", rules).finish()
   start = Clock.monotonic()
-  _ = tasks.isolated(
-    limits: tasks.Limits { cpu: :total(cpu_limit), memory: 200_000_000 },
-    () => canonical.load(text),
-  ) catch LoadError.unresolved(_) {
+  _ = tasks.isolated(limits: limits, () => canonical.load(text)) catch LoadError.unresolved(_) {
     Console.print("refusing {name}: {Clock.monotonic() - start}")
     return
   }
