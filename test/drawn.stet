@@ -3,22 +3,24 @@
 // strings are read, or on the order. Give it a number to draw that many of each kind.
 import canonical { Budget, Order, Outcome }
 import random
-import ./timing { Table, quickly, stops, timed }
+import ./timing { Table, is_unresolved, quickly, stops, timed }
 
 // The choices that any kind of table can be written with.
-type Style { rng: random.Rng, seed: Int, is_mirrored: Bool, order: Order }
+type Style {
+  rng: random.Rng,
+  seed: Int,
+  is_mirrored: Bool,
+  weights: List<(Char, Int)>,
+  order: Order,
+}
 
 fn Style.new(seed: Int) -> Style {
   var rng = random.new(u64(seed)), digits = "0123456789".char_list()
   rng.shuffle(edit digits)
-  weights = digits[..4].map(digit => (digit, 2 + rng.below(2)))
-  order = Order(Text.from_chars(digits), weights) catch e { panic("{e}") }
-  Style {
-    rng,
-    seed,
-    is_mirrored: seed % 2 == 1,
-    order: if seed % 4 < 2 { Order.empty() } else { order },
-  }
+  listed = if seed % 4 < 2 { digits[..0] } else { digits[..4] }
+  weights = listed.map(digit => (digit, 2 + rng.below(3)))
+  order = Order(Text.from_chars(listed), weights) catch e { panic("{e}") }
+  Style { rng, seed, is_mirrored: seed % 2 == 1, weights, order }
 }
 
 fn Style.one_of<T: Copy>(edit self, choices: [T]) -> T {
@@ -38,13 +40,14 @@ fn Style.numbers(edit self, count: Int) -> List<Text> {
   numbers
 }
 
-fn Style.written(self, text: Str) -> Text {
-  if @is_mirrored { Text.from_chars(text.char_list().reversed()) } else { text }
+fn Style.written(self, equations: Table) -> Table {
+  if @is_mirrored { equations.map(((a, b)) => (mirrored(a), mirrored(b))) } else { equations }
 }
 
+fn mirrored(text: Str) -> Text { Text.from_chars(text.char_list().reversed()) }
+
 fn Style.completed(self, kind: Str, equations: Table, added_rules: Size) -> Outcome {
-  written = equations.map(((a, b)) => (@written(a), @written(b)))
-  timed("{kind}, seed {@seed}", written, Budget { added_rules }, @order, quickly)
+  timed("{kind}, seed {@seed}", @written(equations), Budget { added_rules }, @order, quickly)
 }
 
 // A long side overlaps each of many short ones. The rule for such a conflict may make its short
@@ -58,9 +61,27 @@ fn long_among_short(edit style: Style) {
   stops(outcome, if replacement.size > 100 { :rule_size } else { :added_rules })
 }
 
+// Every rule conflicts with every other, or half of them with the other half. One of them may be
+// much shorter than the rest.
+fn all_in_conflict(edit style: Style) {
+  mark = style.one_of([":", "%%", " "])
+  is_halved = style.one_of([false, true])
+  var rules = Table()
+  for at, number in style.numbers(80_000) {
+    opening = if is_halved and at % 2 == 0 { "<" } else { mark }
+    closing = if is_halved and at % 2 == 1 { ">" } else { mark }
+    rules.push(("{opening}word-{number}{closing}", "[{number}]"))
+  }
+
+  if style.one_of([false, true]) { rules.push(("{mark}ok{mark}", "!")) }
+  stops(style.completed("shortcodes", rules, style.one_of([0, 1000])), :added_rules)
+  is_unresolved("them", style.weights, style.written(rules), quickly)
+}
+
 fn main() {
   for seed in 0..(Env.args().first()?.to_int() else 8) {
     var style = Style(seed)
     long_among_short(edit style)
+    all_in_conflict(edit style)
   }
 }
