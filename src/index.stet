@@ -16,16 +16,21 @@ type Node {
 type Edges = Map<(Size, Char), Size>
 
 // Words are numbered from 0, in the order they were added. Each has a margin, which is a number of
-// its last symbols. A search can leave out the words that only match within theirs.
+// its last symbols. A search can leave out the words that only match within theirs. While each
+// node lists its shortest words first, a search can also leave out long ones without looking at
+// them.
 pub type Index {
   nodes: List<Node>,
   edges: Edges,
   size: Size,
+  lengths: List<Size>,
+  longest: Size,
+  is_sorted: Bool,
   pub readonly words: ProofOnly<List<List<Char>>>,
   pub readonly margins: ProofOnly<List<Size>>,
   endings: ProofOnly<List<List<Char>>>,
 }
-  claim @words.size == @size and @margins.size == @size
+  claim @words.size == @size and @margins.size == @size and @lengths.size == @size
   claim spells(@nodes.size, @edges, @endings)
   claim lists_rightly(@nodes, @endings, @words, @margins)
   claim are_shortcuts_right(@nodes, @edges)
@@ -46,6 +51,9 @@ pub fn Index.new() -> Index {
     nodes: [Node {}],
     edges: Map(),
     size: 0,
+    lengths: [],
+    longest: 0,
+    is_sorted: true,
     words: proof_only([]),
     margins: proof_only([]),
     endings: proof_only([[]]),
@@ -88,6 +96,23 @@ pub fn Index.add(edit self, word: [Char], margin: Size) {
 
   @nodes[node].whole.push(@size)
   @size += 1
+
+  @is_sorted = @is_sorted and word.size >= @longest
+  @longest = max(@longest, word.size)
+  @lengths.push(word.size)
+}
+
+// Has each node list its shortest words first, if they weren't added that way.
+pub fn Index.sort(edit self) {
+  claim @words == old @words and @margins == old @margins
+
+  if @is_sorted { return }
+  for edit node in @nodes {
+    node.longer.sort_by_int(number => @lengths[number])
+    node.in_margin.sort_by_int(number => @lengths[number])
+  }
+
+  @is_sorted = true
 }
 
 // The nodes that one word adds lie in a row, so following a long word seldom has to look in the
@@ -121,11 +146,12 @@ pub fn Index.find_ending(self, text: [Char]) -> Size? {
 }
 
 // Returns each word that `text` ends with, and each word that ends with `text`. With
-// `skips_margins`, it leaves out a longer word if all of `text` is within its margin.
-pub fn Index.aligned_with(self, text: [Char], skips_margins: Bool) -> List<Size> {
+// `skips_margins`, it leaves out a longer word if all of `text` is within its margin. With a
+// `limit`, it may leave out a word that has more symbols than that.
+pub fn Index.aligned_with(self, text: [Char], skips_margins: Bool, limit: Int?) -> List<Size> {
   claim every number in result { number < @words.size and are_aligned(text, @words[number]) }
   claim every number, word in @words {
-    if are_aligned(text, word) {
+    if are_aligned(text, word) and limit is none {
       result.has(number) or (skips_margins and text.size <= @margins[number])
     }
   }
@@ -141,8 +167,21 @@ pub fn Index.aligned_with(self, text: [Char], skips_margins: Bool) -> List<Size>
     node = @child(node, symbol) else return found
   }
 
-  if not skips_margins { found.extend(@nodes[node].in_margin) }
-  found + @nodes[node].whole + @nodes[node].longer
+  if not skips_margins { found.extend(@within(@nodes[node].in_margin, limit)) }
+  found + @nodes[node].whole + @within(@nodes[node].longer, limit)
+}
+
+// The part of a node's list that's needed under this limit.
+fn Index.within(self, numbers: [Size], limit: Int?) -> [Size] {
+  proved require every number in numbers { number < @size }
+  claim every number in result { numbers.has(number) }
+  claim if limit is none { result == numbers }
+
+  if @is_sorted and limit is some(most) {
+    numbers[..numbers.partition_point(number => @lengths[number] <= most)]
+  } else {
+    numbers
+  }
 }
 
 spec fn Node.lists(self, number: Int) -> Bool {

@@ -23,5 +23,26 @@ test "the aligned words are those that a plain search finds" (words: [Sample], s
     if text.ends_with(spelled(word)) or spelled(word).ends_with(text) { expected.push(number) }
   }
 
-  expect index_of(words, margin).aligned_with(word_of(sample), skips_margins).sorted() == expected
+  expect index_of(words, margin).aligned_with(word_of(sample), skips_margins, none).sorted()
+    == expected
+}
+
+test "a limit leaves out no word within it, and once the index is sorted, each longer one past it" (
+  words: [Sample],
+  later: [Sample],
+  sample: Sample,
+) {
+  (text, limit) = (word_of(sample), each(0..6))
+  var index = index_of(words, each(0, 3))
+  index.sort()
+  expect index.aligned_with(text, false, limit).sorted()
+    == index.aligned_with(text, false, none)
+      .filter(number => words[number].size <= max(limit, text.size))
+      .sorted()
+
+  for word in later { index.add(word_of(word), 0) }
+  found = index.aligned_with(text, false, limit)
+  for number in index.aligned_with(text, false, none) {
+    expect found.has(number) or (words + later)[number].size > limit
+  }
 }

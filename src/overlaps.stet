@@ -28,12 +28,13 @@ pub fn Conflict.rule_size(self, order: Order) -> Int {
 
 // Returns the overlaps in which this rule is the second, including those with itself. It leaves out
 // those where both rules leave the shared symbols in place, since neither then gets in the other's
-// way. A table of whole words has one of those for each pair, in the space between them.
-pub fn overlaps_into(set: RuleSet, second: Size) -> List<Overlap> {
+// way. A table of whole words has one of those for each pair, in the space between them. With a
+// `limit`, it may also leave out those of a larger size.
+pub fn overlaps_into(set: RuleSet, second: Size, limit: Int? = none) -> List<Overlap> {
   require second < set.rules.size
   claim every overlap in result { overlap.second == second and overlap.is_real(set.rules) }
   claim every overlap: Overlap {
-    if overlap.second == second and overlap.is_real(set.rules) {
+    if limit is none and overlap.second == second and overlap.is_real(set.rules) {
       result.has(overlap) or overlap.is_settled(set.rules)
     }
   } by {
@@ -45,7 +46,10 @@ pub fn overlaps_into(set: RuleSet, second: Size) -> List<Overlap> {
   var overlaps = List<Overlap>()
   for end in 1..left.size + 1 {
     invariant every overlap: Overlap {
-      if overlap.second == second and overlap.end < end and overlap.is_real(set.rules) {
+      if limit is none
+          and overlap.second == second
+          and overlap.end < end
+          and overlap.is_real(set.rules) {
         overlaps.has(overlap) or overlap.is_harmless(set.rules)
       }
     }
@@ -56,7 +60,12 @@ pub fn overlaps_into(set: RuleSet, second: Size) -> List<Overlap> {
     }
 
     prove if end <= kept { set.rules[second].right[..end] == left[..end] }
-    for first in set.index.aligned_with(left[..end], skips_margins: end <= kept) {
+    longest_first = limit.map(size => size - (left.size - end))
+    for first in set.index.aligned_with(
+      left[..end],
+      skips_margins: end <= kept,
+      limit: longest_first,
+    ) {
       overlaps.push(Overlap { first, second, end })
     }
   }

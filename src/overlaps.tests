@@ -1,4 +1,4 @@
-import ./samples { Sample, pairs_from, plain, spelled }
+import ./samples { Sample, pairs_from, pairs_of, plain, spelled, weighted }
 
 // Describes each conflict as its word and its two forms. The rules aren't simplified.
 fn conflicts(equations: [(Str, Str)]) -> List<Text> {
@@ -58,5 +58,14 @@ test "a rule for a whole word is only tried against itself" (
   set = RuleSet.simplified(plain, pairs_from(equations.map(((a, b)) => (a[..], b[..]))))
   for at, rule in set.rules {
     expect overlaps_into(set, at) == [Overlap { first: at, second: at, end: rule.left.size }]
+  }
+}
+
+test "a limit on size leaves out no overlap that's within it" (equations: [(Sample, Sample)]) {
+  set = RuleSet.simplified(each(plain, weighted()), pairs_of(equations))
+  for second in 0..set.rules.size {
+    for overlap in overlaps_into(set, second) {
+      expect overlaps_into(set, second, overlap.size(set)).has(overlap)
+    }
   }
 }

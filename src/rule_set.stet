@@ -68,7 +68,7 @@ pub fn RuleSet.simplified(order: Order, equations: [Pair]) -> RuleSet {
     // rule meets all that could rewrite it, unless one of them changes on the way.
     spec unsorted = rules
     rules = sorted_rules(order, rules)
-    set = RuleSet.in_turn(order, rules)
+    var set = RuleSet.in_turn(order, rules)
     proof {
       equivalence.same_if_turned(rules, unsorted)
       equivalence.same_in_turn(rules, unsorted, equations)
@@ -77,6 +77,7 @@ pub fn RuleSet.simplified(order: Order, equations: [Pair]) -> RuleSet {
 
     if set.rules == rules {
       proof tidiness.tidy_if_sorted(order, rules)
+      set.index.sort()
       return set
     }
 
@@ -109,6 +110,7 @@ pub fn RuleSet.exactly(order: Order, rules: [Pair]) -> RuleSet fails Untidy {
   }
 
   proof tidiness.tidy_if_sorted(order, rules)
+  set.index.sort()
   set
 }
 

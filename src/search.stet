@@ -105,7 +105,7 @@ fn shortest_conflicts(set: RuleSet, tried: Tried, room: Size) -> Batch {
     invariant if batch.conflicts.is_empty() and is_fresh { is_covered(set.rules, second, waiting) }
 
     spec earlier = waiting
-    overlaps = overlaps_into(set, second)
+    overlaps = overlaps_into(set, second, batch.longest_wanted())
     for at, overlap in overlaps {
       invariant if batch.conflicts.is_empty() and is_fresh { waiting == earlier + overlaps[..at] }
 
@@ -141,10 +141,12 @@ fn Batch.new(set: RuleSet, room: Size) -> Batch {
 
 fn Batch.is_full(self) -> Bool { @conflicts.size >= @room or @symbols >= @symbol_room }
 
-// Whether a conflict of this size would be kept.
-fn Batch.wants(self, size: Int) -> Bool {
-  @conflicts.is_empty() or size < @shortest or (size == @shortest and not @is_full())
+// The largest size of a conflict that would be kept, or none if any would be.
+fn Batch.longest_wanted(self) -> Int? {
+  if @conflicts.is_empty() { none } else { @shortest - Int(@is_full()) }
 }
+
+fn Batch.wants(self, size: Int) -> Bool { size <= (@longest_wanted() else size) }
 
 // Tries the shortest overlaps first, since the long ones are by far the slowest to rewrite, and
 // aren't wanted once a shorter one is in conflict.
