@@ -1,6 +1,8 @@
 // Tables that need little work, but are easy to spend minutes on.
-import canonical { Budget }
-import ./timing { Table, finishes, is_unresolved, quickly, stops, stops_at_once, timed }
+import canonical { Budget, Normalizer }
+import ./timing {
+  Table, expect_rules, finishes, is_unresolved, quickly, stops, stops_at_once, timed,
+}
 
 fn passage(clauses: Int) -> Text {
   List.filled_by(clauses, i => "Clause {i} applies. ").join("")
@@ -29,7 +31,37 @@ fn shortcodes() {
   is_unresolved("100,000 shortcodes", [], table, quickly)
 }
 
+fn finishes_at_once(name: Str, table: Table, rule_count: Int) -> Normalizer {
+  finishes(timed(name, table, Budget { added_rules: 0 }, limits: quickly), rule_count)
+}
+
+// Joining the last days of two calendars joins the days before them, one at a time.
+fn calendars(name: Str, days: [Text]) -> Normalizer {
+  var table: Table = [("[a{days[10_000]}]", "[b{days[10_000]}]")]
+  var rules: Table = days.map(day => ("[b{day}]", "[a{day}]"))
+  for n in 0..10_000 {
+    table.push(("[a{days[n + 1]}]-", "[a{days[n]}]"))
+    table.push(("[b{days[n + 1]}]-", "[b{days[n]}]"))
+    rules.push(("[a{days[n + 1]}]-", "[a{days[n]}]"))
+  }
+
+  normalizer = finishes_at_once(name, table, 20_001)
+  expect_rules(normalizer.rules(), rules)
+  normalizer
+}
+
+fn joined_calendars() {
+  in_order = calendars("two calendars", List.filled_by(10_001, day => "{day}"))
+  if in_order.normalize("[b10000]---") != "[a9997]" { panic("a late day is wrong") }
+  if in_order.normalize("[b0]-") != "[a0]-" { panic("the first day is wrong") }
+
+  names = List.filled_by(10_001, day => (3001 * day % 10_001).zero_pad(5))
+  shuffled = calendars("with their days shuffled", names)
+  if shuffled.normalize("[b06002]--") != "[a00000]" { panic("a shuffled day is wrong") }
+}
+
 fn main() {
   passage_beside_words()
   shortcodes()
+  joined_calendars()
 }
