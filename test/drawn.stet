@@ -3,7 +3,7 @@
 // strings are read, or on the order. Give it a number to draw that many of each kind.
 import canonical { Budget, Order, Outcome }
 import random
-import ./timing { Table, is_unresolved, quickly, stops, timed }
+import ./timing { Table, expect_rules, finishes, is_unresolved, quickly, stops, timed }
 
 // The choices that any kind of table can be written with.
 type Style {
@@ -78,10 +78,45 @@ fn all_in_conflict(edit style: Style) {
   is_unresolved("them", style.weights, style.written(rules), quickly)
 }
 
+// This is heavier than any day's name, so each rule points from a day to the one before it.
+const step_back = ", and then a day earlier."
+
+fn calendar(letter: Str, days: [Text]) -> Table {
+  List.filled_by(days.size - 1, n => ("[{letter}{days[n + 1]}]{step_back}", "[{letter}{days[n]}]"))
+}
+
+// Each equation can only be simplified once another has been. A passage names all the days.
+fn joined_calendars(edit style: Style) {
+  days = style.numbers(6000)
+  var equations = calendar("a", days), rules = calendar("a", days)
+  for letter in style.one_of(["b", "bc"]).chars {
+    equations.append(calendar("{letter}", days))
+    equations.push(("[a{days[days.size - 1]}]", "[{letter}{days[days.size - 1]}]"))
+    rules.append(days.map(day => ("[{letter}{day}]", "[a{day}]")))
+  }
+
+  equations.push(("({days.map(day => "[b{day}]").join(" ")})", "!"))
+  rules.push(("({days.map(day => "[a{day}]").join(" ")})", "!"))
+  normalizer = finishes(style.completed("joined calendars", equations, 0), rules.size)
+  expect_rules(normalizer.rules(), style.written(rules))
+}
+
+// A calendar whose last two days are equal has just one day. The simplest name for that keeps
+// changing on the way, and each name has a note.
+fn collapsed_calendar(edit style: Style) {
+  days = style.numbers(10_000)
+  equations = calendar("a", days)
+    + [("[a{days[days.size - 1]}]", "[a{days[days.size - 2]}]")]
+    + days.map(day => ("[a{day}] has the note {day};", "<{day}>"))
+  _ = finishes(style.completed("a collapsed calendar", equations, 0), 2 * days.size)
+}
+
 fn main() {
   for seed in 0..(Env.args().first()?.to_int() else 8) {
     var style = Style(seed)
     long_among_short(edit style)
     all_in_conflict(edit style)
+    joined_calendars(edit style)
+    collapsed_calendar(edit style)
   }
 }
