@@ -11,6 +11,7 @@ import ./rewriting { Step, are_rules, covers, is_reduced, leads_to, occurs_at }
 import ./tidiness
 import ./tidiness { are_reduced_in_turn, are_tidy }
 import ./words { Word, share_end, shared_end }
+import ./worklist
 
 // The index has each rule's left side, under the rule's position. Its margin is the symbols at its
 // end that the rule leaves in place. The order is passed to the calls that need it, since it may be
@@ -32,6 +33,10 @@ pub fn RuleSet.new(order: Order) -> RuleSet {
   RuleSet { rules: [], index: Index.new(), order: proof_only(order) }
 }
 
+// Most tables are simplified in this many passes. One that isn't may need a pass for each rule, so
+// it's handed to the worklist. Passes still have the last word on whether it's simplified.
+const few_passes = 4
+
 // Returns rules that say just what the equations say, in which no rule can rewrite a side of
 // another. They're in order of their left sides, and don't depend on the equations' order. But a
 // repeat can change them, since the first copy may rewrite the second into a new rule.
@@ -46,7 +51,7 @@ pub fn RuleSet.simplified(order: Order, equations: [Pair]) -> RuleSet {
 
   claim terminates
 
-  var rules = as_rules(order, equations)
+  var rules = as_rules(order, equations), passes_left: Size = few_passes
   proof equivalence.same_if_turned(rules, equations)
   proof if are_rules(order, equations) {
     prove every equation in equations { rules.has(equation) }
@@ -62,7 +67,7 @@ pub fn RuleSet.simplified(order: Order, equations: [Pair]) -> RuleSet {
       count_heavier(order, rules, limit) <= count_heavier(order, equations, limit)
     }
 
-    decreases total_rank(order, rules)
+    decreases (passes_left, total_rank(order, rules))
 
     // A rule can only apply within a side that's no simpler than its left. So in this order, each
     // rule meets all that could rewrite it, unless one of them changes on the way.
@@ -82,6 +87,10 @@ pub fn RuleSet.simplified(order: Order, equations: [Pair]) -> RuleSet {
     }
 
     rules = set.rules
+    if passes_left > 0 {
+      passes_left -= 1
+      if passes_left == 0 { rules = worklist.simplified(order, rules) }
+    }
   }
 }
 
