@@ -24,14 +24,7 @@ fn goes_first(a: Turn, b: Turn) -> Bool { (a.moves, a.slot) < (b.moves, b.slot) 
 
 // Returns rules that say the same, in which none can rewrite another's left side.
 pub fn simplified(order: Order, take rules: List<Pair>) -> List<Pair> {
-  var work = Worklist {
-    slots: [],
-    moves: [],
-    index: Index.new(),
-    windows: Windows.new(),
-    waiting: Heap(),
-  }
-
+  var work = Worklist.new()
   for rule in sorted_rules(order, rules) { work.add(order, rule, 0) }
   while work.waiting.pop(goes_first) is some(turn) {
     rule = work.slots[turn.slot].take() else continue
@@ -39,6 +32,10 @@ pub fn simplified(order: Order, take rules: List<Pair>) -> List<Pair> {
   }
 
   work.slots.filter_map(slot => slot)
+}
+
+fn Worklist.new() -> Worklist {
+  Worklist { slots: [], moves: [], index: Index.new(), windows: Windows.new(), waiting: Heap() }
 }
 
 // Adds a rule between the reduced forms of this one's sides, unless those are the same.
@@ -60,15 +57,26 @@ fn Worklist.add(edit self, order: Order, given: Pair, moves: Size) {
 }
 
 // Rewrites a word until no rule applies.
-fn Worklist.reduce(self, take word: Word) -> Word {
+fn Worklist.reduce(edit self, take word: Word) -> Word {
   var done: Size = 0
   while @next_match(word, done) is some((slot, start)) {
     rule = @slots[slot] else panic("the rule was just found")
     word.replace_range(start, start + rule.left.size, rule.right)
     done = start
+    @shorten(slot)
   }
 
   word
+}
+
+// Rewrites a rule's right side once, if it can be. Where each rule leads to the next, every word
+// that follows the chain then halves it, as in a union-find.
+fn Worklist.shorten(edit self, slot: Size) {
+  rule = @slots[slot] else return
+  (next, start) = @next_match(rule.right, 0) else return
+  by = @slots[next] else panic("the rule was just found")
+  right = rule.right[..start] + by.right + rule.right[start + by.left.size..]
+  if edit @slots[slot] is some(changed) { changed.right = right }
 }
 
 // Returns the slot and the start of the first left side that ends after word[..done]. The index

@@ -17,3 +17,14 @@ test "no rule is left that can rewrite another's left side" (equations: [(Sample
     for j, other in lefts { expect other.contains(left) == (i == j) }
   }
 }
+
+test "a word that follows a chain of rules halves it" {
+  var work = Worklist.new()
+  for rule in pairs_from([("e", "d"), ("d", "c"), ("c", "b"), ("b", "a")]) {
+    work.add(plain, rule, 0)
+  }
+
+  expect work.reduce(['e']) == ['a']
+  expect work.slots.filter_map(slot => slot)
+    == pairs_from([("e", "c"), ("d", "b"), ("c", "a"), ("b", "a")])
+}
