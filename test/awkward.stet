@@ -60,8 +60,24 @@ fn joined_calendars() {
   if shuffled.normalize("[b06002]--") != "[a00000]" { panic("a shuffled day is wrong") }
 }
 
+// Each old name shows that "[retired]" equals a number that's lower than the last.
+fn opposed_aliases() {
+  var table = Table()
+  for n in 0..20_000 {
+    table.push(("<old name {n.zero_pad(5)}>", "[{(19_999 - n).zero_pad(5)}]"))
+    table.push(("<old name {n.zero_pad(5)}>", "[retired]"))
+  }
+
+  normalizer = finishes_at_once("opposed aliases", table, 40_000)
+  if normalizer.rules().any(rule => rule.to != "[00000]") { panic("a rule is wrong") }
+  if normalizer.normalize("<old name 12345> [retired] [19999]") != "[00000] [00000] [00000]" {
+    panic("an alias is wrong")
+  }
+}
+
 fn main() {
   passage_beside_words()
   shortcodes()
   joined_calendars()
+  opposed_aliases()
 }
