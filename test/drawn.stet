@@ -31,7 +31,7 @@ fn Style.one_of<T: Copy>(edit self, choices: [T]) -> T {
 fn Style.numbers(edit self, count: Int) -> List<Text> {
   width = @one_of([1, 6])
   var numbers = List.filled_by(count, i => i.zero_pad(width))
-  match @rng.below(3) {
+  match @seed % 3 {
     0 => numbers.reverse()
     1 => @rng.shuffle(edit numbers)
     else => {}
@@ -111,6 +111,33 @@ fn collapsed_calendar(edit style: Style) {
   _ = finishes(style.completed("a collapsed calendar", equations, 0), 2 * days.size)
 }
 
+// Each old name has a new one, and joins that to one shared name or to the next. Other names lead
+// to the first of the new ones. So all are equal, however the two columns run.
+fn aliases(edit style: Style) {
+  count = 20_000
+  news = style.numbers(count + 1)
+  has_hub = style.one_of([false, true])
+  var equations = Table()
+  for n in 0..count {
+    number = n.zero_pad(6)
+    equations.push(("<old name {number}>", "[{news[n]}]"))
+    equations.push(("<old name {number}>", if has_hub { "[retired]" } else { "[{news[n + 1]}]" }))
+    equations.push(("<another name {number}>", "[{news[0]}]"))
+  }
+
+  names = Set.of(style.written(equations).flat_map(((a, b)) => [a, b])).keys()
+  var simplest = copy names[0]
+  for name in names {
+    if style.order.is_simpler(name, simplest) { simplest = name }
+  }
+
+  normalizer = finishes(style.completed("aliases", equations, 0), names.size - 1)
+  expect_rules(
+    normalizer.rules(),
+    names.filter(name => name != simplest).map(name => (name, simplest)),
+  )
+}
+
 fn main() {
   for seed in 0..(Env.args().first()?.to_int() else 8) {
     var style = Style(seed)
@@ -118,5 +145,6 @@ fn main() {
     all_in_conflict(edit style)
     joined_calendars(edit style)
     collapsed_calendar(edit style)
+    aliases(edit style)
   }
 }
