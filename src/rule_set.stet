@@ -15,11 +15,13 @@ import ./worklist
 
 // The index has each rule's left side, under the rule's position. Its margin is the symbols at its
 // end that the rule leaves in place. The order is passed to the calls that need it, since it may be
-// large, and completion makes a new set in each round.
+// large, and completion makes a new set in each round. `rewrites` counts the steps that `equate`
+// has taken.
 pub type RuleSet {
   pub readonly rules: List<Pair>,
   pub readonly index: Index,
   pub readonly order: ProofOnly<Order>,
+  rewrites: Int = 0,
 }
   claim are_rules(@order, @rules) and are_reduced_in_turn(@rules)
   claim @index.words.size == @rules.size
@@ -36,6 +38,10 @@ pub fn RuleSet.new(order: Order) -> RuleSet {
 // Most tables are simplified in this many passes. One that isn't may need a pass for each rule, so
 // it's handed to the worklist. Passes still have the last word on whether it's simplified.
 const few_passes = 4
+
+// So is one whose pass takes more rewrites than this and one for each symbol of its left sides. Its
+// rules may be forming a chain, which each new one would have to follow to its end.
+const few_rewrites = 100_000
 
 // Returns rules that say just what the equations say, in which no rule can rewrite a side of
 // another. They're in order of their left sides, and don't depend on the equations' order. But a
@@ -73,7 +79,7 @@ pub fn RuleSet.simplified(order: Order, equations: [Pair]) -> RuleSet {
     // rule meets all that could rewrite it, unless one of them changes on the way.
     spec unsorted = rules
     rules = sorted_rules(order, rules)
-    var set = RuleSet.in_turn(order, rules)
+    var (set, taken) = RuleSet.in_turn(order, rules, may_stop: passes_left > 0)
     proof {
       equivalence.same_if_turned(rules, unsorted)
       equivalence.same_in_turn(rules, unsorted, equations)
@@ -86,9 +92,10 @@ pub fn RuleSet.simplified(order: Order, equations: [Pair]) -> RuleSet {
       return set
     }
 
-    rules = set.rules
+    is_cut_short = taken < rules.size
+    rules = set.rules + rules[taken..]
     if passes_left > 0 {
-      passes_left -= 1
+      passes_left = if is_cut_short { 0 } else { passes_left - 1 }
       if passes_left == 0 { rules = worklist.simplified(order, rules) }
     }
   }
@@ -138,19 +145,13 @@ fn RuleSet.find_rule(self, word: [Char]) -> Size? {
   none
 }
 
-// Adds each rule after reducing it by those before it.
-fn RuleSet.in_turn(order: Order, rules: [Pair]) -> RuleSet {
+// Adds each rule after reducing it by those before it. Also returns how many it got through, which
+// is all of them unless it `may_stop` and has taken too many rewrites.
+fn RuleSet.in_turn(order: Order, rules: [Pair], may_stop: Bool) -> (RuleSet, Size) {
   proved require are_rules(order, rules)
-  claim result.order == order
-  claim say_the_same(result.rules, rules) and covers(result.rules, rules)
-  claim result.rules.size <= rules.size
-  claim every limit: Size {
-    count_heavier(order, result.rules, limit) <= count_heavier(order, rules, limit)
-  }
+  claim result.0.order == order
 
-  claim result.rules == rules or total_rank(order, result.rules) < total_rank(order, rules)
-
-  var set = RuleSet.new(order)
+  var set = RuleSet.new(order), allowed = few_rewrites
   for at, rule in rules {
     invariant follow_from(set.rules, rules) and follow_from(rules[..at], set.rules)
     invariant set.rules.size <= at and covers(set.rules, rules[..at])
@@ -161,6 +162,8 @@ fn RuleSet.in_turn(order: Order, rules: [Pair]) -> RuleSet {
     invariant set.rules == rules[..at]
       or total_rank(order, set.rules) < total_rank(order, rules[..at])
 
+    if may_stop and set.rewrites > allowed { return (set, at) }
+    allowed.add_capped(rule.left.size)
     spec earlier = set.rules
     _ = set.equate(order, rule)
     proof {
@@ -170,7 +173,7 @@ fn RuleSet.in_turn(order: Order, rules: [Pair]) -> RuleSet {
     }
   }
 
-  set
+  (set, rules.size)
 }
 
 // Adds a rule between the reduced forms of an equation's sides, unless those are the same.
@@ -197,8 +200,10 @@ pub fn RuleSet.equate(edit self, order: Order, equation: Pair) -> Bool {
     result == (equation.left != equation.right)
   }
 
-  left = @reduce(equation.left)
-  right = @reduce(equation.right)
+  var rewrites = @rewrites
+  left = @reduce_counting(equation.left, edit rewrites)
+  right = @reduce_counting(equation.right, edit rewrites)
+  @rewrites = rewrites
   spec reduced = Pair { left, right }
   spec earlier = @rules
   proof {
@@ -228,6 +233,11 @@ fn RuleSet.add(edit self, take rule: Pair) {
 
 // Rewrites a word until no rule applies.
 pub fn RuleSet.reduce(self, take word: Word) -> Word {
+  var rewrites = 0
+  @reduce_counting(word, edit rewrites)
+}
+
+fn RuleSet.reduce_counting(self, take word: Word, edit rewrites: Int) -> Word {
   claim leads_to(@rules, word, result) and is_reduced(@rules, result)
   claim weight(@order, result) <= weight(@order, word)
     and (result == word or rank(@order, result) < rank(@order, word))
@@ -267,6 +277,7 @@ pub fn RuleSet.reduce(self, take word: Word) -> Word {
         rewriting.leads_on(@rules, old word, current, step.target())
       }
 
+      rewrites.increment_capped()
       done -= rule.left.size
       if next - done < rule.right.size { (word, next) = widen_gap(word, next, rule.right.size) }
       next -= rule.right.size
