@@ -8,7 +8,7 @@ fn main() {
   passage = List.filled_by(5000, i => "Clause {i} applies. ").join("")
   limits = tasks.Limits { cpu: :total(20s), memory: 500_000_000 }
   for replacement in ["", "§"] {
-    table = words + [(passage, replacement)]
+    table = copy words + [(passage, replacement)]
     stops(timed("a passage that equals \"{replacement}\"", table, limits: limits), :added_rules)
   }
 }

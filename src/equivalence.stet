@@ -40,6 +40,12 @@ pub proof fn rewriting_is_sound(rules: [Pair], a: [Char], b: [Char]) {
   carries_over(rules, rules, a, b)
 }
 
+pub proof fn is_reflexive(pairs: [Pair], word: [Char]) {
+  claim are_equivalent(pairs, word, word)
+
+  rewriting.leads_to_itself(both_ways(pairs), word)
+}
+
 pub proof fn is_symmetric(pairs: [Pair], a: [Char], b: [Char]) {
   require are_equivalent(pairs, a, b)
   claim are_equivalent(pairs, b, a)
@@ -95,6 +101,17 @@ pub proof fn same_with_consequence(rules: [Pair], extra: Pair, equations: [Pair]
   follow_in_turn(equations, rules, rules + [extra])
 }
 
+pub proof fn follow_beside(pairs: [Pair], others: [Pair], more: [Pair]) {
+  require follow_from(pairs, others)
+  claim follow_from(pairs + more, others + more)
+
+  prove every pair in others + more { holds_both_ways(others + more, pair) } by {
+    pair_holds(others + more, pair)
+  }
+
+  follow_in_turn(pairs, others, others + more)
+}
+
 // The pair is in the list, one way around or the other, or else says nothing.
 pub spec fn is_among(pair: Pair, pairs: [Pair]) -> Bool {
   pairs.has(pair) or pairs.has(flipped(pair)) or pair.left == pair.right
@@ -117,8 +134,8 @@ proof fn holds_if_among(pair: Pair, pairs: [Pair]) {
 
 // Adding an equation's reduced form to some rules says the same as adding the equation.
 pub proof fn same_if_reduced(rules: [Pair], equation: Pair, reduced: Pair, grown: [Pair]) {
-  require leads_to(rules, equation.left, reduced.left),
-    leads_to(rules, equation.right, reduced.right)
+  require are_equivalent(rules, equation.left, reduced.left),
+    are_equivalent(rules, equation.right, reduced.right)
   require is_among(reduced, grown)
   require grown == rules or grown == rules + [reduced] or grown == rules + [flipped(reduced)]
   claim say_the_same(grown, rules + [equation])
@@ -128,8 +145,8 @@ pub proof fn same_if_reduced(rules: [Pair], equation: Pair, reduced: Pair, grown
 }
 
 proof fn hold_together(rules: [Pair], more: [Pair], equation: Pair, reduced: Pair) {
-  require leads_to(rules, equation.left, reduced.left),
-    leads_to(rules, equation.right, reduced.right)
+  require are_equivalent(rules, equation.left, reduced.left),
+    are_equivalent(rules, equation.right, reduced.right)
   require every rule in rules { more.has(rule) }
   require holds_both_ways(more, equation) or holds_both_ways(more, reduced)
   claim follow_from(rules, more)
@@ -138,7 +155,8 @@ proof fn hold_together(rules: [Pair], more: [Pair], equation: Pair, reduced: Pai
 
   prove every rule in rules { holds_both_ways(more, rule) } by { pair_holds(more, rule) }
 
-  carries_over(rules, more, equation.left, reduced.left)
+  carries_over(both_ways(rules), more, equation.left, reduced.left)
+  carries_over(both_ways(rules), more, equation.right, reduced.right)
 
   // Each side is equivalent to its reduced form, so either pair gives the other.
   if holds_both_ways(more, equation) {

@@ -30,7 +30,7 @@ pub fn Conflict.rule_size(self, order: Order) -> Int {
 // those where both rules leave the shared symbols in place, since neither then gets in the other's
 // way. A table of whole words has one of those for each pair, in the space between them. With a
 // `limit`, it may also leave out those of a larger size.
-pub fn overlaps_into(set: RuleSet, second: Size, limit: Int? = none) -> List<Overlap> {
+pub fn overlaps_into(set: RuleSet, second: Size, limit: Size? = none) -> List<Overlap> {
   require second < set.rules.size
   claim every overlap in result { overlap.second == second and overlap.is_real(set.rules) }
   claim every overlap: Overlap {
@@ -87,7 +87,7 @@ pub fn Overlap.word(self, set: RuleSet) -> Word {
   set.rules[@first].left[..@overhang(set)] + set.rules[@second].left
 }
 
-pub fn Overlap.size(self, set: RuleSet) -> Int {
+pub fn Overlap.size(self, set: RuleSet) -> Size {
   proved require @is_real(set.rules)
 
   @overhang(set) + set.rules[@second].left.size

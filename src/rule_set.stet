@@ -1,6 +1,6 @@
 // A set of rewrite rules, and rewriting with it.
 import ./equivalence
-import ./equivalence { flipped, follow_from, say_the_same }
+import ./equivalence { flipped, say_the_same }
 import ./index { Index }
 import ./ordering { Order, precedes, weight }
 import ./pairs { Pair, as_rules, count_heavier, oriented, ranks_before, sorted_rules }
@@ -8,6 +8,8 @@ import ./ranks
 import ./ranks { rank }
 import ./rewriting
 import ./rewriting { Step, are_rules, covers, is_reduced, leads_to, occurs_at }
+import ./simplifying
+import ./simplifying { stand_for, total_rank }
 import ./tidiness
 import ./tidiness { are_reduced_in_turn, are_tidy }
 import ./words { Word, share_end, shared_end }
@@ -58,45 +60,51 @@ pub fn RuleSet.simplified(order: Order, equations: [Pair]) -> RuleSet {
   claim terminates
 
   var rules = as_rules(order, equations), passes_left: Size = few_passes
-  proof equivalence.same_if_turned(rules, equations)
-  proof if are_rules(order, equations) {
-    prove every equation in equations { rules.has(equation) }
-
-    rewriting.covers_itself(equations)
-  }
-
+  spec given = rules
+  proof simplifying.in_any_sequence(order, rules, given)
   loop {
-    invariant are_rules(order, rules)
-      and say_the_same(rules, equations)
-      and rules.size <= equations.size
-    invariant every limit: Size {
-      count_heavier(order, rules, limit) <= count_heavier(order, equations, limit)
-    }
-
+    invariant stand_for(order, rules, given)
     decreases (passes_left, total_rank(order, rules))
 
     // A rule can only apply within a side that's no simpler than its left. So in this order, each
     // rule meets all that could rewrite it, unless one of them changes on the way.
     spec unsorted = rules
     rules = sorted_rules(order, rules)
-    var (set, taken) = RuleSet.in_turn(order, rules, may_stop: passes_left > 0)
     proof {
-      equivalence.same_if_turned(rules, unsorted)
-      equivalence.same_in_turn(rules, unsorted, equations)
-      if are_rules(order, equations) { rewriting.covers_in_turn(set.rules, unsorted, equations) }
+      simplifying.in_any_sequence(order, rules, unsorted)
+      simplifying.in_turn(order, rules, unsorted, given)
     }
 
+    var (set, taken) = RuleSet.in_turn(order, rules, may_stop: passes_left > 0)
     if set.rules == rules {
-      proof tidiness.tidy_if_sorted(order, rules)
+      proof {
+        tidiness.tidy_if_sorted(order, rules)
+        equivalence.same_if_turned(given, equations)
+        equivalence.same_in_turn(rules, given, equations)
+        if are_rules(order, equations) {
+          prove every equation in equations { given.has(equation) }
+        }
+      }
+
       set.index.sort()
       return set
+    }
+
+    proof {
+      simplifying.beside(order, set.rules, rules[..taken], rules[taken..])
+      prove rules[..taken] + rules[taken..] == rules
+      simplifying.in_turn(order, set.rules + rules[taken..], rules, given)
     }
 
     is_cut_short = taken < rules.size
     rules = set.rules + rules[taken..]
     if passes_left > 0 {
       passes_left = if is_cut_short { 0 } else { passes_left - 1 }
-      if passes_left == 0 { rules = worklist.simplified(order, rules) }
+      if passes_left == 0 {
+        spec tangled = rules
+        rules = worklist.simplified(order, rules)
+        proof simplifying.in_turn(order, rules, tangled, given)
+      }
     }
   }
 }
@@ -149,11 +157,14 @@ fn RuleSet.find_rule(self, word: [Char]) -> Size? {
 // is all of them unless it `may_stop` and has taken too many rewrites.
 fn RuleSet.in_turn(order: Order, rules: [Pair], may_stop: Bool) -> (RuleSet, Size) {
   proved require are_rules(order, rules)
-  claim result.0.order == order
+  claim result.0.order == order and result.1 <= rules.size and (may_stop or result.1 == rules.size)
+  claim stand_for(order, result.0.rules, rules[..result.1])
+  claim result.0.rules == rules[..result.1]
+    or total_rank(order, result.0.rules) < total_rank(order, rules[..result.1])
 
   var set = RuleSet.new(order), allowed = few_rewrites
   for at, rule in rules {
-    invariant follow_from(set.rules, rules) and follow_from(rules[..at], set.rules)
+    invariant say_the_same(set.rules, rules[..at])
     invariant set.rules.size <= at and covers(set.rules, rules[..at])
     invariant every limit: Size {
       count_heavier(order, set.rules, limit) <= count_heavier(order, rules[..at], limit)
@@ -167,9 +178,10 @@ fn RuleSet.in_turn(order: Order, rules: [Pair], may_stop: Bool) -> (RuleSet, Siz
     spec earlier = set.rules
     _ = set.equate(order, rule)
     proof {
-      equivalence.pair_holds(rules, rule)
-      equivalence.follow_in_turn(set.rules, earlier + [rule], rules)
-      equivalence.follow_in_turn(rules[..at], earlier, set.rules)
+      equivalence.follow_beside(earlier, rules[..at], [rule])
+      equivalence.follow_beside(rules[..at], earlier, [rule])
+      prove rules[..at + 1] == rules[..at] + [rule]
+      equivalence.same_in_turn(set.rules, earlier + [rule], rules[..at + 1])
     }
   }
 
@@ -210,6 +222,8 @@ pub fn RuleSet.equate(edit self, order: Order, equation: Pair) -> Bool {
     ranks.rank_decides(order, equation.right, equation.left)
     ranks.rank_decides(order, left, right)
     prove occurs_at(left, left, 0)
+    equivalence.rewriting_is_sound(earlier, equation.left, left)
+    equivalence.rewriting_is_sound(earlier, equation.right, right)
   }
 
   rule = oriented(order, left, right) else {
@@ -233,6 +247,11 @@ fn RuleSet.add(edit self, take rule: Pair) {
 
 // Rewrites a word until no rule applies.
 pub fn RuleSet.reduce(self, take word: Word) -> Word {
+  claim leads_to(@rules, word, result) and is_reduced(@rules, result)
+  claim if is_reduced(@rules, word) { result == word }
+  claim terminates
+  claim never panics
+
   var rewrites = 0
   @reduce_counting(word, edit rewrites)
 }
@@ -307,11 +326,4 @@ pub spec fn Untidy.is_real(self, rules: [Pair]) -> Bool {
     and rules.has(@by)
     and @rule != @by
     and not (is_reduced([@by], @rule.left) and is_reduced([@by], @rule.right))
-}
-
-// Simplifying ends because this falls whenever a rule changes.
-spec fn total_rank(order: Order, pairs: [Pair]) -> Int {
-  claim result >= 0
-
-  pairs.sum(pair => 1 + rank(order, pair.left) + rank(order, pair.right))
 }

@@ -129,9 +129,9 @@ type Batch {
   room: Size,
   symbol_room: i128,
   conflicts: List<Conflict> = [],
-  shortest: Int = 0,
-  symbols: i128 = 0,
-}
+  shortest: Size = 1,
+  symbols: Int = 0,
+} where shortest > 0
 
 // Each batch costs a round over all the rules, so there's more room beside a larger table.
 fn Batch.new(set: RuleSet, room: Size) -> Batch {
@@ -142,7 +142,7 @@ fn Batch.new(set: RuleSet, room: Size) -> Batch {
 fn Batch.is_full(self) -> Bool { @conflicts.size >= @room or @symbols >= @symbol_room }
 
 // The largest size of a conflict that would be kept, or none if any would be.
-fn Batch.longest_wanted(self) -> Int? {
+fn Batch.longest_wanted(self) -> Size? {
   if @conflicts.is_empty() { none } else { @shortest - Int(@is_full()) }
 }
 
@@ -174,7 +174,7 @@ fn Batch.look_through(edit self, set: RuleSet, overlaps: [Overlap]) {
       @symbols = 0
     }
 
-    @symbols += size + conflict.first_form.size + conflict.second_form.size
+    @symbols.add_capped(size + conflict.first_form.size + conflict.second_form.size)
     @conflicts.push(conflict)
     @shortest = size
   }

@@ -19,7 +19,7 @@ test "no rule is left that can rewrite another's left side" (equations: [(Sample
 }
 
 test "a word that follows a chain of rules halves it" {
-  var work = Worklist.new()
+  var work = Worklist.new(plain)
   for rule in pairs_from([("e", "d"), ("d", "c"), ("c", "b"), ("b", "a")]) {
     work.add(plain, rule, 0)
   }
