@@ -40,11 +40,7 @@ pub proof fn rewriting_is_sound(rules: [Pair], a: [Char], b: [Char]) {
   carries_over(rules, rules, a, b)
 }
 
-pub proof fn is_reflexive(pairs: [Pair], word: [Char]) {
-  claim are_equivalent(pairs, word, word)
-
-  rewriting.leads_to_itself(both_ways(pairs), word)
-}
+pub proof fn is_reflexive(pairs: [Pair], word: [Char]) { claim are_equivalent(pairs, word, word) }
 
 pub proof fn is_symmetric(pairs: [Pair], a: [Char], b: [Char]) {
   require are_equivalent(pairs, a, b)
@@ -156,7 +152,6 @@ proof fn hold_together(rules: [Pair], more: [Pair], equation: Pair, reduced: Pai
   prove every rule in rules { holds_both_ways(more, rule) } by { pair_holds(more, rule) }
 
   carries_over(both_ways(rules), more, equation.left, reduced.left)
-  carries_over(both_ways(rules), more, equation.right, reduced.right)
 
   // Each side is equivalent to its reduced form, so either pair gives the other.
   if holds_both_ways(more, equation) {

@@ -80,7 +80,6 @@ pub fn RuleSet.simplified(order: Order, equations: [Pair]) -> RuleSet {
       proof {
         tidiness.tidy_if_sorted(order, rules)
         equivalence.same_if_turned(given, equations)
-        equivalence.same_in_turn(rules, given, equations)
         if are_rules(order, equations) {
           prove every equation in equations { given.has(equation) }
         }
@@ -92,7 +91,6 @@ pub fn RuleSet.simplified(order: Order, equations: [Pair]) -> RuleSet {
 
     proof {
       simplifying.beside(order, set.rules, rules[..taken], rules[taken..])
-      prove rules[..taken] + rules[taken..] == rules
       simplifying.in_turn(order, set.rules + rules[taken..], rules, given)
     }
 
@@ -100,11 +98,7 @@ pub fn RuleSet.simplified(order: Order, equations: [Pair]) -> RuleSet {
     rules = set.rules + rules[taken..]
     if passes_left > 0 {
       passes_left = if is_cut_short { 0 } else { passes_left - 1 }
-      if passes_left == 0 {
-        spec tangled = rules
-        rules = worklist.simplified(order, rules)
-        proof simplifying.in_turn(order, rules, tangled, given)
-      }
+      if passes_left == 0 { rules = worklist.simplified(order, rules) }
     }
   }
 }
@@ -164,6 +158,7 @@ fn RuleSet.in_turn(order: Order, rules: [Pair], may_stop: Bool) -> (RuleSet, Siz
 
   var set = RuleSet.new(order), allowed = few_rewrites
   for at, rule in rules {
+    // The set says just what the rules so far said.
     invariant say_the_same(set.rules, rules[..at])
     invariant set.rules.size <= at and covers(set.rules, rules[..at])
     invariant every limit: Size {
@@ -223,7 +218,6 @@ pub fn RuleSet.equate(edit self, order: Order, equation: Pair) -> Bool {
     ranks.rank_decides(order, left, right)
     prove occurs_at(left, left, 0)
     equivalence.rewriting_is_sound(earlier, equation.left, left)
-    equivalence.rewriting_is_sound(earlier, equation.right, right)
   }
 
   rule = oriented(order, left, right) else {

@@ -51,7 +51,6 @@ pub proof fn beside(order: Order, rules: [Pair], given: [Pair], others: [Pair]) 
   claim stand_for(order, rules + others, given + others)
 
   equivalence.follow_beside(rules, given, others)
-  equivalence.follow_beside(given, rules, others)
   rewriting.covers_itself(others)
 }
 
@@ -68,7 +67,6 @@ pub proof fn step_simplifies(order: Order, rules: [Pair], rule: Pair, word: [Cha
   claim not is_reduced(rules, word)
 
   step = Step { before: word[..at], pair: rule, after: word[at + rule.left.size..] }
-  prove step.source() == word
   rewriting.step_is_simpler(order, rules, step)
   rewriting.step_leads(rules, step)
   equivalence.rewriting_is_sound(rules, word, form)
@@ -97,7 +95,6 @@ pub proof fn with_sides_rewritten(
   ranks.rank_decides(order, forms.left, rule.left)
   ranks.rank_decides(order, forms.right, rule.right)
   ranks.rank_decides(order, forms.right, forms.left)
-  ranks.rank_decides(order, forms.left, forms.right)
   equivalence.same_if_reduced(others, rule, forms, grown)
   rewriting.covers_itself(grown)
   prove covers(grown, others + [rule])

@@ -49,31 +49,25 @@ pub fn simplified(order: Order, take rules: List<Pair>) -> List<Pair> {
   spec given = rules
   sorted = sorted_rules(order, rules)
   var work = Worklist.new(order)
-  proof simplifying.in_any_sequence(order, [], [])
   for at, rule in sorted {
-    invariant work.order == order and stand_for(order, held_in(work.slots), sorted[..at])
+    // Each step keeps this, so the rules' sequence and the index only bear on the time taken.
+    invariant stand_for(order, held_in(work.slots), sorted[..at])
 
     spec earlier = held_in(work.slots)
     work.add(order, rule, 0)
     proof {
       simplifying.beside(order, earlier, sorted[..at], [rule])
-      prove sorted[..at + 1] == sorted[..at] + [rule]
       simplifying.in_turn(order, held_in(work.slots), earlier + [rule], sorted[..at + 1])
     }
   }
 
-  proof {
-    simplifying.in_any_sequence(order, sorted, given)
-    simplifying.in_turn(order, held_in(work.slots), sorted, given)
-  }
+  proof { simplifying.in_any_sequence(order, sorted, given) }
 
   while not work.waiting.is_empty() {
     invariant work.order == order and stand_for(order, held_in(work.slots), given)
     decreases (total_rank(order, held_in(work.slots)), work.waiting.size)
 
-    spec earlier = held_in(work.slots)
     work.take_turn(order)
-    proof simplifying.in_turn(order, held_in(work.slots), earlier, given)
   }
 
   work.slots.filter_map(held => held)
@@ -101,15 +95,11 @@ fn Worklist.take_turn(edit self, order: Order) {
 
   spec earlier = @slots
   proof {
-    held_are_rules(order, earlier)
     simplifying.in_any_sequence(order, held_in(earlier), held_in(earlier))
   }
 
   turn = @waiting.pop(goes_first) else return
-  rule = @slots[turn.slot].take() else {
-    prove @slots == earlier
-    return
-  }
+  rule = @slots[turn.slot].take() else return
 
   spec others = held_in(@slots)
   proof taken_out(order, earlier, @slots, turn.slot, rule)
@@ -125,21 +115,18 @@ fn Worklist.add(edit self, order: Order, given: Pair, moves: Size) {
     or @waiting.size == old @waiting.size
 
   spec earlier = held_in(@slots)
-  proof held_are_rules(order, @slots)
   left = @reduce(given.left)
   spec between = held_in(@slots)
   right = @reduce(given.right)
   spec forms = Pair { left, right }
   spec others = held_in(@slots)
   proof {
-    simplifying.in_turn(order, others, between, earlier)
     equivalence.is_inherited(between, earlier, given.right, right)
   }
 
   rule = oriented(order, left, right) else {
     proof {
       simplifying.with_sides_rewritten(order, earlier, given, forms, earlier)
-      simplifying.in_turn(order, others, earlier, earlier + [given])
     }
 
     return
@@ -186,17 +173,11 @@ fn Worklist.reduce(edit self, take word: Word) -> Word {
   claim result == word or not is_reduced(held_in(old @slots), word)
 
   spec given = held_in(@slots)
-  proof {
-    held_are_rules(@order, @slots)
-    simplifying.in_any_sequence(@order, given, given)
-    equivalence.is_reflexive(given, word)
-  }
+  proof { simplifying.in_any_sequence(@order, given, given) }
 
   var done: Size = 0
   while @next_match(word, done) is some((slot, start)) {
-    invariant @order == old @order
-      and @slots.size == old @slots.size
-      and @waiting.size == old @waiting.size
+    // The rules change on the way, so the word is accounted for by those that it started with.
     invariant stand_for(@order, held_in(@slots), given)
       and is_simplified(@order, given, old word, word)
     invariant (word == old word and held_in(@slots) == given) or not is_reduced(given, old word)
@@ -205,7 +186,6 @@ fn Worklist.reduce(edit self, take word: Word) -> Word {
     rule = @slots[slot] else panic("the rule was just found")
     spec (current, rules) = (word, held_in(@slots))
     proof {
-      is_held(@slots, slot, rule)
       simplifying.step_simplifies(@order, rules, rule, current, start)
     }
 
@@ -232,11 +212,6 @@ fn Worklist.shorten(edit self, slot: Size) {
   claim stand_for(@order, held_in(@slots), held_in(old @slots))
 
   spec earlier = @slots
-  proof {
-    held_are_rules(@order, earlier)
-    simplifying.in_any_sequence(@order, held_in(earlier), held_in(earlier))
-  }
-
   rule = @slots[slot] else return
   (next, start) = @next_match(rule.right, 0) else return
   by = @slots[next] else panic("the rule was just found")
@@ -272,16 +247,6 @@ spec fn hold_rules(order: Order, slots: [Pair?]) -> Bool {
   }
 }
 
-proof fn held_are_rules(order: Order, slots: [Pair?]) {
-  require hold_rules(order, slots)
-  claim are_rules(order, held_in(slots))
-}
-
-proof fn is_held(slots: [Pair?], slot: Int, rule: Pair) {
-  require 0 <= slot < slots.size, slots[slot] == rule
-  claim held_in(slots).has(rule)
-}
-
 // A rule may as well be at the end as in its slot.
 proof fn taken_out(order: Order, slots: [Pair?], others: [Pair?], slot: Int, rule: Pair) {
   require hold_rules(order, slots), 0 <= slot < slots.size, slots[slot] == rule
@@ -290,10 +255,8 @@ proof fn taken_out(order: Order, slots: [Pair?], others: [Pair?], slot: Int, rul
   claim stand_for(order, held_in(slots), held_in(others) + [rule])
 
   (before, after) = (held_in(slots[..slot]), held_in(slots[slot + 1..]))
-  prove slots == slots[..slot] + [some(rule)] + slots[slot + 1..]
   prove held_in(slots) == before + [rule] + after
   prove held_in(others) == before + after
-  held_are_rules(order, slots)
   simplifying.in_any_sequence(order, before + after + [rule], before + [rule] + after)
   simplifying.in_any_sequence(order, before + [rule] + after, before + after + [rule])
 }
@@ -326,15 +289,11 @@ proof fn shortened_in_place(
     prove rule.right == rule.right[..start] + by.left + rule.right[start + by.left.size..]
   }
 
-  is_held(emptied, next, by)
-  held_are_rules(order, emptied)
   simplifying.step_simplifies(order, others, by, rule.right, start)
-  ranks.rank_decides(order, rule.right, rule.left)
   ranks.rank_decides(order, shortened.right, rule.left)
   equivalence.is_reflexive(others, rule.left)
   simplifying.with_sides_rewritten(order, others, rule, shortened, others + [shortened])
   taken_out(order, slots, emptied, slot, rule)
   taken_out(order, changed, emptied, slot, shortened)
   simplifying.in_turn(order, others + [shortened], others + [rule], held_in(slots))
-  simplifying.in_turn(order, held_in(changed), others + [shortened], held_in(slots))
 }
