@@ -108,11 +108,24 @@ pub fn Index.sort(edit self) {
 
   if @is_sorted { return }
   for edit node in @nodes {
-    node.longer.sort_by_int(number => @lengths[number])
-    node.in_margin.sort_by_int(number => @lengths[number])
+    sort_by_length(edit node.longer, @lengths)
+    sort_by_length(edit node.in_margin, @lengths)
   }
 
   @is_sorted = true
+}
+
+// The lengths are looked up first. To do that in the sort's key would make the package's proofs
+// rest on an unproved claim of the sort.
+fn sort_by_length(edit numbers: List<Size>, lengths: [Size]) {
+  proved require every number in numbers { number < lengths.size }
+  claim every number in numbers { (old numbers).has(number) }
+  claim every number in old numbers { numbers.has(number) }
+
+  if numbers.size < 2 { return }
+  var sized = numbers.map(number => (lengths[number], number))
+  sized.sort_by_int(((length, _)) => length)
+  numbers = sized.map(((_, number)) => number)
 }
 
 // The nodes that one word adds lie in a row, so following a long word seldom has to look in the
