@@ -1,7 +1,7 @@
 // What each step in simplifying rules has to keep. None of this is compiled.
 import ./equivalence
-import ./equivalence { are_equivalent, flipped, follow_from, is_among, say_the_same }
-import ./ordering { Order, precedes, weight }
+import ./equivalence { are_equivalent, flipped, is_among, say_the_same }
+import ./ordering { Order, precedes }
 import ./pairs { Pair, count_heavier }
 import ./ranks
 import ./ranks { rank }

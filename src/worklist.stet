@@ -1,14 +1,13 @@
 // Simplifies rules by each other in a way that suits long cascades, where each rule that changes
 // lets another change. It goes back to just the rules that a new left side can rewrite.
 import ./equivalence
-import ./equivalence { are_equivalent }
 import ./index { Index }
 import ./ordering { Order, precedes }
 import ./pairs { Pair, oriented, sorted_rules }
 import ./ranks
 import ./ranks { rank }
 import ./rewriting
-import ./rewriting { Step, are_rules, is_reduced, occurs_at }
+import ./rewriting { are_rules, is_reduced, occurs_at }
 import ./simplifying
 import ./simplifying { is_simplified, stand_for, total_rank }
 import ./windows { Windows }
@@ -39,7 +38,8 @@ type Turn { moves: Size, slot: Size }
 
 fn goes_first(a: Turn, b: Turn) -> Bool { (a.moves, a.slot) < (b.moves, b.slot) }
 
-// Returns rules that say the same, in which none can rewrite another's left side.
+// Returns rules that stand for these. None can rewrite another's left side, though that isn't
+// proved, and a right side may still be rewritable.
 pub fn simplified(order: Order, take rules: List<Pair>) -> List<Pair> {
   proved require are_rules(order, rules)
   claim stand_for(order, result, rules)
@@ -61,8 +61,7 @@ pub fn simplified(order: Order, take rules: List<Pair>) -> List<Pair> {
     }
   }
 
-  proof { simplifying.in_any_sequence(order, sorted, given) }
-
+  proof simplifying.in_any_sequence(order, sorted, given)
   while not work.waiting.is_empty() {
     invariant work.order == order and stand_for(order, held_in(work.slots), given)
     decreases (total_rank(order, held_in(work.slots)), work.waiting.size)
@@ -94,10 +93,7 @@ fn Worklist.take_turn(edit self, order: Order) {
     or @waiting.size < old @waiting.size
 
   spec earlier = @slots
-  proof {
-    simplifying.in_any_sequence(order, held_in(earlier), held_in(earlier))
-  }
-
+  proof simplifying.in_any_sequence(order, held_in(earlier), held_in(earlier))
   turn = @waiting.pop(goes_first) else return
   rule = @slots[turn.slot].take() else return
 
@@ -120,15 +116,10 @@ fn Worklist.add(edit self, order: Order, given: Pair, moves: Size) {
   right = @reduce(given.right)
   spec forms = Pair { left, right }
   spec others = held_in(@slots)
-  proof {
-    equivalence.is_inherited(between, earlier, given.right, right)
-  }
+  proof equivalence.is_inherited(between, earlier, given.right, right)
 
   rule = oriented(order, left, right) else {
-    proof {
-      simplifying.with_sides_rewritten(order, earlier, given, forms, earlier)
-    }
-
+    proof simplifying.with_sides_rewritten(order, earlier, given, forms, earlier)
     return
   }
 
@@ -173,7 +164,7 @@ fn Worklist.reduce(edit self, take word: Word) -> Word {
   claim result == word or not is_reduced(held_in(old @slots), word)
 
   spec given = held_in(@slots)
-  proof { simplifying.in_any_sequence(@order, given, given) }
+  proof simplifying.in_any_sequence(@order, given, given)
 
   var done: Size = 0
   while @next_match(word, done) is some((slot, start)) {
@@ -185,10 +176,7 @@ fn Worklist.reduce(edit self, take word: Word) -> Word {
 
     rule = @slots[slot] else panic("the rule was just found")
     spec (current, rules) = (word, held_in(@slots))
-    proof {
-      simplifying.step_simplifies(@order, rules, rule, current, start)
-    }
-
+    proof simplifying.step_simplifies(@order, rules, rule, current, start)
     word.replace_range(start, start + rule.left.size, rule.right)
     done = start
     @shorten(slot)
