@@ -86,6 +86,8 @@ fn main() {
 
 The alphabet and the weights are those that you gave, with the weights in their characters' numerical order, and the rules are as `rules()` lists them. You may edit the text, with any JSON spacing, and with its fields, weights and rules in any sequence. The equations aren't saved, so a loaded normalizer makes equal just what its rules do.
 
+**Dropping a rule from the text leaves the rules that came from it,** and the text doesn't show which those are. Save the first example's table and drop `["->","→"]`, and it leaves `->` alone but still turns `-->` into `-→`, by the rule `–>` → `-→` that completion added. To be rid of an equation, take it out of your original equations and `complete` those again. Then `-->` becomes `–>`.
+
 Loading never adds, changes or turns around a rule. It checks that the rules are finished as they stand, and otherwise fails with one of these:
 
 | `LoadError` | What's wrong |

@@ -76,6 +76,16 @@ test "a dropped rule's equation no longer holds" {
   expect loaded.normalize("colour Straße") == "colour Strasse"
 }
 
+test "a dropped rule leaves those that came from it, and completing again doesn't" {
+  edited = finished([("--", "–"), ("->", "→")]).save().replace(`["->","→"],`, "")
+  expect edited == `{"alphabet":"","weights":[],"rules":[["--","–"],["–-","-–"],["–>","-→"]]}`
+  loaded = canonical.load(edited)
+  expect loaded.normalize("->") == "->" and loaded.normalize("-->") == "-→"
+
+  again = finished([("--", "–")])
+  expect again.normalize("->") == "->" and again.normalize("-->") == "–>"
+}
+
 fn refusal(text: [u8]) -> LoadError {
   _ = canonical.load(text) catch e { return e }
   panic("it was loaded")
