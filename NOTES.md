@@ -1,7 +1,7 @@
 # Notes
 
 ## Open questions
-- **Should an edited text load if its rules agree, but one can rewrite another?** Say that `["kolour","colour"]` is added beside `["colour","color"]`. Loading has to give just the text's rules, and no normalizer so far has had a rule that can rewrite a side of another. So the text is refused, and the error names both rules. Writing `["kolour","color"]` mends it. To load it, the package would have to either simplify the rules or give up that promise.
+None.
 
 ## Rules that must always hold
 1. Under every order, every rewrite makes a text simpler, so normalizing always ends, at the simplest equivalent text. A text is simpler if it's lighter, or as heavy and earlier at the first character that differs.
@@ -27,6 +27,7 @@
 - Text isn't put in a Unicode normal form, so "é" as one code point and as two are different unless an equation joins them.
 - Two orders are `==` if they were given the same alphabet and the same weights, however the weights were listed.
 - A rule, an overlap, a mismatch or a refusal prints its strings as JSON strings.
+- Loading checks every overlap of a text's rules before it accepts them, however long that takes, and has no limit of its own.
 - A rule that a text lists twice is loaded once. A rule whose sides are the same is refused, since it makes nothing simpler.
 - A text is refused if it repeats a field, has half a surrogate pair, or writes a weight as `2.0` or `1e1`. A weight that doesn't fit in an Int counts as the wrong shape. A byte-order mark at the start is skipped.
 - If a text has several problems, the first of these is reported: its JSON or shape, its order, a rule that isn't simpler, a rule that another can rewrite, and an overlap.

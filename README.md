@@ -114,15 +114,22 @@ Completion may stop at the first overlap whose rule is too large, even if it cou
 ## How long it takes
 The budget doesn't limit time, and there's no third outcome for taking too long. Normalizing never fails, but isn't fast on every text. **If strangers write your tables or your texts,** call `complete`, `load` and `normalize` in `tasks.isolated` with a CPU limit, as test/large.stet does.
 
-A table of 100,000 equations completes in about half a second if they have no overlaps, or are whole words such as `(" colour ", " color ")`. It normalizes about 40 MB of text a second. An order makes little difference to either, even one of 10,000 characters.
+A table of 100,000 equations completes in about half a second if they have no overlaps, or are whole words such as `(" colour ", " color ")`. It normalizes about 50 MB of text a second. An order makes little difference to either, even one of 10,000 characters.
 
-Loading takes about as long as completion's last round, in which it tries every overlap and finds nothing to add. A table of 602 rules that takes 12 seconds to complete loads in 1.3. An easy table gains little: saving and loading those 100,000 rules also takes half a second.
+Tables that interfere can be quick too:
+- 100,000 shortcodes such as `(":word 7:", "[7]")`, which all conflict with each other, run out of the default budget in about a second. `load` refuses them in half that.
+- 20,000 equations that can only be simplified one after another, such as two calendars that one equation joins, finish in under a second. So do 40,000 aliases, however they're numbered.
+
+Loading takes about as long as completion's last round, in which it tries every overlap and finds nothing to add. A table of 602 rules that takes 7 seconds to complete loads in half a second. An easy table gains little: saving and loading those 100,000 rules also takes half a second.
 
 These are slower:
 - **Tables that overlap heavily.** Of 12,000 small random tables, about one in a hundred took over a second with the default budget, and the slowest took 10 seconds. Hard groups took up to 20 seconds to finish with a larger one.
-- **A large table that needs many rounds of new rules,** since each round goes over all of it. Adding `("xyx", "yxy")` to 100,000 equations makes it take about a minute to give up.
+- **Many rules that overlap each other and agree.** Each such overlap has to be tried, in `complete` and in `load`, unless a shorter one is in conflict or both rules leave the shared characters in place. If 3,000 rules each overlap 3,000 others, that takes 10 seconds.
+- **A long side that overlaps many rules.** Each overlap that's tried takes time by its length. With a passage of 104 KB whose last space can start any of 10,000 whole words, a budget of 0 runs out in half a second, and the default in 5 to 10 seconds and 120 MB. Finishing takes a budget of 10,000 and 50 seconds. If such overlaps agree, `load` has to try them all too.
+- **Thousands of added rules that all make the same strings equal,** on a budget that's large enough. 10,000 of them can take 13 seconds.
+- **A large table that needs many rounds of new rules,** since each round goes over all of it. Adding `("xyx", "yxy")` to 100,000 equations makes it take about 40 seconds to give up.
 - **A text in which a rule moves a character along a run.** That takes time by the square of the run's length. With the example's table, 40,000 hyphens in a row take 9 seconds.
-- **A side with a long run of one character.** With a rule for a line break and 1,000 spaces, 1 MB of spaces takes 15 seconds. A side of 20,000 `a`s takes 4 seconds to complete.
+- **A side with a long run of one character.** With a rule for a line break and 1,000 spaces, 1 MB of spaces takes over a second. A side of 20,000 `a`s takes a second to complete.
 - **A table that's built to be slow.** Rewriting always ends, but a table can count down in binary, which takes exponentially long in `complete`, `load` or `normalize`.
 
 ## What's proved
@@ -166,5 +173,6 @@ These hold for all equations, budgets, orders and texts, given enough memory. Th
 - The saved text's exact spelling, that a sound edited text loads whatever its spacing and sequence, and which error a refused text gets.
 - That the examples above print what they show (test/readme.sh), and that the first can be proved and released in a program that adds the package (test/user.sh). `sh slow/user.sh`, which is run by hand, does that for every call, and waits for all of `stet add`.
 - That large tables complete, save and load in good time, with and without an order, and that a CPU limit stops a table or a text that would take too long (test/large.stet).
+- That tables with a long passage, shortcodes, joined calendars or aliases get their answers within 10 seconds and 500 MB (test/awkward.stet), and so do others of those kinds, with varied numberings, directions and orders (test/drawn.stet). slow/long_passage.stet, which is run by hand, spends the default budget on the longest passage.
 
-The times were measured with test/large.stet and slow/hard_table.stet, apart from those of the slower cases, which were measured by hand.
+The times were measured with test/large.stet, test/awkward.stet and slow/hard_table.stet, apart from those of the slower cases, which were measured by hand.
