@@ -174,7 +174,7 @@ fn Worklist.reduce(edit self, take word: Word) -> Word {
     invariant (word == old word and held_in(@slots) == given) or not is_reduced(given, old word)
     decreases rank(@order, word)
 
-    rule = @slots[slot] else panic("the rule was just found")
+    rule = @slots[slot] else never
     spec (current, rules) = (word, held_in(@slots))
     proof simplifying.step_simplifies(@order, rules, rule, current, start)
     word.replace_range(start, start + rule.left.size, rule.right)
@@ -202,7 +202,7 @@ fn Worklist.shorten(edit self, slot: Size) {
   spec earlier = @slots
   rule = @slots[slot] else return
   (next, start) = @next_match(rule.right, 0) else return
-  by = @slots[next] else panic("the rule was just found")
+  by = @slots[next] else never
   right = rule.right[..start] + by.right + rule.right[start + by.left.size..]
   spec (given, used) = (rule, by)
   spec shortened = Pair { left: rule.left, right }
