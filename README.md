@@ -125,7 +125,7 @@ Loading takes about as long as completion's last round, in which it tries every 
 These are slower:
 - **Tables that overlap heavily.** Of 12,000 small random tables, about one in a hundred took over a second with the default budget, and the slowest took 10 seconds. Hard groups took up to 20 seconds to finish with a larger one.
 - **Many rules that overlap each other and agree.** Each such overlap has to be tried, in `complete` and in `load`, unless a shorter one is in conflict or both rules leave the shared characters in place. If 3,000 rules each overlap 3,000 others, that takes 10 seconds.
-- **A long side that overlaps many rules.** Each overlap that's tried takes time by its length. With a passage of 104 KB whose last space can start any of 10,000 whole words, a budget of 0 runs out in half a second, and the default in 5 to 10 seconds and 120 MB. Finishing takes a budget of 10,000 and 50 seconds. If such overlaps agree, `load` has to try them all too.
+- **A long side that overlaps many rules.** Each overlap that's tried takes time by its length. With a passage of 104 KB whose last space can start any of 10,000 whole words, a budget of 0 runs out in half a second, and the default in 5 to 10 seconds and 120 MB. Five such passages take 25 seconds. Finishing with one takes a budget of 10,000, and 50 seconds. If such overlaps agree, `load` has to try them all too.
 - **Thousands of added rules that all make the same strings equal,** on a budget that's large enough. 10,000 of them can take 13 seconds.
 - **A large table that needs many rounds of new rules,** since each round goes over all of it. Adding `("xyx", "yxy")` to 100,000 equations makes it take about 40 seconds to give up.
 - **A text in which a rule moves a character along a run.** That takes time by the square of the run's length. With the example's table, 40,000 hyphens in a row take 9 seconds.
