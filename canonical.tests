@@ -1,12 +1,4 @@
-fn finished(equations: [(Str, Str)]) -> Normalizer {
-  :finished(normalizer) = complete(equations) else panic("completion didn't finish")
-  normalizer
-}
-
-fn unfinished(equations: [(Str, Str)], budget: Budget) -> Partial {
-  :unfinished(partial) = complete(equations, budget) else panic("completion finished")
-  partial
-}
+import ./tests/outcomes { finished, unfinished }
 
 test "replacements that interfere are reconciled" {
   tidy = finished([("  ", " "), (" ,", ","), (", and", " &")])
@@ -95,7 +87,7 @@ test "a rule can be unnecessary and still count" {
     == unfinished(equations, Budget { added_rules: 1 })
 }
 
-// The second copy used to be rewritten by the first into the rule "c" -> "", which was free.
+// If a repeat were kept, the first copy would rewrite it into the rule "c" -> "", at no cost.
 test "a repeated equation doesn't settle an overlap" {
   budget = Budget { added_rules: 0 }
   once = unfinished([("bc", "b"), ("abc", "")], budget)

@@ -1,9 +1,9 @@
-import ./samples { Sample, pairs_from, pairs_of, plain, spelled, weighted }
+import ./samples { Sample, equated, pairs_from, pairs_of, plain, spelled, weighted }
 
 // Describes each conflict as its word and its two forms. The rules aren't simplified.
 fn conflicts(equations: [(Str, Str)]) -> List<Text> {
-  var set = RuleSet.new(plain), found = List<Text>()
-  for pair in pairs_from(equations) { _ = set.equate(plain, pair) }
+  set = equated(pairs_from(equations))
+  var found = List<Text>()
   for second in 0..set.rules.size {
     for overlap in overlaps_into(set, second) {
       expect overlap.size(set) == overlap.word(set).size

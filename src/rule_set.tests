@@ -1,38 +1,32 @@
 import ./ordering { is_simpler }
-import ./samples { Letter, Sample, pairs_from, pairs_of, plain, spelled, weighted, word_of }
-
-fn equated(equations: [(Str, Str)], order: Order = plain) -> RuleSet {
-  var set = RuleSet.new(order)
-  for pair in pairs_from(equations) { _ = set.equate(order, pair) }
-  set
+import ./samples {
+  Letter, Sample, equated, pairs_from, pairs_of, plain, spelled, weighted, word_of,
 }
 
 fn reduced(set: RuleSet, text: Str) -> Text { Text.from_chars(set.reduce(text.char_list())) }
 
 test "a replacement can start a new match on either side" {
-  expect reduced(equated([("()", "")]), "((()))(") == "("
-  expect reduced(equated([("ab", "ba")]), "bbabaa") == "aaabbb"
+  expect reduced(equated(pairs_from([("()", "")])), "((()))(") == "("
+  expect reduced(equated(pairs_from([("ab", "ba")])), "bbabaa") == "aaabbb"
 }
 
 test "a replacement may be longer than what it replaces" (text: [Letter]) {
-  set = equated([("a", "bb"), ("b", "cc")], weighted())
+  set = equated(pairs_from([("a", "bb"), ("b", "cc")]), weighted())
   expect reduced(set, spelled(text)) == spelled(text).replace("a", "bb").replace("b", "cc")
 }
 
 test "a longer replacement can start a new match on either side" {
-  set = equated([("a", "xy"), ("(x", ""), ("y)", "")], weighted())
+  set = equated(pairs_from([("a", "xy"), ("(x", ""), ("y)", "")]), weighted())
   expect reduced(set, "a((a)a(a))a") == "xyxy"
 }
 
 test "an equation that the rules already settle adds nothing" {
-  expect equated([("aa", "a"), ("aaa", "a"), ("b", "b")]).rules.size == 1
+  expect equated(pairs_from([("aa", "a"), ("aaa", "a"), ("b", "b")])).rules.size == 1
 }
 
 test "a reduced word has no left side in it" (equations: [(Sample, Sample)], text: [Letter]) {
   order = each(plain, weighted())
-  var set = RuleSet.new(order)
-  for pair in pairs_of(equations) { _ = set.equate(order, pair) }
-
+  set = equated(pairs_of(equations), order)
   form = set.reduce(word_of(text))
   expect not is_simpler(order, word_of(text), form)
   expect not set.rules.any(rule => Text.from_chars(form).contains(Text.from_chars(rule.left)))

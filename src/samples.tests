@@ -1,6 +1,7 @@
 // Small words for generated tests. They have few letters, so that they often overlap.
 import ./ordering { Order }
 import ./pairs { Pair }
+import ./rule_set { RuleSet }
 import ./words { Word }
 
 pub type Letter = a | b | c
@@ -23,4 +24,11 @@ pub fn pairs_of(samples: [(Sample, Sample)]) -> List<Pair> {
 
 pub fn pairs_from(texts: [(Str, Str)]) -> List<Pair> {
   texts.map(((left, right)) => Pair { left: left.char_list(), right: right.char_list() })
+}
+
+// Equates each pair in turn, and doesn't simplify the earlier rules by the later ones.
+pub fn equated(equations: [Pair], order: Order = plain) -> RuleSet {
+  var set = RuleSet.new(order)
+  for equation in equations { _ = set.equate(order, equation) }
+  set
 }

@@ -1,6 +1,6 @@
 import random
 import ./pairs { Pair }
-import ./samples { Sample, pairs_from, pairs_of, plain }
+import ./samples { Sample, equated, pairs_from, pairs_of, plain }
 
 fn overlap_words(edit search: Search, set: RuleSet) -> List<Text> {
   search.next(set).map(conflict => Text.from_chars(conflict.overlap.word(set)))
@@ -16,12 +16,13 @@ test "short conflicts come first, and one that was left open is found again" {
 
 // Each of 101 rules that end in "a" conflicts with each of 101 that start with it.
 test "a full batch doesn't count as having tried all overlaps of its size" {
-  var set = RuleSet.new(plain), search = Search.new()
+  var equations = List<Pair>(), search = Search.new()
   for number in 0..101 {
-    _ = set.equate(plain, Pair { left: [Char(u8(128 + number)), 'a'], right: ['<'] })
-    _ = set.equate(plain, Pair { left: ['a', Char(u8(128 + number))], right: ['>'] })
+    equations.push(Pair { left: [Char(u8(128 + number)), 'a'], right: ['<'] })
+    equations.push(Pair { left: ['a', Char(u8(128 + number))], right: ['>'] })
   }
 
+  set = equated(equations)
   expect search.next(set).size == batch_size
   expect search.progress.all((_, progress) => progress.size == 2)
 }
@@ -35,10 +36,9 @@ test "a long overlap isn't rewritten while a shorter one is in conflict" (
   start = "1".repeat(60) + "h<"
   counter = [("h0", "0h"), ("h1", "1h"), ("h$", "!$"), ("0!", "!1"), ("1!", "0h")]
   var equations = pairs_from(counter) + pairs_from([(start, ""), ("<>", "$")]) + pairs_of(others)
-  var rng = random.new(seed), set = RuleSet.new(plain), search = Search.new()
+  var rng = random.new(seed), search = Search.new()
   rng.shuffle(edit equations)
-  for equation in equations { _ = set.equate(plain, equation) }
-
+  set = equated(equations)
   words = overlap_words(edit search, set)
   expect not words.is_empty() and words.all(word => word.size <= 3)
 }

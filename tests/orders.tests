@@ -1,13 +1,6 @@
 // Examples of completion under an order, using only what a user can see.
-import canonical { Budget, Mismatch, Normalizer, Order, Partial, Rule }
-
-fn finished(equations: [(Str, Str)], order: Order, budget: Budget = Budget {}) -> Normalizer {
-  :finished(normalizer) =
-    canonical.complete(equations, budget, order) else panic("it didn't finish")
-  normalizer
-}
-
-fn listed(rules: [Rule]) -> List<Text> { rules.map(rule => "{rule.from}→{rule.to}") }
+import canonical { Budget, Mismatch, Order, Partial }
+import ./outcomes { finished, listed, unfinished }
 
 test "an alphabet chooses spaces over tabs, and small letters over capitals" {
   letters = "abcdefghijklmnopqrstuvwxyz"
@@ -98,12 +91,18 @@ test "any code point may be in an order" {
   expect normalizer.normalize("a\u{0}b\u{E000}") == "🙂\u{10FFFF}b\u{E000}"
 }
 
+test "a partial result that's built without an order has the empty one" {
+  partial = unfinished([("ab", "x"), ("bc", "y")], Budget { added_rules: 0 })
+  expect Partial { rules: partial.rules, overlap: partial.overlap, limit: partial.limit } == partial
+}
+
+test "a partial result can be a key" {
+  (equations, budget) = ([("ab", "x"), ("bc", "y")], Budget { added_rules: 0 })
+  expect Set.of([unfinished(equations, budget)]).has(unfinished(equations, budget))
+}
+
 const spelling = canonical.complete([("colour", "color")])
 
-test "a partial result can still be built without an order and be a key, and an outcome a constant" {
-  stopped = canonical.complete([("ab", "x"), ("bc", "y")], Budget { added_rules: 0 })
-  :unfinished(partial) = stopped else panic("it finished")
-  rebuilt = Partial { rules: partial.rules, overlap: partial.overlap, limit: partial.limit }
-  expect Set.of([partial]).has(rebuilt)
+test "an outcome can be a constant" {
   expect spelling is :finished(normalizer) and normalizer.order == Order.empty()
 }

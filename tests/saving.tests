@@ -1,10 +1,6 @@
 // Examples of saving and loading, using only what a user can see.
-import canonical { Budget, LoadError, Normalizer, Order, OrderError, Rule }
-
-fn finished(equations: [(Str, Str)], order: Order = Order.empty()) -> Normalizer {
-  :finished(normalizer) = canonical.complete(equations, order: order) else panic("it didn't finish")
-  normalizer
-}
+import canonical { Budget, LoadError, Order, OrderError, Rule }
+import ./outcomes { finished }
 
 const spellings = `{"alphabet":"zs","weights":[["ß",2]],"rules":[["ß","ss"],["colour","color"]]}`
 const reconciled = `{"alphabet":"","weights":[],"rules":[["ab","x"],["bc","y"],["xc","ay"]]}`
@@ -23,7 +19,7 @@ test "each weight that was given is saved, in its character's numerical order" {
       + `",1],["🙂",3]],"rules":[]}`
 }
 
-test "the weights' listing still makes no difference to an order" {
+test "the weights' listing makes no difference to an order" {
   expect Order("a", [('y', 1), ('x', 2)]) == Order("a", [('x', 2), ('y', 1)])
 }
 
