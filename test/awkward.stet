@@ -1,38 +1,40 @@
 // Tables that need little work, but are easy to spend minutes on.
 import canonical { Budget, Normalizer }
+import ./tables { Table, padded_words, passage }
 import ./timing {
-  Table, expect_rules, finishes, is_unresolved, quickly, stops, stops_at_once, timed,
+  expect_finished, expect_load_refused, expect_reloads, expect_rules, expect_unfinished,
+  expect_unfinished_at_once, quickly, timed,
 }
 
-fn passage(clauses: Int) -> Text {
-  List.filled_by(clauses, i => "Clause {i} applies. ").join("")
-}
-
-// The passage's last space can start any of the words.
 fn passage_beside_words() {
-  words: Table = List.filled_by(10_000, i => (" word{i.zero_pad(4)} ", " w{i.zero_pad(4)} "))
+  words = padded_words()
   long = passage(5000)
-  partial = stops_at_once("a long passage", words + [(long, "")])
+  partial = expect_unfinished_at_once("a long passage", words + [(long, "")])
   if not words.any(((word, _)) => partial.overlap.text.strip_prefix(long) == word[1..]) {
     panic("the overlap isn't the passage and a word")
   }
 
   short = words + [(passage(5), "")]
   outcome = timed("a short passage", short, Budget { added_rules: 10_000 }, limits: quickly)
-  if finishes(outcome, 10_001).normalize("a word0007 b") != "a w0007 b" { panic("a form is wrong") }
-  stops(timed("one rule less", short, Budget { added_rules: 9999 }, limits: quickly), :added_rules)
+  normalizer = expect_finished(outcome, 10_001)
+  _ = expect_reloads(normalizer)
+  if normalizer.normalize("a word0007 b") != "a w0007 b" { panic("a form is wrong") }
+  expect_unfinished(
+    timed("one rule less", short, Budget { added_rules: 9999 }, limits: quickly),
+    :added_rules,
+  )
 }
 
 // Each of these overlaps each of the others, in a colon that neither leaves in place.
 fn shortcodes() {
   table: Table = List.filled_by(100_000, i => (":word {i}:", "[{i}]"))
-  _ = stops_at_once("100,000 shortcodes", table)
-  stops(timed("with the default budget", table, limits: quickly), :added_rules)
-  is_unresolved("100,000 shortcodes", [], table, quickly)
+  _ = expect_unfinished_at_once("100,000 shortcodes", table)
+  expect_unfinished(timed("with the default budget", table, limits: quickly), :added_rules)
+  expect_load_refused("100,000 shortcodes", [], table, quickly)
 }
 
-fn finishes_at_once(name: Str, table: Table, rule_count: Int) -> Normalizer {
-  finishes(timed(name, table, Budget { added_rules: 0 }, limits: quickly), rule_count)
+fn expect_finished_at_once(name: Str, table: Table, rule_count: Int) -> Normalizer {
+  expect_finished(timed(name, table, Budget { added_rules: 0 }, limits: quickly), rule_count)
 }
 
 // Joining the last days of two calendars joins the days before them, one at a time.
@@ -45,7 +47,8 @@ fn calendars(name: Str, days: [Text]) -> Normalizer {
     rules.push(("[a{days[n + 1]}]-", "[a{days[n]}]"))
   }
 
-  normalizer = finishes_at_once(name, table, 20_001)
+  normalizer = expect_finished_at_once(name, table, 20_001)
+  _ = expect_reloads(normalizer)
   expect_rules(normalizer.rules(), rules)
   normalizer
 }
@@ -68,7 +71,8 @@ fn opposed_aliases() {
     table.push(("<old name {n.zero_pad(5)}>", "[retired]"))
   }
 
-  normalizer = finishes_at_once("opposed aliases", table, 40_000)
+  normalizer = expect_finished_at_once("opposed aliases", table, 40_000)
+  _ = expect_reloads(normalizer)
   if normalizer.rules().any(rule => rule.to != "[00000]") { panic("a rule is wrong") }
   if normalizer.normalize("<old name 12345> [retired] [19999]") != "[00000] [00000] [00000]" {
     panic("an alias is wrong")

@@ -3,7 +3,11 @@
 // strings are read, or on the order. Give it a number to draw that many of each kind.
 import canonical { Budget, Order, Outcome }
 import random
-import ./timing { Table, expect_rules, finishes, is_unresolved, quickly, stops, timed }
+import ./tables { Table }
+import ./timing {
+  expect_finished, expect_load_refused, expect_reloads, expect_rules, expect_unfinished, quickly,
+  timed,
+}
 
 // The choices that any kind of table can be written with.
 type Style {
@@ -58,7 +62,7 @@ fn long_among_short(edit style: Style) {
   variants = [("", 0), ("§", 300), ("", 300), ("§".repeat(40_000), 300)]
   (replacement, added_rules) = variants[style.seed / 2 % variants.size]
   outcome = style.completed("a long passage", words + [(passage, replacement)], added_rules)
-  stops(outcome, if replacement.size > 100 { :rule_size } else { :added_rules })
+  expect_unfinished(outcome, if replacement.size > 100 { :rule_size } else { :added_rules })
 }
 
 // Every rule conflicts with every other, or half of them with the other half. One of them may be
@@ -74,8 +78,8 @@ fn all_in_conflict(edit style: Style) {
   }
 
   if style.one_of([false, true]) { rules.push(("{mark}ok{mark}", "!")) }
-  stops(style.completed("shortcodes", rules, style.one_of([0, 1000])), :added_rules)
-  is_unresolved("them", style.weights, style.written(rules), quickly)
+  expect_unfinished(style.completed("shortcodes", rules, style.one_of([0, 1000])), :added_rules)
+  expect_load_refused("them", style.weights, style.written(rules), quickly)
 }
 
 // This is heavier than any day's name, so each rule points from a day to the one before it.
@@ -97,7 +101,8 @@ fn joined_calendars(edit style: Style) {
 
   equations.push(("({days.map(day => "[b{day}]").join(" ")})", "!"))
   rules.push(("({days.map(day => "[a{day}]").join(" ")})", "!"))
-  normalizer = finishes(style.completed("joined calendars", equations, 0), rules.size)
+  normalizer = expect_finished(style.completed("joined calendars", equations, 0), rules.size)
+  _ = expect_reloads(normalizer)
   expect_rules(normalizer.rules(), style.written(rules))
 }
 
@@ -108,7 +113,8 @@ fn collapsed_calendar(edit style: Style) {
   equations = calendar("a", days)
     + [("[a{days[days.size - 1]}]", "[a{days[days.size - 2]}]")]
     + days.map(day => ("[a{day}] has the note {day};", "<{day}>"))
-  _ = finishes(style.completed("a collapsed calendar", equations, 0), 2 * days.size)
+  normalizer = expect_finished(style.completed("a collapsed calendar", equations, 0), 2 * days.size)
+  _ = expect_reloads(normalizer)
 }
 
 // Each old name has a new one, and joins that to one shared name or to the next. Other names lead
@@ -131,7 +137,8 @@ fn aliases(edit style: Style) {
     if style.order.is_simpler(name, simplest) { simplest = name }
   }
 
-  normalizer = finishes(style.completed("aliases", equations, 0), names.size - 1)
+  normalizer = expect_finished(style.completed("aliases", equations, 0), names.size - 1)
+  _ = expect_reloads(normalizer)
   expect_rules(
     normalizer.rules(),
     names.filter(name => name != simplest).map(name => (name, simplest)),

@@ -1,7 +1,20 @@
 // Runs large tables and texts through a built program, and checks the answers that are known.
-import canonical { Budget, Order }
+import canonical { Budget, Normalizer, Order }
 import tasks
-import ./timing { Table, finishes, is_unresolved, reloaded, stops, timed }
+import ./tables { Table }
+import ./timing { expect_finished, expect_load_refused, expect_reloads, expect_unfinished, timed }
+
+fn completed_and_reloaded(
+  name: Str,
+  table: Table,
+  rule_count: Int,
+  budget: Budget = Budget {},
+  order: Order = Order.empty(),
+) -> Normalizer {
+  normalizer = expect_finished(timed(name, table, budget, order), rule_count)
+  _ = expect_reloads(normalizer)
+  normalizer
+}
 
 // Each of the 10,000 conflicts has two forms of 20,000 characters, which is 1.6 GB in all.
 fn refuses_long_conflicts() {
@@ -12,7 +25,7 @@ fn refuses_long_conflicts() {
     )
   })
 
-  is_unresolved("10,000 long conflicts", [('x', 100)], rules)
+  expect_load_refused("10,000 long conflicts", [('x', 100)], rules)
 }
 
 fn symbol(number: Int) -> Char { Char.of(u32(0x100 + number)) else panic("not a character") }
@@ -39,33 +52,24 @@ fn crossed(count: Int) -> Table {
   })
 }
 
-// These rules count a binary number down to 0, with "h" moving right and "!" borrowing leftward.
-// The last equation starts them on 60 digits, so only a limit on time can stop that.
-fn countdown_is_stopped() -> Bool {
-  start = "1".repeat(60) + "h$"
-  table = [("h0", "0h"), ("h1", "1h"), ("h$", "!$"), ("0!", "!1"), ("1!", "0h"), (start[..], "")]
-  _ = tasks.isolated(
-    limits: tasks.Limits { cpu: :total(200ms) },
-    () => canonical.complete(table),
-  ) catch tasks.StopReport(_) {
-    return true
-  }
-
+fn is_stopped<T: Copy + Owned>(limits: tasks.Limits, work: fn() -> T) -> Bool {
+  _ = tasks.isolated(limits: limits, work) catch tasks.StopReport(_) { return true }
   false
 }
 
-// The table is harmless, but this text has it move each of a million letters past a million others.
-fn sorting_is_stopped() -> Bool {
-  normalizer = finishes(canonical.complete([("ba", "ab")]), 1)
-  text = "b".repeat(1_000_000) + "a".repeat(1_000_000)
-  _ = tasks.isolated(
-    limits: tasks.Limits { cpu: :total(200ms) },
-    () => normalizer.normalize(text),
-  ) catch tasks.StopReport(_) {
-    return true
-  }
+fn cpu_limit_stops_slow_calls() {
+  briefly = tasks.Limits { cpu: :total(200ms) }
 
-  false
+  // These rules count a binary number down to 0, with "h" moving right and "!" borrowing leftward.
+  // The last equation starts them on 60 digits, so only a limit on time can stop that.
+  start = "1".repeat(60) + "h$"
+  table = [("h0", "0h"), ("h1", "1h"), ("h$", "!$"), ("0!", "!1"), ("1!", "0h"), (start[..], "")]
+  if not is_stopped(briefly, () => canonical.complete(table)) { panic("the countdown ended") }
+
+  // The table is harmless, but the text has it move each of a million letters past a million more.
+  sorting = completed_and_reloaded("one swap", [("ba", "ab")], 1)
+  text = "b".repeat(1_000_000) + "a".repeat(1_000_000)
+  if not is_stopped(briefly, () => sorting.normalize(text)) { panic("the sorting ended") }
 }
 
 // It lists 10,000 letters backward. The first 400 weigh from 2 to 41, and the rest 2. It also makes
@@ -82,19 +86,21 @@ fn under_an_order(whole_words: Table, spellings: Table) {
 
   // These conflicts have many different weights, which mustn't each take a round of their own.
   budget = Budget { added_rules: 40_000 }
-  _ = finishes(timed("four batches of conflicts", crossed(400), budget, order), 40_400)
-  stops(timed("an endless completion", [("aba", "bab")], order: order), :rule_size)
-  _ = finishes(timed("100,000 whole words", whole_words, order: order), 100_000)
+  _ = completed_and_reloaded("four batches of conflicts", crossed(400), 40_400, budget, order)
+  expect_unfinished(timed("an endless completion", [("aba", "bab")], order: order), :rule_size)
+  _ = completed_and_reloaded("100,000 whole words", whole_words, 100_000, order: order)
 
   // Sorting compares the long side with each of the others, so it mustn't weigh it each time.
   long = "(" + Text.from_chars(List.filled_by(500_000, i => symbol(i % 10_000))) + ")"
-  _ = finishes(
-    timed("one long side among 100,000", [(long, "")] + spellings, order: order),
+  _ = completed_and_reloaded(
+    "one long side among 100,000",
+    [(long, "")] + spellings,
     100_001,
+    order: order,
   )
 
   // Every rule makes the text longer.
-  normalizer = finishes(timed("100,000 equations", spellings, order: order), 100_000)
+  normalizer = completed_and_reloaded("100,000 equations", spellings, 100_000, order: order)
   start = Clock.monotonic()
   form = normalizer.normalize("some [12345] and [7]. ".repeat(1_000_000))
   Console.print("22 MB of text that grows to 32 MB: {Clock.monotonic() - start}")
@@ -107,36 +113,37 @@ fn under_an_order(whole_words: Table, spellings: Table) {
 }
 
 fn main() {
-  if not countdown_is_stopped() { panic("the countdown ended") }
-  if not sorting_is_stopped() { panic("the sorting ended") }
+  cpu_limit_stops_slow_calls()
 
-  _ = finishes(timed("shuffles of 20", shuffles(20), Budget { added_rules: 10_000 }), 343)
-  _ = finishes(timed("one long side", [("a".repeat(5000), "")]), 1)
-  _ = finishes(
-    timed("four batches of conflicts", crossed(400), Budget { added_rules: 40_000 }),
-    40_400,
-  )
-  stops(timed("an endless completion", [("aba", "bab")]), :rule_size)
-  stops(timed("an endless completion with slow overlaps", [("aaaa", "ba")]), :rule_size)
+  _ = completed_and_reloaded("shuffles of 20", shuffles(20), 343, Budget { added_rules: 10_000 })
+  _ = completed_and_reloaded("one long side", [("a".repeat(5000), "")], 1)
+  _ = completed_and_reloaded("four batches of conflicts", crossed(400), 40_400, Budget {
+    added_rules: 40_000,
+  })
+
+  expect_unfinished(timed("an endless completion", [("aba", "bab")]), :rule_size)
+  expect_unfinished(timed("an endless completion with slow overlaps", [("aaaa", "ba")]), :rule_size)
   banner = "=".repeat(2000) + " title " + "=".repeat(2000)
-  stops(timed("one long side with many conflicts", [(banner, "")]), :rule_size)
-  stops(timed("25 million conflicts", crossed(10_000)), :added_rules)
+  expect_unfinished(timed("one long side with many conflicts", [(banner, "")]), :rule_size)
+  expect_unfinished(timed("25 million conflicts", crossed(10_000)), :added_rules)
 
   // The spaces make these match whole words. They also make each rule overlap every other.
   whole_words = List.filled_by(100_000, i => (" word{i} ", " w{i} "))
-  by_word = finishes(timed("100,000 whole words", whole_words), 100_000)
+  by_word = completed_and_reloaded("100,000 whole words", whole_words, 100_000)
   if by_word.normalize(" word7 word12 sword7 ") != " w7 w12 sword7 " { panic("a word is wrong") }
 
   spellings = List.filled_by(100_000, i => ("<word {i}>", "[{i}]"))
-  normalizer = finishes(timed("100,000 equations", spellings), 100_000)
+  normalizer = completed_and_reloaded("100,000 equations", spellings, 100_000)
   start = Clock.monotonic()
   form = normalizer.normalize("some <word 12345> and <word 7>. ".repeat(1_000_000))
   Console.print("32 MB of text: {Clock.monotonic() - start}")
   if form != "some [12345] and [7]. ".repeat(1_000_000) { panic("the long text's form is wrong") }
 
-  if reloaded(normalizer).normalize("<word 12345>") != "[12345]" { panic("a loaded form is wrong") }
+  if expect_reloads(normalizer).normalize("<word 12345>") != "[12345]" {
+    panic("a loaded form is wrong")
+  }
 
-  is_unresolved("25 million conflicts", [], crossed(10_000))
+  expect_load_refused("25 million conflicts", [], crossed(10_000))
   refuses_long_conflicts()
   under_an_order(whole_words, spellings)
 }

@@ -2,8 +2,7 @@
 import canonical { Budget, Limit, LoadError, Normalizer, Order, Outcome, Partial, Rule }
 import json
 import tasks
-
-pub type Table = List<(Text, Text)>
+import ./tables { Table }
 
 // No table here should need a tenth of this.
 const cpu_limit = 20s
@@ -31,14 +30,14 @@ pub fn timed(
   outcome
 }
 
-pub fn finishes(outcome: Outcome, rule_count: Int) -> Normalizer {
+pub fn expect_finished(outcome: Outcome, rule_count: Int) -> Normalizer {
   :finished(normalizer) = outcome else panic("completion didn't finish")
   if normalizer.rules().size != rule_count { panic("it has {normalizer.rules().size} rules") }
-  _ = reloaded(normalizer)
   normalizer
 }
 
-pub fn reloaded(normalizer: Normalizer) -> Normalizer {
+// Saves the normalizer, and expects to load the same order and rules, which it returns.
+pub fn expect_reloads(normalizer: Normalizer) -> Normalizer {
   start = Clock.monotonic()
   loaded = tasks.isolated(
     limits: tasks.Limits { cpu: :total(5s) },
@@ -54,7 +53,7 @@ pub fn reloaded(normalizer: Normalizer) -> Normalizer {
 }
 
 // Loads rules that were never completed, and expects to be shown where they disagree.
-pub fn is_unresolved(
+pub fn expect_load_refused(
   name: Str,
   weights: [(Char, Int)],
   rules: Table,
@@ -70,13 +69,13 @@ pub fn is_unresolved(
   panic("the rules were loaded")
 }
 
-pub fn stops(outcome: Outcome, limit: Limit) {
+pub fn expect_unfinished(outcome: Outcome, limit: Limit) {
   :unfinished(partial) = outcome else panic("completion finished")
   if partial.limit != limit { panic("it was stopped by {partial.limit}") }
 }
 
 // Expects a budget of 0 to run out, with the table's own equations as the rules.
-pub fn stops_at_once(name: Str, table: Table) -> Partial {
+pub fn expect_unfinished_at_once(name: Str, table: Table) -> Partial {
   outcome = timed(name, table, Budget { added_rules: 0 }, limits: quickly)
   :unfinished(partial) = outcome else panic("completion finished")
   if partial.limit != :added_rules { panic("it was stopped by {partial.limit}") }
