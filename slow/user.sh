@@ -1,8 +1,9 @@
 #!/bin/sh
 # Adds the package to an empty program, as README.md tells a user to, and then proves, releases and
-# runs that program. A claim that's proved here can still be refused there, which has happened.
+# runs that program. A claim that's proved here can still be refused there.
 # The gate only runs the part of this that's in test/user.sh.
 set -eu
+. test/examples.sh
 
 package=$PWD
 program=$(mktemp -d)
@@ -20,23 +21,12 @@ ship() {
   diff -u expected printed
 }
 
-# Reads the nth example from README.md, where a comment after a call shows what it prints.
-read_example() {
-  awk -v n="$1" '/^```/ { inside = /stet/ && ++seen == n; next } inside' "$package/README.md" \
-    > src/main.stet
-  sed -n 's|.*Console\.print(.*)  // ||p' src/main.stet > expected
-  if [ ! -s expected ]; then
-    echo "README.md has no example $1 that shows what it prints" >&2
-    exit 1
-  fi
-}
-
-read_example 1
+read_example 1 src/main.stet expected
 ship
 
 # Shipping is slow, and the last program ships every call that these examples make.
 for n in 2 3; do
-  read_example "$n"
+  read_example "$n" src/main.stet expected
   stet run src/main.stet > printed
   diff -u expected printed
 done

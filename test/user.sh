@@ -3,6 +3,7 @@
 # claim that's proved here can still be refused there, and importing this folder doesn't show that.
 # This is as much as fits in a minute on a cold cache. slow/user.sh does the rest.
 set -eu
+. test/examples.sh
 
 package=$PWD
 program=$(mktemp -d)
@@ -22,10 +23,7 @@ wait "$adding" || true
 cat added
 is_added
 
-awk '/^```/ { inside = /stet/ && ++seen == 1; next } inside' "$package/README.md" > src/main.stet
-sed -n 's|.*Console\.print(.*)  // ||p' src/main.stet > expected
-test -s expected
-
+read_example 1 src/main.stet expected
 stet prove
 stet release
 out/main > printed
