@@ -2,7 +2,9 @@
 import canonical { Budget, Normalizer, Order }
 import tasks
 import ./tables { Table }
-import ./timing { expect_finished, expect_load_refused, expect_reloads, expect_unfinished, timed }
+import ./timing {
+  expect_finished, expect_load_refused, expect_reloads, expect_rules, expect_unfinished, timed,
+}
 
 fn completed_and_reloaded(
   name: Str,
@@ -52,7 +54,10 @@ fn crossed(count: Int) -> Table {
   })
 }
 
-fn is_stopped<T: Copy + Owned>(limits: tasks.Limits, work: fn() -> T) -> Bool {
+fn is_stopped<T: Copy + Owned, E: Copy + Owned>(
+  limits: tasks.Limits,
+  work: fn() -> T fails E,
+) -> Bool {
   _ = tasks.isolated(limits: limits, work) catch tasks.StopReport(_) { return true }
   false
 }
@@ -70,6 +75,17 @@ fn cpu_limit_stops_slow_calls() {
   sorting = completed_and_reloaded("one swap", [("ba", "ab")], 1)
   text = "b".repeat(1_000_000) + "a".repeat(1_000_000)
   if not is_stopped(briefly, () => sorting.normalize(text)) { panic("the sorting ended") }
+}
+
+fn memory_limit_stops_a_large_load() {
+  side = "<" + "ab".repeat(1_000_000) + ">"
+  text = `{"alphabet":"","weights":[],"rules":[["` + side + `",""]]}`
+  if not is_stopped(tasks.Limits { memory: 20_000_000 }, () => canonical.load(text)) {
+    panic("it was loaded in 20 MB")
+  }
+
+  roomy = tasks.Limits { memory: 1_000_000_000 }
+  expect_rules(tasks.isolated(limits: roomy, () => canonical.load(text)).rules(), [(side, "")])
 }
 
 // It lists 10,000 letters backward. The first 400 weigh from 2 to 41, and the rest 2. It also makes
@@ -114,6 +130,7 @@ fn under_an_order(whole_words: Table, spellings: Table) {
 
 fn main() {
   cpu_limit_stops_slow_calls()
+  memory_limit_stops_a_large_load()
 
   _ = completed_and_reloaded("shuffles of 20", shuffles(20), 343, Budget { added_rules: 10_000 })
   _ = completed_and_reloaded("one long side", [("a".repeat(5000), "")], 1)

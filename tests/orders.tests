@@ -73,6 +73,14 @@ test "checking a table finds what needs a weight" {
   expect finished(rows, Order("zs", [('ß', 2)])).mismatches(rows).is_empty()
 }
 
+test "no order makes a text win over one that's left by taking characters out of it" {
+  rows = [("color", "colour")]
+  normalizer = finished(rows, Order("u", [('c', 100), ('o', 100), ('l', 100), ('r', 100)]))
+  expect listed(normalizer.rules()) == ["colour→color"]
+  expect normalizer.mismatches(rows)
+    == [Mismatch { position: 0, from: "color", to: "colour", form: "color" }]
+}
+
 test "a row is listed unless it gets exactly its second string, and each time it's there" {
   normalizer = finished([("a", "b"), ("b", "c")], Order.empty())
   rows = [("c", "b"), ("c", "a"), ("b", "b"), ("", ""), ("c", "b"), ("\n", "")]

@@ -1,5 +1,5 @@
 // Examples of saving and loading, using only what a user can see.
-import canonical { Budget, LoadError, Order, OrderError, Rule }
+import canonical { Budget, LoadError, Mismatch, Order, OrderError, Rule }
 import ./outcomes { finished }
 
 const spellings = `{"alphabet":"zs","weights":[["ß",2]],"rules":[["ß","ss"],["colour","color"]]}`
@@ -37,6 +37,14 @@ test "a loaded normalizer has the rules that completion added" {
   expect loaded.normalize("abc") == "ay"
   expect loaded.are_equivalent("xc", "ay") and not loaded.are_equivalent("x", "y")
   expect loaded.save() == reconciled
+}
+
+test "a loaded normalizer checks a table" {
+  rows = [("colour", "color"), ("ss", "ß"), ("ßß", "ss")]
+  expect canonical.load(spellings).mismatches(rows) == [
+    Mismatch { position: 1, from: "ss", to: "ß", form: "ss" },
+    Mismatch { position: 2, from: "ßß", to: "ss", form: "ssss" },
+  ]
 }
 
 test "an edited text may have any spacing, escapes and sequence" {
@@ -163,12 +171,43 @@ test "a rule is refused if another can rewrite one of its sides" {
     is :rewritable(_, _)
 }
 
+test "rules that are refused as rewritable can be completed, and then load" {
+  text = `{"alphabet":"","weights":[],"rules":[["colour","color"],["kolour","colour"]]}`
+  expect refusal(text) is :rewritable(_, _)
+
+  equations = [("kolour", "colour"), ("colour", "color")]
+  saved = finished(equations, budget: Budget { added_rules: 0 }).save()
+  expect saved == `{"alphabet":"","weights":[],"rules":[["colour","color"],["kolour","color"]]}`
+  expect canonical.load(saved).normalize("kolour") == "color"
+}
+
 test "rules that disagree are refused, and none is added to reconcile them" {
   expect "{refusal(reconciled.replace(`,["xc","ay"]`, ""))}"
     == `the rules disagree: "abc" becomes "xc" by "ab" -> "x", but "ay" by "bc" -> "y"`
 
   // This one disagrees with itself, in "pqpqp".
   expect refusal(with_rule(`["pqp","z"]`)) is :unresolved(_)
+}
+
+test "a text with several problems shows them one at a time as it's mended" {
+  var text: Text =
+    `{"alphabet":"aa","weights":[],"rules":[["ab","x"],["bc","y"],["abd",""],["p","q"],["z"]]}`
+  expect refusal(text) is :malformed(_)
+
+  text = text.replace(`,["z"]`, "")
+  expect order_error(text) == OrderError { character: 'a', reason: :repeated_in_alphabet }
+
+  text = text.replace(`"aa"`, `""`)
+  expect refusal(text) is :not_simpler(rule) and rule == Rule { from: "p", to: "q" }
+
+  text = text.replace(`,["p","q"]`, "")
+  expect "{refusal(text)}" == `a side of the rule "abd" -> "" can be rewritten by "ab" -> "x"`
+
+  text = text.replace(`,["abd",""]`, "")
+  expect refusal(text) is :unresolved(overlap) and overlap.text == "abc"
+
+  text = text.replace(`,["bc","y"]`, "")
+  expect canonical.load(text).rules() == [Rule { from: "ab", to: "x" }]
 }
 
 // The first five rules count a binary number down, and the last would start them on 60 digits.
