@@ -20,10 +20,10 @@ import ./src/overlaps { Conflict }
 import ./src/pairs { Pair, count_heavier, distinct_rules, fit, fit_if_none_heavier }
 import ./src/ranks
 import ./src/rewriting { Step, are_rules, is_reduced, leads_to }
-import ./src/rule_set { RuleSet, Untidy }
+import ./src/rule_set { Rewritable, RuleSet }
 import ./src/search
-import ./src/tidiness
-import ./src/tidiness { are_tidy }
+import ./src/simplified_rules
+import ./src/simplified_rules { are_simplified }
 import ./src/uniqueness
 import ./src/words { Word, symbols, text_of }
 
@@ -42,7 +42,7 @@ pub data Rule { from: Text, to: Text }
 pub type Normalizer { set: RuleSet, pub readonly order: Order, equations: ProofOnly<List<Pair>> }
   claim @set.order == @order
   claim is_complete(@order, @set.rules)
-    and are_tidy(@order, @set.rules)
+    and are_simplified(@order, @set.rules)
     and say_the_same(@set.rules, @equations)
 
 // What completion had when the budget ran out. The rules say just what the equations said, but
@@ -91,7 +91,7 @@ pub fn complete(
     :finished(normalizer) => normalizer.equations == given
     :unfinished(partial) => say_the_same(rules_as_pairs(partial.rules), given)
       and are_rules(order, rules_as_pairs(partial.rules))
-      and are_tidy(order, rules_as_pairs(partial.rules))
+      and are_simplified(order, rules_as_pairs(partial.rules))
       and partial.overlap.is_unresolved(rules_as_pairs(partial.rules))
   }
 
@@ -103,16 +103,18 @@ pub fn complete(
 
   // The budget is never overspent.
   claim result.pairs().size <= equations.size + budget.added_rules
-  claim every limit: Size {
-    if limit >= budget.rule_size and fit(order, given, limit) { fit(order, result.pairs(), limit) }
+  claim every cutoff: Size {
+    if cutoff >= budget.rule_size and fit(order, given, cutoff) {
+      fit(order, result.pairs(), cutoff)
+    }
   } by {
-    fit_if_none_heavier(order, given, limit)
+    fit_if_none_heavier(order, given, cutoff)
   }
 
   // A heavy equation accounts for one heavy rule, and doesn't excuse any others.
-  claim every limit: Size {
-    if limit >= budget.rule_size {
-      count_heavier(order, result.pairs(), limit) <= count_heavier(order, given, limit)
+  claim every cutoff: Size {
+    if cutoff >= budget.rule_size {
+      count_heavier(order, result.pairs(), cutoff) <= count_heavier(order, given, cutoff)
     }
   }
 
@@ -124,7 +126,7 @@ pub fn complete(
   done = completion.run(order, rules, budget)
   proof {
     equivalence.same_if_turned(rules, pairs)
-    equivalence.same_in_turn(done.set.rules, rules, pairs)
+    equivalence.same_is_transitive(done.set.rules, rules, pairs)
   }
 
   match done.stop {
@@ -188,7 +190,7 @@ pub fn Normalizer.are_equivalent(self, a: Str, b: Str) -> Bool {
 pub fn Normalizer.rules(self) -> List<Rule> {
   claim rules_as_pairs(result) == @set.rules
     and are_rules(@order, @set.rules)
-    and are_tidy(@order, @set.rules)
+    and are_simplified(@order, @set.rules)
 
   rules_of(@set.rules)
 }
@@ -261,7 +263,7 @@ fn checked(order: Order, listed: [Pair]) -> Normalizer fails LoadError {
   }
 
   claim if fails error { error.is_true_of(order, listed) }
-  claim if is_complete(order, listed) and are_tidy(order, listed) {
+  claim if is_complete(order, listed) and are_simplified(order, listed) {
     succeeds and result.set.rules == listed
   }
 
@@ -276,11 +278,11 @@ fn checked(order: Order, listed: [Pair]) -> Normalizer fails LoadError {
   prove are_same(rules, listed)
   proof {
     equivalence.same_if_turned(rules, listed)
-    if are_tidy(order, listed) { tidiness.tidy_is_listed_once(order, listed, rules) }
+    if are_simplified(order, listed) { simplified_rules.are_listed_once(order, listed, rules) }
   }
 
-  set = RuleSet.exactly(order, rules) catch untidy {
-    fail LoadError.rewritable(rule_of(untidy.rule), rule_of(untidy.by))
+  set = RuleSet.exactly(order, rules) catch rewritable {
+    fail LoadError.rewritable(rule_of(rewritable.rule), rule_of(rewritable.by))
   }
 
   if search.first_conflict(set) is some(conflict) {
@@ -435,7 +437,7 @@ internal spec fn LoadError.is_true_of(self, order: Order, listed: [Pair]) -> Boo
     :malformed(_) | :bad_order(_) => false
     :not_simpler(rule) =>
       listed.has(rule.pair()) and not precedes(order, symbols(rule.to), symbols(rule.from))
-    :rewritable(rule, by) => Untidy { rule: rule.pair(), by: by.pair() }.is_real(listed)
+    :rewritable(rule, by) => Rewritable { rule: rule.pair(), by: by.pair() }.is_real(listed)
     :unresolved(overlap) => any tried: Listing {
       are_same(tried.rules, listed) and overlap.is_unresolved(tried.rules)
     }

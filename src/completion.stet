@@ -10,7 +10,7 @@ import ./rewriting
 import ./rewriting { are_rules, covers, is_reduced }
 import ./rule_set { RuleSet }
 import ./search { Search }
-import ./tidiness { are_tidy }
+import ./simplified_rules { are_simplified }
 
 // How many rules completion may add, and how much a side of one may weigh, which without weights is
 // its number of characters. The equations themselves are free, but an added rule counts even if a
@@ -29,7 +29,7 @@ pub data Completion { set: RuleSet, added_rules: Size, added: ProofOnly<List<Pai
 pub fn run(order: Order, equations: [Pair], budget: Budget) -> Completion {
   proved require are_rules(order, equations)
   claim result.set.order == order
-  claim say_the_same(result.set.rules, equations) and are_tidy(order, result.set.rules)
+  claim say_the_same(result.set.rules, equations) and are_simplified(order, result.set.rules)
   claim match result.stop {
     none => is_complete(order, result.set.rules)
     some(stop) => stop.conflict.is_real(result.set.rules) and match stop.limit {
@@ -44,9 +44,9 @@ pub fn run(order: Order, equations: [Pair], budget: Budget) -> Completion {
   claim are_gains(result.added, equations, result.set.rules)
   claim result.added_rules <= budget.added_rules
     and result.set.rules.size <= equations.size + result.added_rules
-  claim every limit: Size {
-    if limit >= budget.rule_size {
-      count_heavier(order, result.set.rules, limit) <= count_heavier(order, equations, limit)
+  claim every cutoff: Size {
+    if cutoff >= budget.rule_size {
+      count_heavier(order, result.set.rules, cutoff) <= count_heavier(order, equations, cutoff)
     }
   }
 
@@ -58,7 +58,7 @@ pub fn run(order: Order, equations: [Pair], budget: Budget) -> Completion {
     // Each round changes the rules, but never what they make equal.
     invariant set.order == order
       and say_the_same(set.rules, equations)
-      and are_tidy(order, set.rules)
+      and are_simplified(order, set.rules)
 
     decreases budget.added_rules - added_rules
 
@@ -80,9 +80,9 @@ pub fn run(order: Order, equations: [Pair], budget: Budget) -> Completion {
       invariant set.order == order and say_the_same(set.rules, equations)
       invariant are_gains(added, equations, set.rules)
       invariant added_rules <= budget.added_rules and set.rules.size <= equations.size + added_rules
-      invariant every limit: Size {
-        if limit >= budget.rule_size {
-          count_heavier(order, set.rules, limit) <= count_heavier(order, equations, limit)
+      invariant every cutoff: Size {
+        if cutoff >= budget.rule_size {
+          count_heavier(order, set.rules, cutoff) <= count_heavier(order, equations, cutoff)
         }
       }
 
@@ -102,9 +102,9 @@ pub fn run(order: Order, equations: [Pair], budget: Budget) -> Completion {
         equivalence.same_with_consequence(earlier, conflict.equation(), equations)
         if set.rules.size > earlier.size {
           // The new rule is within the limit on size. Each user's proof is quicker for this.
-          prove every limit: Size {
-            if limit >= budget.rule_size {
-              count_heavier(order, set.rules, limit) == count_heavier(order, earlier, limit)
+          prove every cutoff: Size {
+            if cutoff >= budget.rule_size {
+              count_heavier(order, set.rules, cutoff) == count_heavier(order, earlier, cutoff)
             }
           }
 
@@ -120,7 +120,7 @@ pub fn run(order: Order, equations: [Pair], budget: Budget) -> Completion {
     set = RuleSet.simplified(order, set.rules)
 
     // Simplifying may drop an added rule, but the others can still rewrite its left side.
-    proof rewriting.covers_in_turn(set.rules, grown, equations + added)
+    proof rewriting.covers_is_transitive(set.rules, grown, equations + added)
   }
 }
 

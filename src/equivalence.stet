@@ -70,7 +70,7 @@ pub proof fn is_inherited(pairs: [Pair], others: [Pair], a: [Char], b: [Char]) {
   carries_over(both_ways(pairs), others, a, b)
 }
 
-pub proof fn follow_in_turn(first: [Pair], second: [Pair], third: [Pair]) {
+pub proof fn follow_is_transitive(first: [Pair], second: [Pair], third: [Pair]) {
   require follow_from(first, second), follow_from(second, third)
   claim follow_from(first, third)
 
@@ -79,11 +79,11 @@ pub proof fn follow_in_turn(first: [Pair], second: [Pair], third: [Pair]) {
   }
 }
 
-pub proof fn same_in_turn(first: [Pair], second: [Pair], third: [Pair]) {
+pub proof fn same_is_transitive(first: [Pair], second: [Pair], third: [Pair]) {
   require say_the_same(first, second), say_the_same(second, third)
   claim say_the_same(first, third)
 
-  follow_in_turn(first, second, third)
+  follow_is_transitive(first, second, third)
 }
 
 pub proof fn same_with_consequence(rules: [Pair], extra: Pair, equations: [Pair]) {
@@ -94,7 +94,7 @@ pub proof fn same_with_consequence(rules: [Pair], extra: Pair, equations: [Pair]
     pair_holds(rules + [extra], rule)
   }
 
-  follow_in_turn(equations, rules, rules + [extra])
+  follow_is_transitive(equations, rules, rules + [extra])
 }
 
 pub proof fn follow_beside(pairs: [Pair], others: [Pair], more: [Pair]) {
@@ -105,7 +105,7 @@ pub proof fn follow_beside(pairs: [Pair], others: [Pair], more: [Pair]) {
     pair_holds(others + more, pair)
   }
 
-  follow_in_turn(pairs, others, others + more)
+  follow_is_transitive(pairs, others, others + more)
 }
 
 // The pair is in the list, one way around or the other, or else says nothing.

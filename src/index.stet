@@ -160,11 +160,11 @@ pub fn Index.find_ending(self, text: [Char]) -> Size? {
 
 // Returns each word that `text` ends with, and each word that ends with `text`. With
 // `skips_margins`, it leaves out a longer word if all of `text` is within its margin. With a
-// `limit`, it may leave out a word that has more symbols than that.
-pub fn Index.aligned_with(self, text: [Char], skips_margins: Bool, limit: Int?) -> List<Size> {
+// `max_length`, it may leave out a word that has more symbols than that.
+pub fn Index.aligned_with(self, text: [Char], skips_margins: Bool, max_length: Int?) -> List<Size> {
   claim every number in result { number < @words.size and are_aligned(text, @words[number]) }
   claim every number, word in @words {
-    if are_aligned(text, word) and limit is none {
+    if are_aligned(text, word) and max_length is none {
       result.has(number) or (skips_margins and text.size <= @margins[number])
     }
   }
@@ -180,17 +180,17 @@ pub fn Index.aligned_with(self, text: [Char], skips_margins: Bool, limit: Int?) 
     node = @child(node, symbol) else return found
   }
 
-  if not skips_margins { found.extend(@within(@nodes[node].in_margin, limit)) }
-  found + @nodes[node].whole + @within(@nodes[node].longer, limit)
+  if not skips_margins { found.extend(@within(@nodes[node].in_margin, max_length)) }
+  found + @nodes[node].whole + @within(@nodes[node].longer, max_length)
 }
 
-// The part of a node's list that's needed under this limit.
-fn Index.within(self, numbers: [Size], limit: Int?) -> [Size] {
+// The part of a node's list that's needed for words of up to this length.
+fn Index.within(self, numbers: [Size], max_length: Int?) -> [Size] {
   proved require every number in numbers { number < @size }
   claim every number in result { numbers.has(number) }
-  claim if limit is none { result == numbers }
+  claim if max_length is none { result == numbers }
 
-  if @is_sorted and limit is some(most) {
+  if @is_sorted and max_length is some(most) {
     numbers[..numbers.partition_point(number => @lengths[number] <= most)]
   } else {
     numbers

@@ -27,22 +27,22 @@ test "the aligned words are those that a plain search finds" (words: [Sample], s
     == expected
 }
 
-test "a limit leaves out no word within it, and once the index is sorted, each longer one past it" (
+test "a maximum length leaves out no word within it, and once sorted, each longer one past it" (
   words: [Sample],
   later: [Sample],
   sample: Sample,
 ) {
-  (text, limit) = (word_of(sample), each(0..6))
+  (text, max_length) = (word_of(sample), each(0..6))
   var index = index_of(words, each(0, 3))
   index.sort()
-  expect index.aligned_with(text, false, limit).sorted()
+  expect index.aligned_with(text, false, max_length).sorted()
     == index.aligned_with(text, false, none)
-      .filter(number => words[number].size <= max(limit, text.size))
+      .filter(number => words[number].size <= max(max_length, text.size))
       .sorted()
 
   for word in later { index.add(word_of(word), 0) }
-  found = index.aligned_with(text, false, limit)
+  found = index.aligned_with(text, false, max_length)
   for number in index.aligned_with(text, false, none) {
-    expect found.has(number) or (words + later)[number].size > limit
+    expect found.has(number) or (words + later)[number].size > max_length
   }
 }

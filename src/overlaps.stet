@@ -10,12 +10,13 @@ import ./rewriting { Step, are_rules, is_reduced, leads_to, occurs_at }
 import ./rule_set { RuleSet }
 import ./words { Word, share_end, shared_start }
 
-// The first rule's left side ends `end` symbols into the second's. It may start within that too, or
-// in front of it. Both rules are given by their positions in a RuleSet.
-pub data Overlap { first: Size, second: Size, end: Size }
+// Where two rules overlap, which a user is shown in full as a canonical.Overlap. The first rule's
+// left side ends `end` symbols into the second's. It may start within that too, or in front of it.
+// Both rules are given by their positions in a RuleSet.
+pub data OverlapSite { first: Size, second: Size, end: Size }
 
 // An overlap whose two rewrites lead to different forms, which no rule can take further.
-pub data Conflict { overlap: Overlap, first_form: Word, second_form: Word }
+pub data Conflict { overlap: OverlapSite, first_form: Word, second_form: Word }
 
 pub fn Conflict.equation(self) -> Pair { Pair { left: @first_form, right: @second_form } }
 
@@ -29,12 +30,12 @@ pub fn Conflict.rule_size(self, order: Order) -> Int {
 // Returns the overlaps in which this rule is the second, including those with itself. It leaves out
 // those where both rules leave the shared symbols in place, since neither then gets in the other's
 // way. A table of whole words has one of those for each pair, in the space between them. With a
-// `limit`, it may also leave out those of a larger size.
-pub fn overlaps_into(set: RuleSet, second: Size, limit: Size? = none) -> List<Overlap> {
+// `max_size`, it may also leave out those of a larger size.
+pub fn overlaps_into(set: RuleSet, second: Size, max_size: Size? = none) -> List<OverlapSite> {
   require second < set.rules.size
   claim every overlap in result { overlap.second == second and overlap.is_real(set.rules) }
-  claim every overlap: Overlap {
-    if limit is none and overlap.second == second and overlap.is_real(set.rules) {
+  claim every overlap: OverlapSite {
+    if max_size is none and overlap.second == second and overlap.is_real(set.rules) {
       result.has(overlap) or overlap.is_settled(set.rules)
     }
   } by {
@@ -43,10 +44,10 @@ pub fn overlaps_into(set: RuleSet, second: Size, limit: Size? = none) -> List<Ov
 
   left = set.rules[second].left
   kept = shared_start(left, set.rules[second].right)
-  var overlaps = List<Overlap>()
+  var overlaps = List<OverlapSite>()
   for end in 1..left.size + 1 {
-    invariant every overlap: Overlap {
-      if limit is none
+    invariant every overlap: OverlapSite {
+      if max_size is none
           and overlap.second == second
           and overlap.end < end
           and overlap.is_real(set.rules) {
@@ -60,13 +61,13 @@ pub fn overlaps_into(set: RuleSet, second: Size, limit: Size? = none) -> List<Ov
     }
 
     prove if end <= kept { set.rules[second].right[..end] == left[..end] }
-    longest_first = limit.map(size => size - (left.size - end))
+    longest_first = max_size.map(size => size - (left.size - end))
     for first in set.index.aligned_with(
       left[..end],
       skips_margins: end <= kept,
-      limit: longest_first,
+      max_length: longest_first,
     ) {
-      overlaps.push(Overlap { first, second, end })
+      overlaps.push(OverlapSite { first, second, end })
     }
   }
 
@@ -74,20 +75,20 @@ pub fn overlaps_into(set: RuleSet, second: Size, limit: Size? = none) -> List<Ov
 }
 
 // How many symbols of the first left side are in front of the second.
-fn Overlap.overhang(self, set: RuleSet) -> Size {
+fn OverlapSite.overhang(self, set: RuleSet) -> Size {
   proved require @is_real(set.rules)
 
   max(set.rules[@first].left.size - @end, 0)
 }
 
 // The shortest word that has both left sides in these positions.
-pub fn Overlap.word(self, set: RuleSet) -> Word {
+pub fn OverlapSite.word(self, set: RuleSet) -> Word {
   proved require @is_real(set.rules)
 
   set.rules[@first].left[..@overhang(set)] + set.rules[@second].left
 }
 
-pub fn Overlap.size(self, set: RuleSet) -> Size {
+pub fn OverlapSite.size(self, set: RuleSet) -> Size {
   proved require @is_real(set.rules)
 
   @overhang(set) + set.rules[@second].left.size
@@ -95,7 +96,7 @@ pub fn Overlap.size(self, set: RuleSet) -> Size {
 
 // Whether a third left side lies strictly inside the word, across the part that the two share. If
 // both rules agree with that one on their shorter overlaps, they agree with each other here.
-fn Overlap.is_bridged(self, set: RuleSet) -> Bool {
+fn OverlapSite.is_bridged(self, set: RuleSet) -> Bool {
   proved require @is_real(set.rules)
   claim if result { @is_settled(set.rules) }
 
@@ -113,7 +114,7 @@ fn Overlap.is_bridged(self, set: RuleSet) -> Bool {
 
 // Applies each rule to the overlap's word, and returns a conflict unless the results reduce to the
 // same form, or the overlap can be left to shorter ones.
-pub fn Overlap.conflict(self, set: RuleSet) -> Conflict? {
+pub fn OverlapSite.conflict(self, set: RuleSet) -> Conflict? {
   proved require @is_real(set.rules)
   claim if result is none { @is_settled(set.rules) }
   claim if result is some(conflict) { conflict.overlap == self and conflict.is_real(set.rules) }
@@ -131,23 +132,23 @@ pub fn Overlap.conflict(self, set: RuleSet) -> Conflict? {
   Conflict { overlap: self, first_form, second_form }
 }
 
-pub spec fn Overlap.is_real(self, rules: [Pair]) -> Bool {
+pub spec fn OverlapSite.is_real(self, rules: [Pair]) -> Bool {
   @first < rules.size and @second < rules.size and overlap_at(rules[@first], rules[@second], @end)
 }
 
-pub spec fn Overlap.is_settled(self, rules: [Pair]) -> Bool {
+pub spec fn OverlapSite.is_settled(self, rules: [Pair]) -> Bool {
   @is_real(rules) and is_settled(rules, rules[@first], rules[@second], @end)
 }
 
 // Both rules leave the symbols that they share in place.
-spec fn Overlap.is_harmless(self, rules: [Pair]) -> Bool {
+spec fn OverlapSite.is_harmless(self, rules: [Pair]) -> Bool {
   @is_real(rules)
     and share_end(rules[@first].left, rules[@first].right, @end)
     and @end <= rules[@second].right.size
     and rules[@second].right[..@end] == rules[@second].left[..@end]
 }
 
-pub spec fn Overlap.first_step(self, rules: [Pair]) -> Step {
+pub spec fn OverlapSite.first_step(self, rules: [Pair]) -> Step {
   require @is_real(rules)
 
   around = rules[@second].left
@@ -155,7 +156,7 @@ pub spec fn Overlap.first_step(self, rules: [Pair]) -> Step {
   Step { before: around[..max(@end - pair.left.size, 0)], pair, after: around[@end..] }
 }
 
-pub spec fn Overlap.second_step(self, rules: [Pair]) -> Step {
+pub spec fn OverlapSite.second_step(self, rules: [Pair]) -> Step {
   require @is_real(rules)
   claim result.source() == @first_step(rules).source()
 
@@ -173,7 +174,7 @@ pub spec fn Conflict.is_real(self, rules: [Pair]) -> Bool {
     and @first_form != @second_form
 }
 
-proof fn harmless_is_settled(rules: [Pair], overlap: Overlap) {
+proof fn harmless_is_settled(rules: [Pair], overlap: OverlapSite) {
   require overlap.is_harmless(rules)
   claim overlap.is_settled(rules)
 
@@ -195,7 +196,7 @@ proof fn harmless_is_settled(rules: [Pair], overlap: Overlap) {
 
 pub proof fn settled_is_complete(order: Order, rules: [Pair]) {
   require are_rules(order, rules), rules.size <= 1 << 48
-  require every overlap: Overlap {
+  require every overlap: OverlapSite {
     if overlap.is_real(rules) { overlap.is_settled(rules) }
   }
 
@@ -210,7 +211,7 @@ pub proof fn settled_is_complete(order: Order, rules: [Pair]) {
       }
     }
   } by {
-    prove Overlap { first, second, end }.is_settled(rules)
+    prove OverlapSite { first, second, end }.is_settled(rules)
   }
 }
 

@@ -57,11 +57,11 @@ test "a rule for a whole word is only tried against itself" (
   equations = words.map(((a, b)) => (marks + spelled(a) + marks, marks + spelled(b) + marks))
   set = RuleSet.simplified(plain, pairs_from(equations.map(((a, b)) => (a[..], b[..]))))
   for at, rule in set.rules {
-    expect overlaps_into(set, at) == [Overlap { first: at, second: at, end: rule.left.size }]
+    expect overlaps_into(set, at) == [OverlapSite { first: at, second: at, end: rule.left.size }]
   }
 }
 
-test "a limit on size leaves out no overlap that's within it" (equations: [(Sample, Sample)]) {
+test "a maximum size leaves out no overlap that's within it" (equations: [(Sample, Sample)]) {
   set = RuleSet.simplified(each(plain, weighted()), pairs_of(equations))
   for second in 0..set.rules.size {
     for overlap in overlaps_into(set, second) {

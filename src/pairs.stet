@@ -26,14 +26,14 @@ pub fn as_rules(order: Order, equations: [Pair]) -> List<Pair> {
   claim are_rules(order, result) and result.size <= equations.size
   claim every rule in result { is_among(rule, equations) }
   claim every equation in equations { is_among(equation, result) }
-  claim every limit: Size {
-    count_heavier(order, result, limit) <= count_heavier(order, equations, limit)
+  claim every cutoff: Size {
+    count_heavier(order, result, cutoff) <= count_heavier(order, equations, cutoff)
   }
 
   var rules = List<Pair>()
   for at, equation in equations {
-    invariant every limit: Size {
-      count_heavier(order, rules, limit) <= count_heavier(order, equations[..at], limit)
+    invariant every cutoff: Size {
+      count_heavier(order, rules, cutoff) <= count_heavier(order, equations[..at], cutoff)
     }
 
     if oriented(order, equation.left, equation.right) is some(rule) { rules.push(rule) }
@@ -106,16 +106,16 @@ pub fn distinct_rules(order: Order, equations: [Pair]) -> List<Pair> {
   claim every rule in result { is_among(rule, equations) }
   claim every equation in equations { is_among(equation, result) }
   claim result.size <= equations.size
-  claim every limit: Size {
-    count_heavier(order, result, limit) <= count_heavier(order, equations, limit)
+  claim every cutoff: Size {
+    count_heavier(order, result, cutoff) <= count_heavier(order, equations, cutoff)
   }
 
   var rules = as_rules(order, equations)
   rules = sorted_rules(order, rules)
-  prove every limit: Size {
-    count_heavier(order, rules.deduped(), limit) <= count_heavier(order, rules, limit)
+  prove every cutoff: Size {
+    count_heavier(order, rules.deduped(), cutoff) <= count_heavier(order, rules, cutoff)
   } by {
-    dedup_adds_none(order, rules, limit)
+    dedup_adds_none(order, rules, cutoff)
   }
 
   rules.dedup()
@@ -128,15 +128,15 @@ pub fn distinct_rules(order: Order, equations: [Pair]) -> List<Pair> {
 }
 
 // No side weighs more than this.
-pub spec fn fit(order: Order, pairs: [Pair], limit: Int) -> Bool {
+pub spec fn fit(order: Order, pairs: [Pair], cutoff: Int) -> Bool {
   every pair in pairs {
-    weight(order, pair.left) <= limit and weight(order, pair.right) <= limit
+    weight(order, pair.left) <= cutoff and weight(order, pair.right) <= cutoff
   }
 }
 
 // How many of the pairs have a side that weighs more than this.
-pub spec fn count_heavier(order: Order, pairs: [Pair], limit: Int) -> Int {
-  pairs.count(pair => weight(order, pair.left) > limit or weight(order, pair.right) > limit)
+pub spec fn count_heavier(order: Order, pairs: [Pair], cutoff: Int) -> Int {
+  pairs.count(pair => weight(order, pair.left) > cutoff or weight(order, pair.right) > cutoff)
 }
 
 pub spec fn ranks_before(order: Order, a: Pair, b: Pair) -> Bool {
@@ -158,13 +158,13 @@ pub proof fn one_listing(order: Order, a: [Pair], b: [Pair]) {
   same_members_sorted(a, b, (x, y) => ranks_before(order, x, y))
 }
 
-proof fn dedup_adds_none(order: Order, pairs: [Pair], limit: Int) {
+proof fn dedup_adds_none(order: Order, pairs: [Pair], cutoff: Int) {
   decreases pairs.size
-  claim count_heavier(order, pairs.deduped(), limit) <= count_heavier(order, pairs, limit)
+  claim count_heavier(order, pairs.deduped(), cutoff) <= count_heavier(order, pairs, cutoff)
 
-  if pairs.size > 0 { dedup_adds_none(order, pairs[..pairs.size - 1], limit) }
+  if pairs.size > 0 { dedup_adds_none(order, pairs[..pairs.size - 1], cutoff) }
 }
 
-pub proof fn fit_if_none_heavier(order: Order, pairs: [Pair], limit: Int) {
-  claim fit(order, pairs, limit) == (count_heavier(order, pairs, limit) == 0)
+pub proof fn fit_if_none_heavier(order: Order, pairs: [Pair], cutoff: Int) {
+  claim fit(order, pairs, cutoff) == (count_heavier(order, pairs, cutoff) == 0)
 }

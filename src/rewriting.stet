@@ -72,7 +72,7 @@ proof fn part_is_reduced(rules: [Pair], part: [Char], word: [Char], start: Int) 
   }
 }
 
-pub proof fn covers_in_turn(first: [Pair], second: [Pair], third: [Pair]) {
+pub proof fn covers_is_transitive(first: [Pair], second: [Pair], third: [Pair]) {
   require covers(first, second), covers(second, third)
   claim covers(first, third)
 

@@ -8,10 +8,10 @@ import ./ranks
 import ./ranks { rank }
 import ./rewriting
 import ./rewriting { Step, are_rules, covers, is_reduced, leads_to, occurs_at }
-import ./simplifying
-import ./simplifying { stand_for, total_rank }
-import ./tidiness
-import ./tidiness { are_reduced_in_turn, are_tidy }
+import ./simplified_rules
+import ./simplified_rules { are_reduced_by_earlier, are_simplified }
+import ./standing_for
+import ./standing_for { stand_for, total_rank }
 import ./words { Word, share_end, shared_end }
 import ./worklist
 
@@ -25,7 +25,7 @@ pub type RuleSet {
   pub readonly order: ProofOnly<Order>,
   rewrites: Int = 0,
 }
-  claim are_rules(@order, @rules) and are_reduced_in_turn(@rules)
+  claim are_rules(@order, @rules) and are_reduced_by_earlier(@rules)
   claim @index.words.size == @rules.size
     and every at, rule in @rules { @index.words[at] == rule.left }
   claim @index.margins.size == @rules.size
@@ -50,18 +50,18 @@ const few_rewrites = 100_000
 // repeat can change them, since the first copy may rewrite the second into a new rule.
 pub fn RuleSet.simplified(order: Order, equations: [Pair]) -> RuleSet {
   claim result.order == order
-  claim say_the_same(result.rules, equations) and are_tidy(order, result.rules)
+  claim say_the_same(result.rules, equations) and are_simplified(order, result.rules)
   claim if are_rules(order, equations) { covers(result.rules, equations) }
   claim result.rules.size <= equations.size
-  claim every limit: Size {
-    count_heavier(order, result.rules, limit) <= count_heavier(order, equations, limit)
+  claim every cutoff: Size {
+    count_heavier(order, result.rules, cutoff) <= count_heavier(order, equations, cutoff)
   }
 
   claim terminates
 
   var rules = as_rules(order, equations), passes_left: Size = few_passes
   spec given = rules
-  proof simplifying.in_any_sequence(order, rules, given)
+  proof standing_for.in_any_sequence(order, rules, given)
   loop {
     invariant stand_for(order, rules, given)
     decreases (passes_left, total_rank(order, rules))
@@ -71,14 +71,14 @@ pub fn RuleSet.simplified(order: Order, equations: [Pair]) -> RuleSet {
     spec unsorted = rules
     rules = sorted_rules(order, rules)
     proof {
-      simplifying.in_any_sequence(order, rules, unsorted)
-      simplifying.in_turn(order, rules, unsorted, given)
+      standing_for.in_any_sequence(order, rules, unsorted)
+      standing_for.is_transitive(order, rules, unsorted, given)
     }
 
-    var (set, taken) = RuleSet.in_turn(order, rules, may_stop: passes_left > 0)
+    var (set, taken) = RuleSet.pass(order, rules, may_stop: passes_left > 0)
     if set.rules == rules {
       proof {
-        tidiness.tidy_if_sorted(order, rules)
+        simplified_rules.simplified_if_sorted(order, rules)
         equivalence.same_if_turned(given, equations)
         if are_rules(order, equations) {
           prove every equation in equations { given.has(equation) }
@@ -90,31 +90,31 @@ pub fn RuleSet.simplified(order: Order, equations: [Pair]) -> RuleSet {
     }
 
     proof {
-      simplifying.beside(order, set.rules, rules[..taken], rules[taken..])
-      simplifying.in_turn(order, set.rules + rules[taken..], rules, given)
+      standing_for.beside(order, set.rules, rules[..taken], rules[taken..])
+      standing_for.is_transitive(order, set.rules + rules[taken..], rules, given)
     }
 
     is_cut_short = taken < rules.size
     rules = set.rules + rules[taken..]
     if passes_left > 0 {
       passes_left = if is_cut_short { 0 } else { passes_left - 1 }
-      if passes_left == 0 { rules = worklist.simplified(order, rules) }
+      if passes_left == 0 { rules = worklist.run(order, rules) }
     }
   }
 }
 
 // A rule that has a side which another rule can rewrite.
-pub data Untidy { rule: Pair, by: Pair }
+pub data Rewritable { rule: Pair, by: Pair }
 
 // Returns a set of just these rules, which have to be sorted, or fails if they aren't simplified
 // already. It never rewrites a side to find that out, since that can take exponentially long.
-pub fn RuleSet.exactly(order: Order, rules: [Pair]) -> RuleSet fails Untidy {
+pub fn RuleSet.exactly(order: Order, rules: [Pair]) -> RuleSet fails Rewritable {
   proved require are_rules(order, rules), rules.strictly_sorted((x, y) => ranks_before(order, x, y))
   claim if succeeds {
-    result.order == order and result.rules == rules and are_tidy(order, rules)
+    result.order == order and result.rules == rules and are_simplified(order, rules)
   }
 
-  claim if fails untidy { untidy.is_real(rules) }
+  claim if fails rewritable { rewritable.is_real(rules) }
   claim terminates
   claim never panics
 
@@ -123,11 +123,11 @@ pub fn RuleSet.exactly(order: Order, rules: [Pair]) -> RuleSet fails Untidy {
     invariant set.order == order and set.rules == rules[..at]
 
     found = set.find_rule(rule.left) else set.find_rule(rule.right)
-    if found is some(by) { fail Untidy { rule, by: set.rules[by] } }
+    if found is some(by) { fail Rewritable { rule, by: set.rules[by] } }
     set.add(rule)
   }
 
-  proof tidiness.tidy_if_sorted(order, rules)
+  proof simplified_rules.simplified_if_sorted(order, rules)
   set.index.sort()
   set
 }
@@ -149,7 +149,7 @@ fn RuleSet.find_rule(self, word: [Char]) -> Size? {
 
 // Adds each rule after reducing it by those before it. Also returns how many it got through, which
 // is all of them unless it `may_stop` and has taken too many rewrites.
-fn RuleSet.in_turn(order: Order, rules: [Pair], may_stop: Bool) -> (RuleSet, Size) {
+fn RuleSet.pass(order: Order, rules: [Pair], may_stop: Bool) -> (RuleSet, Size) {
   proved require are_rules(order, rules)
   claim result.0.order == order and result.1 <= rules.size and (may_stop or result.1 == rules.size)
   claim stand_for(order, result.0.rules, rules[..result.1])
@@ -161,8 +161,8 @@ fn RuleSet.in_turn(order: Order, rules: [Pair], may_stop: Bool) -> (RuleSet, Siz
     // The set says just what the rules so far said.
     invariant say_the_same(set.rules, rules[..at])
     invariant set.rules.size <= at and covers(set.rules, rules[..at])
-    invariant every limit: Size {
-      count_heavier(order, set.rules, limit) <= count_heavier(order, rules[..at], limit)
+    invariant every cutoff: Size {
+      count_heavier(order, set.rules, cutoff) <= count_heavier(order, rules[..at], cutoff)
     }
 
     invariant set.rules == rules[..at]
@@ -176,7 +176,7 @@ fn RuleSet.in_turn(order: Order, rules: [Pair], may_stop: Bool) -> (RuleSet, Siz
       equivalence.follow_beside(earlier, rules[..at], [rule])
       equivalence.follow_beside(rules[..at], earlier, [rule])
       prove rules[..at + 1] == rules[..at] + [rule]
-      equivalence.same_in_turn(set.rules, earlier + [rule], rules[..at + 1])
+      equivalence.same_is_transitive(set.rules, earlier + [rule], rules[..at + 1])
     }
   }
 
@@ -315,7 +315,7 @@ fn widen_gap(take word: Word, next: Size, needed: Size) -> (Word, Size) {
   (word, next + room)
 }
 
-pub spec fn Untidy.is_real(self, rules: [Pair]) -> Bool {
+pub spec fn Rewritable.is_real(self, rules: [Pair]) -> Bool {
   rules.has(@rule)
     and rules.has(@by)
     and @rule != @by

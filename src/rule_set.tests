@@ -74,7 +74,7 @@ test "rules aren't taken if one can rewrite any part of a side of another" {
     each(("ab", "y"), ("abc", ""), ("cab", ""), ("cabc", ""), ("zzz", "ab"), ("zzzz", "cabc")),
   ])
   _ = RuleSet.exactly(plain, rules) catch e {
-    expect e == Untidy { rule: rules[1], by: rules[0] }
+    expect e == Rewritable { rule: rules[1], by: rules[0] }
     return
   }
 

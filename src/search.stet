@@ -2,7 +2,9 @@
 // and often settle the longer conflicts at no cost to the budget. That goes by length under any
 // order. Going by weight finishes no more tables, and takes a round for each different weight.
 import ./confluence { is_complete }
-import ./overlaps { Conflict, Overlap, conflict_is_incomplete, overlaps_into, settled_is_complete }
+import ./overlaps {
+  Conflict, OverlapSite, conflict_is_incomplete, overlaps_into, settled_is_complete,
+}
 import ./pairs { Pair }
 import ./rule_set { RuleSet }
 import ./words { Word }
@@ -28,7 +30,7 @@ type Progress { size: Int = 0, position: Size? = none }
 
 // The overlap at which the latest full batch ended. Without it, each batch of that size would first
 // rewrite all that the batches before it had settled.
-type Bookmark { size: Int, overlap: Overlap }
+type Bookmark { size: Int, overlap: OverlapSite }
 
 // A Search's hints, with the progress of each rule in a set.
 type Tried { progress: List<Progress>, bookmark: Bookmark? }
@@ -78,7 +80,7 @@ fn Tried.nothing(set: RuleSet) -> Tried {
 
 fn Tried.is_nothing(self) -> Bool { @bookmark is none and @progress.all(each => each.size == 0) }
 
-fn Tried.has(self, overlap: Overlap, size: Int) -> Bool {
+fn Tried.has(self, overlap: OverlapSite, size: Int) -> Bool {
   require overlap.first < @progress.size, overlap.second < @progress.size
 
   (first, second) = (@progress[overlap.first], @progress[overlap.second])
@@ -100,7 +102,7 @@ fn shortest_conflicts(set: RuleSet, tried: Tried, room: Size) -> Batch {
   claim every conflict in result.conflicts { conflict.is_real(set.rules) }
   claim if result.conflicts.is_empty() and is_fresh { is_complete(set.order, set.rules) }
 
-  var batch = Batch.new(set, room), waiting = List<Overlap>()
+  var batch = Batch.new(set, room), waiting = List<OverlapSite>()
   for second in 0..set.rules.size {
     invariant if batch.conflicts.is_empty() and is_fresh { is_covered(set.rules, second, waiting) }
 
@@ -150,7 +152,7 @@ fn Batch.wants(self, size: Int) -> Bool { size <= (@longest_wanted() else size) 
 
 // Tries the shortest overlaps first, since the long ones are by far the slowest to rewrite, and
 // aren't wanted once a shorter one is in conflict.
-fn Batch.look_through(edit self, set: RuleSet, overlaps: [Overlap]) {
+fn Batch.look_through(edit self, set: RuleSet, overlaps: [OverlapSite]) {
   proved require every overlap in overlaps { overlap.is_real(set.rules) }
   proved require every conflict in @conflicts { conflict.is_real(set.rules) }
   claim every conflict in @conflicts { conflict.is_real(set.rules) }
@@ -181,8 +183,8 @@ fn Batch.look_through(edit self, set: RuleSet, overlaps: [Overlap]) {
 }
 
 // Each overlap into the first `count` rules is settled, or is still waiting to be tried.
-spec fn is_covered(rules: [Pair], count: Int, waiting: [Overlap]) -> Bool {
-  every overlap: Overlap {
+spec fn is_covered(rules: [Pair], count: Int, waiting: [OverlapSite]) -> Bool {
+  every overlap: OverlapSite {
     if overlap.second < count and overlap.is_real(rules) {
       overlap.is_settled(rules) or waiting.has(overlap)
     }

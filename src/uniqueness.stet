@@ -1,5 +1,5 @@
 // Why it doesn't matter how completion gets to its end: under one order, equations have only one
-// list of rules that's both complete and tidy. None of this is compiled.
+// list of rules that's both complete and simplified. None of this is compiled.
 import ./confluence
 import ./confluence { is_complete }
 import ./equivalence
@@ -12,22 +12,22 @@ import ./ranks
 import ./ranks { rank }
 import ./rewriting
 import ./rewriting { covers, is_reduced, occurs_at }
-import ./tidiness { are_tidy }
+import ./simplified_rules { are_simplified }
 
 // Either list could be the finished rules for the same equations.
 spec fn are_rivals(order: Order, a: [Pair], b: [Pair]) -> Bool {
   is_complete(order, a)
-    and are_tidy(order, a)
+    and are_simplified(order, a)
     and is_complete(order, b)
-    and are_tidy(order, b)
+    and are_simplified(order, b)
     and say_the_same(a, b)
 }
 
 pub proof fn rules_are_unique(order: Order, a: [Pair], b: [Pair]) {
   require is_complete(order, a),
-    are_tidy(order, a),
+    are_simplified(order, a),
     is_complete(order, b),
-    are_tidy(order, b),
+    are_simplified(order, b),
     say_the_same(a, b)
   claim a == b
 

@@ -8,8 +8,8 @@ import ./ranks
 import ./ranks { rank }
 import ./rewriting
 import ./rewriting { are_rules, is_reduced, occurs_at }
-import ./simplifying
-import ./simplifying { is_simplified, stand_for, total_rank }
+import ./standing_for
+import ./standing_for { descends_to, stand_for, total_rank }
 import ./windows { Windows }
 import ./words { Word }
 
@@ -40,7 +40,7 @@ fn goes_first(a: Turn, b: Turn) -> Bool { (a.moves, a.slot) < (b.moves, b.slot) 
 
 // Returns rules that stand for these. None can rewrite another's left side, though that isn't
 // proved, and a right side may still be rewritable.
-pub fn simplified(order: Order, take rules: List<Pair>) -> List<Pair> {
+pub fn run(order: Order, take rules: List<Pair>) -> List<Pair> {
   proved require are_rules(order, rules)
   claim stand_for(order, result, rules)
   claim terminates
@@ -56,12 +56,12 @@ pub fn simplified(order: Order, take rules: List<Pair>) -> List<Pair> {
     spec earlier = held_in(work.slots)
     work.add(order, rule, 0)
     proof {
-      simplifying.beside(order, earlier, sorted[..at], [rule])
-      simplifying.in_turn(order, held_in(work.slots), earlier + [rule], sorted[..at + 1])
+      standing_for.beside(order, earlier, sorted[..at], [rule])
+      standing_for.is_transitive(order, held_in(work.slots), earlier + [rule], sorted[..at + 1])
     }
   }
 
-  proof simplifying.in_any_sequence(order, sorted, given)
+  proof standing_for.in_any_sequence(order, sorted, given)
   while not work.waiting.is_empty() {
     invariant work.order == order and stand_for(order, held_in(work.slots), given)
     decreases (total_rank(order, held_in(work.slots)), work.waiting.size)
@@ -93,14 +93,14 @@ fn Worklist.take_turn(edit self, order: Order) {
     or @waiting.size < old @waiting.size
 
   spec earlier = @slots
-  proof simplifying.in_any_sequence(order, held_in(earlier), held_in(earlier))
+  proof standing_for.in_any_sequence(order, held_in(earlier), held_in(earlier))
   turn = @waiting.pop(goes_first) else return
   rule = @slots[turn.slot].take() else return
 
   spec others = held_in(@slots)
   proof taken_out(order, earlier, @slots, turn.slot, rule)
   @add(order, rule, @moves[turn.slot] + 1)
-  proof simplifying.in_turn(order, held_in(@slots), others + [rule], held_in(earlier))
+  proof standing_for.is_transitive(order, held_in(@slots), others + [rule], held_in(earlier))
 }
 
 // Adds a rule between the reduced forms of this one's sides, unless those are the same.
@@ -119,14 +119,14 @@ fn Worklist.add(edit self, order: Order, given: Pair, moves: Size) {
   proof equivalence.is_inherited(between, earlier, given.right, right)
 
   rule = oriented(order, left, right) else {
-    proof simplifying.with_sides_rewritten(order, earlier, given, forms, earlier)
+    proof standing_for.with_sides_rewritten(order, earlier, given, forms, earlier)
     return
   }
 
   proof {
-    simplifying.with_sides_rewritten(order, earlier, given, forms, earlier + [rule])
-    simplifying.beside(order, others, earlier, [rule])
-    simplifying.in_turn(order, others + [rule], earlier + [rule], earlier + [given])
+    standing_for.with_sides_rewritten(order, earlier, given, forms, earlier + [rule])
+    standing_for.beside(order, others, earlier, [rule])
+    standing_for.is_transitive(order, others + [rule], earlier + [rule], earlier + [given])
   }
 
   // A left side that keeps its place among sorted rules is too heavy to be within an earlier one.
@@ -160,30 +160,30 @@ fn Worklist.reduce(edit self, take word: Word) -> Word {
     and @slots.size == old @slots.size
     and @waiting.size == old @waiting.size
   claim stand_for(@order, held_in(@slots), held_in(old @slots))
-  claim is_simplified(@order, held_in(old @slots), word, result)
+  claim descends_to(@order, held_in(old @slots), word, result)
   claim result == word or not is_reduced(held_in(old @slots), word)
 
   spec given = held_in(@slots)
-  proof simplifying.in_any_sequence(@order, given, given)
+  proof standing_for.in_any_sequence(@order, given, given)
 
   var done: Size = 0
   while @next_match(word, done) is some((slot, start)) {
     // The rules change on the way, so the word is accounted for by those that it started with.
     invariant stand_for(@order, held_in(@slots), given)
-      and is_simplified(@order, given, old word, word)
+      and descends_to(@order, given, old word, word)
     invariant (word == old word and held_in(@slots) == given) or not is_reduced(given, old word)
     decreases rank(@order, word)
 
     rule = @slots[slot] else never
     spec (current, rules) = (word, held_in(@slots))
-    proof simplifying.step_simplifies(@order, rules, rule, current, start)
+    proof standing_for.step_descends(@order, rules, rule, current, start)
     word.replace_range(start, start + rule.left.size, rule.right)
     done = start
     @shorten(slot)
     proof {
       equivalence.is_inherited(rules, given, current, word)
       equivalence.is_transitive(given, old word, current, word)
-      simplifying.in_turn(@order, held_in(@slots), rules, given)
+      standing_for.is_transitive(@order, held_in(@slots), rules, given)
     }
   }
 
@@ -245,8 +245,8 @@ proof fn taken_out(order: Order, slots: [Pair?], others: [Pair?], slot: Int, rul
   (before, after) = (held_in(slots[..slot]), held_in(slots[slot + 1..]))
   prove held_in(slots) == before + [rule] + after
   prove held_in(others) == before + after
-  simplifying.in_any_sequence(order, before + after + [rule], before + [rule] + after)
-  simplifying.in_any_sequence(order, before + [rule] + after, before + after + [rule])
+  standing_for.in_any_sequence(order, before + after + [rule], before + [rule] + after)
+  standing_for.in_any_sequence(order, before + [rule] + after, before + after + [rule])
 }
 
 proof fn shortened_in_place(
@@ -277,11 +277,11 @@ proof fn shortened_in_place(
     prove rule.right == rule.right[..start] + by.left + rule.right[start + by.left.size..]
   }
 
-  simplifying.step_simplifies(order, others, by, rule.right, start)
+  standing_for.step_descends(order, others, by, rule.right, start)
   ranks.rank_decides(order, shortened.right, rule.left)
   equivalence.is_reflexive(others, rule.left)
-  simplifying.with_sides_rewritten(order, others, rule, shortened, others + [shortened])
+  standing_for.with_sides_rewritten(order, others, rule, shortened, others + [shortened])
   taken_out(order, slots, emptied, slot, rule)
   taken_out(order, changed, emptied, slot, shortened)
-  simplifying.in_turn(order, others + [shortened], others + [rule], held_in(slots))
+  standing_for.is_transitive(order, others + [shortened], others + [rule], held_in(slots))
 }

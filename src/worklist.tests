@@ -3,7 +3,7 @@ import ./samples { Sample, pairs_from, pairs_of, plain, weighted }
 
 test "a rule that changes goes back to the earlier ones that it can rewrite" {
   calendars = [("B-", "A"), ("C-", "B"), ("b-", "a"), ("c-", "b"), ("c", "C")]
-  rules = simplified(plain, pairs_from(calendars))
+  rules = run(plain, pairs_from(calendars))
   expect distinct_rules(plain, rules)
     == pairs_from([("a", "A"), ("b", "B"), ("c", "C"), ("B-", "A"), ("C-", "B")])
 }
@@ -11,8 +11,7 @@ test "a rule that changes goes back to the earlier ones that it can rewrite" {
 // The proofs don't need this, but otherwise the passes that follow would be left with the work.
 test "no rule is left that can rewrite another's left side" (equations: [(Sample, Sample)]) {
   order = each(plain, weighted())
-  lefts =
-    simplified(order, as_rules(order, pairs_of(equations))).map(rule => Text.from_chars(rule.left))
+  lefts = run(order, as_rules(order, pairs_of(equations))).map(rule => Text.from_chars(rule.left))
   for i, left in lefts {
     for j, other in lefts { expect other.contains(left) == (i == j) }
   }

@@ -1,4 +1,5 @@
-// What each step in simplifying rules has to keep. None of this is compiled.
+// What it means for rules to stand for others, which each step in simplifying them has to keep.
+// None of this is compiled.
 import ./equivalence
 import ./equivalence { are_equivalent, flipped, is_among, say_the_same }
 import ./ordering { Order, precedes }
@@ -25,8 +26,8 @@ pub spec fn stand_for(order: Order, rules: [Pair], given: [Pair]) -> Bool {
     and covers(rules, given)
     and rules.size <= given.size
     and total_rank(order, rules) <= total_rank(order, given)
-    and every limit: Size {
-      count_heavier(order, rules, limit) <= count_heavier(order, given, limit)
+    and every cutoff: Size {
+      count_heavier(order, rules, cutoff) <= count_heavier(order, given, cutoff)
     }
 }
 
@@ -38,12 +39,12 @@ pub proof fn in_any_sequence(order: Order, rules: [Pair], given: [Pair]) {
   rewriting.covers_itself(given)
 }
 
-pub proof fn in_turn(order: Order, first: [Pair], second: [Pair], third: [Pair]) {
+pub proof fn is_transitive(order: Order, first: [Pair], second: [Pair], third: [Pair]) {
   require stand_for(order, first, second), stand_for(order, second, third)
   claim stand_for(order, first, third)
 
-  equivalence.same_in_turn(first, second, third)
-  rewriting.covers_in_turn(first, second, third)
+  equivalence.same_is_transitive(first, second, third)
+  rewriting.covers_is_transitive(first, second, third)
 }
 
 pub proof fn beside(order: Order, rules: [Pair], given: [Pair], others: [Pair]) {
@@ -54,12 +55,12 @@ pub proof fn beside(order: Order, rules: [Pair], given: [Pair], others: [Pair]) 
   rewriting.covers_itself(others)
 }
 
-// The rules have rewritten `word` to `form`, or else the two are the same.
-pub spec fn is_simplified(order: Order, rules: [Pair], word: [Char], form: [Char]) -> Bool {
+// `form` is `word` itself, or else a simpler word that the rules make equal to it.
+pub spec fn descends_to(order: Order, rules: [Pair], word: [Char], form: [Char]) -> Bool {
   are_equivalent(rules, word, form) and (form == word or rank(order, form) < rank(order, word))
 }
 
-pub proof fn step_simplifies(order: Order, rules: [Pair], rule: Pair, word: [Char], at: Int) {
+pub proof fn step_descends(order: Order, rules: [Pair], rule: Pair, word: [Char], at: Int) {
   require are_rules(order, rules), rules.has(rule), occurs_at(rule.left, word, at)
 
   spec form = word[..at] + rule.right + word[at + rule.left.size..]
@@ -81,8 +82,8 @@ pub proof fn with_sides_rewritten(
   grown: [Pair],
 ) {
   require are_rules(order, others), precedes(order, rule.right, rule.left)
-  require is_simplified(order, others, rule.left, forms.left),
-    is_simplified(order, others, rule.right, forms.right)
+  require descends_to(order, others, rule.left, forms.left),
+    descends_to(order, others, rule.right, forms.right)
   require forms.left == rule.left or not is_reduced(others, rule.left)
   require is_among(forms, grown), are_rules(order, grown)
   require grown == others or grown == others + [forms] or grown == others + [flipped(forms)]
