@@ -281,11 +281,11 @@ fn checked(order: Order, listed: [Pair]) -> Normalizer fails LoadError {
     if are_simplified(order, listed) { simplified_rules.are_listed_once(order, listed, rules) }
   }
 
-  set = RuleSet.exactly(order, rules) catch rewritable {
+  var set = RuleSet.exactly(order, rules) catch rewritable {
     fail LoadError.rewritable(rule_of(rewritable.rule), rule_of(rewritable.by))
   }
 
-  if search.first_conflict(set) is some(conflict) {
+  if search.first_conflict(edit set) is some(conflict) {
     fail LoadError.unresolved(overlap_of(set, conflict))
   }
 

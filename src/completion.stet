@@ -62,7 +62,7 @@ pub fn run(order: Order, equations: [Pair], budget: Budget) -> Completion {
 
     decreases budget.added_rules - added_rules
 
-    conflicts = search.next(set)
+    conflicts = search.next(edit set)
     next = conflicts.first()
       else return Completion { set, added_rules, added: proof_only(added), stop: none }
     if budget.refusal(order, added_rules, next) is some(limit) {

@@ -15,26 +15,25 @@ type Node {
 
 type Edges = Map<(Size, Char), Size>
 
-// Words are numbered from 0, in the order they were added. Each has a margin, which is a number of
-// its last symbols. A search can leave out the words that only match within theirs. While each
-// node lists its shortest words first, a search can also leave out long ones without looking at
-// them.
+// Words are numbered from 0, in the order they were added, and `lengths` has the length of each. A
+// word's margin is a number of its last symbols, and a search can leave out the words that only
+// match within theirs. While the index `is_sorted`, each node lists its shortest words first, so a
+// search can also leave out long ones without looking at them.
 pub type Index {
   nodes: List<Node>,
   edges: Edges,
-  size: Size,
   lengths: List<Size>,
   longest: Size,
-  is_sorted: Bool,
+  pub readonly is_sorted: Bool,
   pub readonly words: ProofOnly<List<List<Char>>>,
   pub readonly margins: ProofOnly<List<Size>>,
   endings: ProofOnly<List<List<Char>>>,
 }
-  claim @words.size == @size and @margins.size == @size and @lengths.size == @size
+  claim @words.size == @lengths.size and @margins.size == @lengths.size
   claim spells(@nodes.size, @edges, @endings)
   claim lists_rightly(@nodes, @endings, @words, @margins)
   claim are_shortcuts_right(@nodes, @edges)
-  claim every number in 0..@size { @nodes[root].lists(number) }
+  claim every number in 0..@lengths.size { @nodes[root].lists(number) }
   claim every at, node in @nodes {
     every number in node.longer + node.in_margin {
       goes_on(@nodes, @edges, @endings, at, @words[number], number)
@@ -50,7 +49,6 @@ pub fn Index.new() -> Index {
   Index {
     nodes: [Node {}],
     edges: Map(),
-    size: 0,
     lengths: [],
     longest: 0,
     is_sorted: true,
@@ -60,29 +58,31 @@ pub fn Index.new() -> Index {
   }
 }
 
-pub fn Index.add(edit self, word: [Char], margin: Size) {
+// A word that isn't given a margin has none, so no search leaves it out for that.
+pub fn Index.add(edit self, word: [Char], margin: Size = 0) {
   claim @words == old @words + [word] and @margins == old @margins + [margin]
 
   @words = proof_only(@words + [word])
   @margins = proof_only(@margins + [margin])
+  added = @lengths.size
   var node = root
   for read, symbol in reverse word {
     invariant spells(@nodes.size, @edges, @endings) and are_shortcuts_right(@nodes, @edges)
     invariant node < @nodes.size and @endings[node] == word[read..]
     invariant lists_rightly(@nodes, @endings, @words, @margins)
-    invariant every number in 0..@size { @nodes[root].lists(number) }
-    invariant node == root or @nodes[root].lists(@size)
+    invariant every number in 0..added { @nodes[root].lists(number) }
+    invariant node == root or @nodes[root].lists(added)
     invariant every at, each in @nodes {
       every number in each.longer + each.in_margin {
         goes_on(@nodes, @edges, @endings, at, @words[number], number)
-          or (number == @size and next_node(@edges, @endings, at, word) == node)
+          or (number == added and next_node(@edges, @endings, at, word) == node)
       }
     }
 
     if word.size - read - 1 <= margin {
-      @nodes[node].in_margin.push(@size)
+      @nodes[node].in_margin.push(added)
     } else {
-      @nodes[node].longer.push(@size)
+      @nodes[node].longer.push(added)
     }
 
     parent = node
@@ -94,17 +94,16 @@ pub fn Index.add(edit self, word: [Char], margin: Size) {
     }
   }
 
-  @nodes[node].whole.push(@size)
-  @size += 1
-
+  @nodes[node].whole.push(added)
   @is_sorted = @is_sorted and word.size >= @longest
   @longest = max(@longest, word.size)
   @lengths.push(word.size)
 }
 
-// Has each node list its shortest words first, if they weren't added that way.
+// Has each node list its shortest words first, if they weren't added that way. `add` doesn't keep
+// them so, since that could move a whole list for each word.
 pub fn Index.sort(edit self) {
-  claim @words == old @words and @margins == old @margins
+  claim @is_sorted and @words == old @words and @margins == old @margins
 
   if @is_sorted { return }
   for edit node in @nodes {
@@ -162,6 +161,7 @@ pub fn Index.find_ending(self, text: [Char]) -> Size? {
 // `skips_margins`, it leaves out a longer word if all of `text` is within its margin. With a
 // `max_length`, it may leave out a word that has more symbols than that.
 pub fn Index.aligned_with(self, text: [Char], skips_margins: Bool, max_length: Int?) -> List<Size> {
+  require max_length is none or @is_sorted
   claim every number in result { number < @words.size and are_aligned(text, @words[number]) }
   claim every number, word in @words {
     if are_aligned(text, word) and max_length is none {
@@ -184,13 +184,13 @@ pub fn Index.aligned_with(self, text: [Char], skips_margins: Bool, max_length: I
   found + @nodes[node].whole + @within(@nodes[node].longer, max_length)
 }
 
-// The part of a node's list that's needed for words of up to this length.
+// The part of a node's sorted list that's needed for words of up to this length.
 fn Index.within(self, numbers: [Size], max_length: Int?) -> [Size] {
-  proved require every number in numbers { number < @size }
+  proved require every number in numbers { number < @lengths.size }
   claim every number in result { numbers.has(number) }
   claim if max_length is none { result == numbers }
 
-  if @is_sorted and max_length is some(most) {
+  if max_length is some(most) {
     numbers[..numbers.partition_point(number => @lengths[number] <= most)]
   } else {
     numbers

@@ -27,7 +27,7 @@ test "the aligned words are those that a plain search finds" (words: [Sample], s
     == expected
 }
 
-test "a maximum length leaves out no word within it, and once sorted, each longer one past it" (
+test "a maximum length leaves out just the longer words past it, even after more are added" (
   words: [Sample],
   later: [Sample],
   sample: Sample,
@@ -35,14 +35,16 @@ test "a maximum length leaves out no word within it, and once sorted, each longe
   (text, max_length) = (word_of(sample), each(0..6))
   var index = index_of(words, each(0, 3))
   index.sort()
+  expect_cut_at(index, words, text, max_length)
+
+  for word in later { index.add(word_of(word)) }
+  index.sort()
+  expect_cut_at(index, words + later, text, max_length)
+}
+
+fn expect_cut_at(index: Index, words: [Sample], text: [Char], max_length: Int) {
   expect index.aligned_with(text, false, max_length).sorted()
     == index.aligned_with(text, false, none)
       .filter(number => words[number].size <= max(max_length, text.size))
       .sorted()
-
-  for word in later { index.add(word_of(word), 0) }
-  found = index.aligned_with(text, false, max_length)
-  for number in index.aligned_with(text, false, none) {
-    expect found.has(number) or (words + later)[number].size > max_length
-  }
 }

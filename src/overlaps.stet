@@ -32,7 +32,7 @@ pub fn Conflict.rule_size(self, order: Order) -> Int {
 // way. A table of whole words has one of those for each pair, in the space between them. With a
 // `max_size`, it may also leave out those of a larger size.
 pub fn overlaps_into(set: RuleSet, second: Size, max_size: Size? = none) -> List<OverlapSite> {
-  require second < set.rules.size
+  require second < set.rules.size, max_size is none or set.index.is_sorted
   claim every overlap in result { overlap.second == second and overlap.is_real(set.rules) }
   claim every overlap: OverlapSite {
     if max_size is none and overlap.second == second and overlap.is_real(set.rules) {

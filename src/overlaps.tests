@@ -62,7 +62,8 @@ test "a rule for a whole word is only tried against itself" (
 }
 
 test "a maximum size leaves out no overlap that's within it" (equations: [(Sample, Sample)]) {
-  set = RuleSet.simplified(each(plain, weighted()), pairs_of(equations))
+  var set = RuleSet.simplified(each(plain, weighted()), pairs_of(equations))
+  set.sort_index()
   for second in 0..set.rules.size {
     for overlap in overlaps_into(set, second) {
       expect overlaps_into(set, second, overlap.size(set)).has(overlap)

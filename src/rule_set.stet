@@ -85,7 +85,6 @@ pub fn RuleSet.simplified(order: Order, equations: [Pair]) -> RuleSet {
         }
       }
 
-      set.index.sort()
       return set
     }
 
@@ -128,7 +127,6 @@ pub fn RuleSet.exactly(order: Order, rules: [Pair]) -> RuleSet fails Rewritable 
   }
 
   proof simplified_rules.simplified_if_sorted(order, rules)
-  set.index.sort()
   set
 }
 
@@ -237,6 +235,12 @@ fn RuleSet.add(edit self, take rule: Pair) {
 
   @index.add(rule.left, shared_end(rule.left, rule.right))
   @rules.push(rule)
+}
+
+pub fn RuleSet.sort_index(edit self) {
+  claim @index.is_sorted and @rules == old @rules and @order == old @order
+
+  @index.sort()
 }
 
 // Rewrites a word until no rule applies.

@@ -38,15 +38,17 @@ type Tried { progress: List<Progress>, bookmark: Bookmark? }
 pub fn Search.new() -> Search { Search {} }
 
 // Returns some short conflicts. It's empty only if there are none at all.
-pub fn Search.next(edit self, set: RuleSet) -> List<Conflict> {
+pub fn Search.next(edit self, edit set: RuleSet) -> List<Conflict> {
+  claim set.rules == old set.rules and set.order == old set.order
   claim every conflict in result { conflict.is_real(set.rules) }
   claim if result.is_empty() { is_complete(set.order, set.rules) }
 
   progress = set.rules.map(rule => @progress.get(rule.left) else Progress {})
   tried = Tried { progress, bookmark: @bookmark }
-  var batch = shortest_conflicts(set, tried, batch_size)
+  var batch = shortest_conflicts(edit set, tried, batch_size)
   if batch.conflicts.is_empty() and not tried.is_nothing() {
-    batch = shortest_conflicts(set, Tried.nothing(set), batch_size)
+    nothing = Tried.nothing(set)
+    batch = shortest_conflicts(edit set, nothing, batch_size)
   }
 
   if batch.conflicts.last() is some(last) {
@@ -65,11 +67,13 @@ pub fn Search.next(edit self, set: RuleSet) -> List<Conflict> {
 }
 
 // Returns one of the shortest conflicts, if there are any. It holds no others on the way.
-pub fn first_conflict(set: RuleSet) -> Conflict? {
+pub fn first_conflict(edit set: RuleSet) -> Conflict? {
+  claim set.rules == old set.rules and set.order == old set.order
   claim if result is some(conflict) { conflict.is_real(set.rules) }
   claim (result is none) == is_complete(set.order, set.rules)
 
-  conflict = try shortest_conflicts(set, Tried.nothing(set), 1).conflicts.first()
+  nothing = Tried.nothing(set)
+  conflict = try shortest_conflicts(edit set, nothing, 1).conflicts.first()
   proof conflict_is_incomplete(set.order, set.rules, conflict)
   conflict
 }
@@ -96,12 +100,16 @@ fn Tried.has(self, overlap: OverlapSite, size: Int) -> Bool {
 }
 
 // Returns up to `room` conflicts whose overlaps are the shortest, of those that haven't been tried.
-fn shortest_conflicts(set: RuleSet, tried: Tried, room: Size) -> Batch {
+// It only edits the set to sort its index, which lets it pass over long overlaps without listing
+// them.
+fn shortest_conflicts(edit set: RuleSet, tried: Tried, room: Size) -> Batch {
   require tried.progress.size == set.rules.size
   spec is_fresh = tried.is_nothing()
+  claim set.rules == old set.rules and set.order == old set.order
   claim every conflict in result.conflicts { conflict.is_real(set.rules) }
   claim if result.conflicts.is_empty() and is_fresh { is_complete(set.order, set.rules) }
 
+  set.sort_index()
   var batch = Batch.new(set, room), waiting = List<OverlapSite>()
   for second in 0..set.rules.size {
     invariant if batch.conflicts.is_empty() and is_fresh { is_covered(set.rules, second, waiting) }

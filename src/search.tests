@@ -2,8 +2,8 @@ import random
 import ./pairs { Pair }
 import ./samples { Sample, equated, pairs_from, pairs_of, plain }
 
-fn overlap_words(edit search: Search, set: RuleSet) -> List<Text> {
-  search.next(set).map(conflict => Text.from_chars(conflict.overlap.word(set)))
+fn overlap_words(edit search: Search, take set: RuleSet) -> List<Text> {
+  search.next(edit set).map(conflict => Text.from_chars(conflict.overlap.word(set)))
 }
 
 test "short conflicts come first, and one that was left open is found again" {
@@ -22,8 +22,8 @@ test "a full batch doesn't count as having tried all overlaps of its size" {
     equations.push(Pair { left: ['a', Char(u8(128 + number))], right: ['>'] })
   }
 
-  set = equated(equations)
-  expect search.next(set).size == batch_size
+  var set = equated(equations)
+  expect search.next(edit set).size == batch_size
   expect search.progress.all((_, progress) => progress.size == 2)
 }
 
@@ -44,9 +44,8 @@ test "a long overlap isn't rewritten while a shorter one is in conflict" (
 }
 
 test "the first conflict is the one that a whole batch starts with" (samples: [(Sample, Sample)]) {
-  set = RuleSet.simplified(plain, pairs_of(samples))
-  var search = Search.new()
-  expect first_conflict(set) == search.next(set).first()
+  var set = RuleSet.simplified(plain, pairs_of(samples)), search = Search.new()
+  expect first_conflict(edit set) == search.next(edit set).first()
 }
 
 // Each of the 100 short rules conflicts with the long one, in over 100,000 symbols.
@@ -57,8 +56,8 @@ fn long_conflicts() -> List<Pair> {
 }
 
 test "a batch of long conflicts is smaller" {
-  var search = Search.new()
-  expect search.next(RuleSet.simplified(plain, long_conflicts())).size == 25
+  var set = RuleSet.simplified(plain, long_conflicts()), search = Search.new()
+  expect search.next(edit set).size == 25
 }
 
 // Nothing is settled here, so a search that tried an overlap again would return it again.
@@ -70,8 +69,8 @@ test "each batch goes on from where the last ended, though the rules have moved"
 
   for round in 0..4 {
     equations.push(Pair { left: [Char(u8('0' + round))], right: [] })
-    set = RuleSet.simplified(plain, equations)
-    for conflict in search.next(set) {
+    var set = RuleSet.simplified(plain, equations)
+    for conflict in search.next(edit set) {
       short = set.rules[min(conflict.overlap.first, conflict.overlap.second)]
       found.extend(short.left.filter(symbol => symbol != 'a'))
     }

@@ -149,7 +149,7 @@ fn Worklist.place(edit self, take rule: Pair, moves: Size) {
   claim held_in(@slots) == held_in(old @slots) + [old rule]
   claim @order == old @order and @waiting.size == old @waiting.size
 
-  @index.add(rule.left, 0)
+  @index.add(rule.left)
   @slots.push(rule)
   @moves.push(moves)
 }
