@@ -1,5 +1,6 @@
 // Finds words by how they end. It's a trie that spells each word backward, so a search takes one
 // step for each symbol that matches, however many words there are.
+import ./rewriting { occurs_at }
 import ./words { are_aligned, ends_with }
 
 // A node stands for the ending that leads to it. It lists the words that are just that ending, and
@@ -155,6 +156,30 @@ pub fn Index.find_ending(self, text: [Char]) -> Size? {
   }
 
   @nodes[node].whole.first()
+}
+
+// One of the index's words, where it lies in a text.
+pub data Match { number: Size, end: Size }
+
+// Returns the match that ends first, of those that end after text[..done].
+pub fn Index.next_match(self, text: [Char], done: Size = 0) -> Match? {
+  claim if result is some(found) {
+    found.number < @words.size
+      and done < found.end <= text.size
+      and occurs_at(@words[found.number], text, found.end - @words[found.number].size)
+  }
+
+  claim if result is none {
+    every word in @words {
+      every end in done + 1..text.size + 1 { not ends_with(text[..end], word) }
+    }
+  }
+
+  for end in done + 1..text.size + 1 {
+    if @find_ending(text[..end]) is some(number) { return Match { number, end } }
+  }
+
+  none
 }
 
 // Returns each word that `text` ends with, and each word that ends with `text`. With

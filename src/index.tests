@@ -13,6 +13,19 @@ test "a word is found whenever the text ends with one" (words: [Sample], text: [
   }
 }
 
+test "the next match is the one that ends first" (words: [Sample], text: [Letter]) {
+  (index, done) = (index_of(words), each(0, 2))
+  found = index.next_match(word_of(text), done)
+  for end in done + 1..=text.size {
+    if index.find_ending(word_of(text[..end])) is some(number) {
+      expect found == Match { number, end }
+      return
+    }
+  }
+
+  expect found is none
+}
+
 test "the aligned words are those that a plain search finds" (words: [Sample], sample: Sample) {
   margin = each(0, 1, 3)
   skips_margins = each(false, true)

@@ -61,7 +61,7 @@ pub fn RuleSet.simplified(order: Order, equations: [Pair]) -> RuleSet {
 
   var rules = as_rules(order, equations), passes_left: Size = few_passes
   spec given = rules
-  proof standing_for.in_any_sequence(order, rules, given)
+  proof standing_for.is_reflexive(order, rules)
   loop {
     invariant stand_for(order, rules, given)
     decreases (passes_left, total_rank(order, rules))
@@ -138,11 +138,7 @@ fn RuleSet.find_rule(self, word: [Char]) -> Size? {
 
   claim if result is none { is_reduced(@rules, word) }
 
-  for end in 1..word.size + 1 {
-    if @index.find_ending(word[..end]) is some(found) { return found }
-  }
-
-  none
+  @index.next_match(word)?.number
 }
 
 // Adds each rule after reducing it by those before it. Also returns how many it got through, which

@@ -39,6 +39,14 @@ pub proof fn in_any_sequence(order: Order, rules: [Pair], given: [Pair]) {
   rewriting.covers_itself(given)
 }
 
+// Rules stand for themselves.
+pub proof fn is_reflexive(order: Order, rules: [Pair]) {
+  require are_rules(order, rules)
+  claim stand_for(order, rules, rules)
+
+  in_any_sequence(order, rules, rules)
+}
+
 pub proof fn is_transitive(order: Order, first: [Pair], second: [Pair], third: [Pair]) {
   require stand_for(order, first, second), stand_for(order, second, third)
   claim stand_for(order, first, third)

@@ -1,6 +1,6 @@
 // Finds the rules that have a word anywhere in their left sides. A window is a run of symbols whose
 // width is a power of two, and a word can only be where its rarest window is.
-import ./pairs { Pair }
+import ./slots { Slot }
 
 // The windows of each width are only listed once a search needs them.
 pub type Windows { by_width: Map<Size, Listing> = Map() }
@@ -12,29 +12,30 @@ type Place { rule: Size, start: Size }
 
 pub fn Windows.new() -> Windows { Windows {} }
 
-// Returns their positions. Between calls, rules may be added at the end or replaced by none, but no
+// Returns their slots' positions. Between calls, slots may be added at the end or emptied, but no
 // left side may change.
-pub fn Windows.rules_containing(edit self, rules: [Pair?], word: [Char]) -> List<Size> {
+pub fn Windows.rules_containing(edit self, slots: [Slot], word: [Char]) -> List<Size> {
   require not word.is_empty()
-  claim every number in result { number < rules.size }
+  claim every number in result { number < slots.size }
 
   width = Size(1 << (word.size.bit_width() - 1))
   edit listing = @by_width.get_or_insert(width, Listing {})
-  for number in listing.rule_count..rules.size {
-    rule = rules[number] else continue
+  for number in listing.rule_count..slots.size {
+    rule = slots[number].rule else continue
     for start, hash in hashes(rule.left, width) {
       listing.places.get_or_insert(hash, []).push(Place { rule: number, start })
     }
   }
 
-  listing.rule_count = rules.size
+  listing.rule_count = slots.size
 
   own = hashes(word, width)
   rarest = own.find_min_by(hash => listing.places.get(hash)?.size else 0) else return []
   places = listing.places.get(own[rarest]) else return []
   var found = List<Size>()
   for place in places {
-    if rules.get(place.rule) is some(some(rule))
+    if slots.get(place.rule) is some(slot)
+        and slot.rule is some(rule)
         and rarest <= place.start < rule.left.size
         and rule.left[place.start - rarest..].starts_with(word) {
       found.push(place.rule)

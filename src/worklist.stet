@@ -1,5 +1,8 @@
 // Simplifies rules by each other in a way that suits long cascades, where each rule that changes
 // lets another change. It goes back to just the rules that a new left side can rewrite.
+//
+// It shares the index and `oriented` with RuleSet, but can't keep its rules in one. A RuleSet only
+// grows, and its proofs rest on that, while here rules are taken out and changed in place.
 import ./equivalence
 import ./index { Index }
 import ./ordering { Order, precedes }
@@ -8,28 +11,29 @@ import ./ranks
 import ./ranks { rank }
 import ./rewriting
 import ./rewriting { are_rules, is_reduced, occurs_at }
+import ./slots
+import ./slots { Slot, held_in }
 import ./standing_for
 import ./standing_for { descends_to, stand_for, total_rank }
 import ./windows { Windows }
 import ./words { Word }
 
-// A rule's slot is also its number in the index. A rule that changes moves to a new slot, and
-// `moves` has the number of times that it has done so.
+// A rule's slot is also its number in the index.
 type Worklist {
-  slots: List<Pair?>,
-  moves: List<Size>,
+  slots: List<Slot>,
   index: Index,
   windows: Windows,
   waiting: Heap<Turn>,
   order: ProofOnly<Order>,
 }
-  claim @index.words.size == @slots.size and @moves.size == @slots.size
-  claim every slot, held in @slots {
-    if held is some(rule) {
-      rule.left == @index.words[slot] and precedes(@order, rule.right, rule.left)
+  claim @index.words.size == @slots.size
+  claim every at, slot in @slots {
+    if slot.rule is some(rule) {
+      rule.left == @index.words[at] and precedes(@order, rule.right, rule.left)
     }
   }
-  claim every slot, count in @moves { count <= slot }
+  // Each move takes a new slot, so the count can't overflow.
+  claim every at, slot in @slots { slot.moves <= at }
   claim every turn in @waiting.items() { turn.slot < @slots.size }
 
 // A rule that's to be simplified again. Those that have moved least go first, so one that a cascade
@@ -54,7 +58,7 @@ pub fn run(order: Order, take rules: List<Pair>) -> List<Pair> {
     invariant stand_for(order, held_in(work.slots), sorted[..at])
 
     spec earlier = held_in(work.slots)
-    work.add(order, rule, 0)
+    work.add(order, rule, moves: 0)
     proof {
       standing_for.beside(order, earlier, sorted[..at], [rule])
       standing_for.is_transitive(order, held_in(work.slots), earlier + [rule], sorted[..at + 1])
@@ -69,7 +73,7 @@ pub fn run(order: Order, take rules: List<Pair>) -> List<Pair> {
     work.take_turn(order)
   }
 
-  work.slots.filter_map(held => held)
+  work.slots.filter_map(slot => slot.rule)
 }
 
 fn Worklist.new(order: Order) -> Worklist {
@@ -77,7 +81,6 @@ fn Worklist.new(order: Order) -> Worklist {
 
   Worklist {
     slots: [],
-    moves: [],
     index: Index.new(),
     windows: Windows.new(),
     waiting: Heap(),
@@ -93,17 +96,18 @@ fn Worklist.take_turn(edit self, order: Order) {
     or @waiting.size < old @waiting.size
 
   spec earlier = @slots
-  proof standing_for.in_any_sequence(order, held_in(earlier), held_in(earlier))
+  proof standing_for.is_reflexive(order, held_in(earlier))
   turn = @waiting.pop(goes_first) else return
-  rule = @slots[turn.slot].take() else return
+  rule = @slots[turn.slot].rule.take() else return
 
   spec others = held_in(@slots)
-  proof taken_out(order, earlier, @slots, turn.slot, rule)
-  @add(order, rule, @moves[turn.slot] + 1)
+  proof slots.taken_out(order, earlier, @slots, turn.slot, rule)
+  @add(order, rule, @slots[turn.slot].moves + 1)
   proof standing_for.is_transitive(order, held_in(@slots), others + [rule], held_in(earlier))
 }
 
-// Adds a rule between the reduced forms of this one's sides, unless those are the same.
+// Adds a rule between the reduced forms of this one's sides, unless those are the same. Unlike
+// `RuleSet.equate`, it also wakes the earlier rules that the new one can rewrite.
 fn Worklist.add(edit self, order: Order, given: Pair, moves: Size) {
   proved require order == @order, precedes(order, given.right, given.left), moves <= @slots.size
   claim @order == order and stand_for(order, held_in(@slots), held_in(old @slots) + [given])
@@ -140,7 +144,7 @@ fn Worklist.wake(edit self, word: [Char]) {
   claim @slots == old @slots and @order == old @order
 
   for slot in @windows.rules_containing(@slots, word) {
-    @waiting.push(Turn { moves: @moves[slot], slot }, goes_first)
+    @waiting.push(Turn { moves: @slots[slot].moves, slot }, goes_first)
   }
 }
 
@@ -150,11 +154,12 @@ fn Worklist.place(edit self, take rule: Pair, moves: Size) {
   claim @order == old @order and @waiting.size == old @waiting.size
 
   @index.add(rule.left)
-  @slots.push(rule)
-  @moves.push(moves)
+  @slots.push(Slot { rule, moves })
 }
 
-// Rewrites a word until no rule applies.
+// Rewrites a word until no rule applies. Unlike `RuleSet.reduce`, it shortens each rule that it
+// uses, so it has to edit the rules. That one is also the loop that normalizes long texts, and
+// keeps a gap in the word for speed. This one only sees the sides of rules, and replaces in place.
 fn Worklist.reduce(edit self, take word: Word) -> Word {
   claim @order == old @order
     and @slots.size == old @slots.size
@@ -164,7 +169,7 @@ fn Worklist.reduce(edit self, take word: Word) -> Word {
   claim result == word or not is_reduced(held_in(old @slots), word)
 
   spec given = held_in(@slots)
-  proof standing_for.in_any_sequence(@order, given, given)
+  proof standing_for.is_reflexive(@order, given)
 
   var done: Size = 0
   while @next_match(word, done) is some((slot, start)) {
@@ -174,7 +179,7 @@ fn Worklist.reduce(edit self, take word: Word) -> Word {
     invariant (word == old word and held_in(@slots) == given) or not is_reduced(given, old word)
     decreases rank(@order, word)
 
-    rule = @slots[slot] else never
+    rule = @slots[slot].rule else never
     spec (current, rules) = (word, held_in(@slots))
     proof standing_for.step_descends(@order, rules, rule, current, start)
     word.replace_range(start, start + rule.left.size, rule.right)
@@ -200,88 +205,31 @@ fn Worklist.shorten(edit self, slot: Size) {
   claim stand_for(@order, held_in(@slots), held_in(old @slots))
 
   spec earlier = @slots
-  rule = @slots[slot] else return
+  rule = @slots[slot].rule else return
   (next, start) = @next_match(rule.right, 0) else return
-  by = @slots[next] else never
+  by = @slots[next].rule else never
   right = rule.right[..start] + by.right + rule.right[start + by.left.size..]
   spec (given, used) = (rule, by)
   spec shortened = Pair { left: rule.left, right }
-  if edit @slots[slot] is some(changed) { changed.right = right }
-  proof shortened_in_place(@order, earlier, @slots, slot, next, start, given, used, shortened)
+  if edit @slots[slot].rule is some(changed) { changed.right = right }
+  proof slots.shortened_in_place(@order, earlier, @slots, slot, next, start, given, used, shortened)
 }
 
 // Returns the slot and the start of the first left side that ends after word[..done]. The index
-// still has the left sides of empty slots, but those hide no others: each has another left side
-// within it, which is found first.
+// still has the left sides of empty slots, so those are passed over. They hide no others, since
+// each has another left side within it, which is found first.
 fn Worklist.next_match(self, word: [Char], done: Size) -> (Size, Size)? {
   claim if result is some((slot, start)) {
-    slot < @slots.size and @slots[slot] is some(rule) and occurs_at(rule.left, word, start)
+    slot < @slots.size and @slots[slot].rule is some(rule) and occurs_at(rule.left, word, start)
   }
 
-  for end in done + 1..word.size + 1 {
-    if @index.find_ending(word[..end]) is some(slot) and @slots[slot] is some(rule) {
-      return (slot, end - rule.left.size)
-    }
+  var read = done
+  while @index.next_match(word, read) is some(found) {
+    decreases word.size - read
+
+    if @slots[found.number].rule is some(rule) { return (found.number, found.end - rule.left.size) }
+    read = found.end
   }
 
   none
-}
-
-spec fn held_in(slots: [Pair?]) -> [Pair] { slots.filter_map(held => held) }
-
-spec fn hold_rules(order: Order, slots: [Pair?]) -> Bool {
-  every held in slots {
-    if held is some(rule) { precedes(order, rule.right, rule.left) }
-  }
-}
-
-// A rule may as well be at the end as in its slot.
-proof fn taken_out(order: Order, slots: [Pair?], others: [Pair?], slot: Int, rule: Pair) {
-  require hold_rules(order, slots), 0 <= slot < slots.size, slots[slot] == rule
-  require others == slots[..slot] + [none] + slots[slot + 1..]
-  claim stand_for(order, held_in(others) + [rule], held_in(slots))
-  claim stand_for(order, held_in(slots), held_in(others) + [rule])
-
-  (before, after) = (held_in(slots[..slot]), held_in(slots[slot + 1..]))
-  prove held_in(slots) == before + [rule] + after
-  prove held_in(others) == before + after
-  standing_for.in_any_sequence(order, before + after + [rule], before + [rule] + after)
-  standing_for.in_any_sequence(order, before + [rule] + after, before + after + [rule])
-}
-
-proof fn shortened_in_place(
-  order: Order,
-  slots: [Pair?],
-  changed: [Pair?],
-  slot: Int,
-  next: Int,
-  start: Int,
-  rule: Pair,
-  by: Pair,
-  shortened: Pair,
-) {
-  require hold_rules(order, slots), 0 <= slot < slots.size, slots[slot] == rule
-  require 0 <= next < slots.size, slots[next] == by, occurs_at(by.left, rule.right, start)
-  require shortened.left == rule.left,
-    shortened.right == rule.right[..start] + by.right + rule.right[start + by.left.size..]
-  require changed == slots[..slot] + [some(shortened)] + slots[slot + 1..]
-  claim precedes(order, shortened.right, shortened.left)
-  claim stand_for(order, held_in(changed), held_in(slots))
-
-  emptied = slots[..slot] + [none] + slots[slot + 1..]
-  others = held_in(emptied)
-
-  // A rule's left side is too heavy to be within its own right.
-  prove next != slot by {
-    ranks.rank_decides(order, rule.right, rule.left)
-    prove rule.right == rule.right[..start] + by.left + rule.right[start + by.left.size..]
-  }
-
-  standing_for.step_descends(order, others, by, rule.right, start)
-  ranks.rank_decides(order, shortened.right, rule.left)
-  equivalence.is_reflexive(others, rule.left)
-  standing_for.with_sides_rewritten(order, others, rule, shortened, others + [shortened])
-  taken_out(order, slots, emptied, slot, rule)
-  taken_out(order, changed, emptied, slot, shortened)
-  standing_for.is_transitive(order, others + [shortened], others + [rule], held_in(slots))
 }

@@ -20,10 +20,10 @@ test "no rule is left that can rewrite another's left side" (equations: [(Sample
 test "a word that follows a chain of rules halves it" {
   var work = Worklist.new(plain)
   for rule in pairs_from([("e", "d"), ("d", "c"), ("c", "b"), ("b", "a")]) {
-    work.add(plain, rule, 0)
+    work.add(plain, rule, moves: 0)
   }
 
   expect work.reduce(['e']) == ['a']
-  expect work.slots.filter_map(slot => slot)
+  expect work.slots.filter_map(slot => slot.rule)
     == pairs_from([("e", "c"), ("d", "b"), ("c", "a"), ("b", "a")])
 }
