@@ -12,6 +12,8 @@ import ./src/confluence
 import ./src/confluence { is_complete }
 import ./src/equivalence
 import ./src/equivalence { are_equivalent, say_the_same }
+import ./src/loaded_rules
+import ./src/loaded_rules { Rewritable }
 import ./src/normal_form
 import ./src/normal_form { normal }
 import ./src/ordering
@@ -20,7 +22,7 @@ import ./src/overlaps { Conflict }
 import ./src/pairs { Pair, count_heavier, distinct_rules, fit, fit_if_none_heavier }
 import ./src/ranks
 import ./src/rewriting { Step, are_rules, is_reduced, leads_to }
-import ./src/rule_set { Rewritable, RuleSet }
+import ./src/rule_set { RuleSet }
 import ./src/search
 import ./src/simplified_rules
 import ./src/simplified_rules { are_simplified }
@@ -281,7 +283,7 @@ fn checked(order: Order, listed: [Pair]) -> Normalizer fails LoadError {
     if are_simplified(order, listed) { simplified_rules.are_listed_once(order, listed, rules) }
   }
 
-  var set = RuleSet.exactly(order, rules) catch rewritable {
+  var set = loaded_rules.set_of(order, rules) catch rewritable {
     fail LoadError.rewritable(rule_of(rewritable.rule), rule_of(rewritable.by))
   }
 

@@ -3,7 +3,7 @@ import ./equivalence
 import ./equivalence { flipped, say_the_same }
 import ./index { Index }
 import ./ordering { Order, precedes, weight }
-import ./pairs { Pair, as_rules, count_heavier, oriented, ranks_before, sorted_rules }
+import ./pairs { Pair, as_rules, count_heavier, oriented, sorted_rules }
 import ./ranks
 import ./ranks { rank }
 import ./rewriting
@@ -102,45 +102,6 @@ pub fn RuleSet.simplified(order: Order, equations: [Pair]) -> RuleSet {
   }
 }
 
-// A rule that has a side which another rule can rewrite.
-pub data Rewritable { rule: Pair, by: Pair }
-
-// Returns a set of just these rules, which have to be sorted, or fails if they aren't simplified
-// already. It never rewrites a side to find that out, since that can take exponentially long.
-pub fn RuleSet.exactly(order: Order, rules: [Pair]) -> RuleSet fails Rewritable {
-  proved require are_rules(order, rules), rules.strictly_sorted((x, y) => ranks_before(order, x, y))
-  claim if succeeds {
-    result.order == order and result.rules == rules and are_simplified(order, rules)
-  }
-
-  claim if fails rewritable { rewritable.is_real(rules) }
-  claim terminates
-  claim never panics
-
-  var set = RuleSet.new(order)
-  for at, rule in rules {
-    invariant set.order == order and set.rules == rules[..at]
-
-    found = set.find_rule(rule.left) else set.find_rule(rule.right)
-    if found is some(by) { fail Rewritable { rule, by: set.rules[by] } }
-    set.add(rule)
-  }
-
-  proof simplified_rules.simplified_if_sorted(order, rules)
-  set
-}
-
-// Returns the position of a rule that applies somewhere in the word, if there is one.
-fn RuleSet.find_rule(self, word: [Char]) -> Size? {
-  claim if result is some(found) {
-    found < @rules.size and not is_reduced([@rules[found]], word)
-  }
-
-  claim if result is none { is_reduced(@rules, word) }
-
-  @index.next_match(word)?.number
-}
-
 // Adds each rule after reducing it by those before it. Also returns how many it got through, which
 // is all of them unless it `may_stop` and has taken too many rewrites.
 fn RuleSet.pass(order: Order, rules: [Pair], may_stop: Bool) -> (RuleSet, Size) {
@@ -224,7 +185,8 @@ pub fn RuleSet.equate(edit self, order: Order, equation: Pair) -> Bool {
   true
 }
 
-fn RuleSet.add(edit self, take rule: Pair) {
+// Adds a rule that none of the others can rewrite.
+pub fn RuleSet.add(edit self, take rule: Pair) {
   proved require precedes(@order, rule.right, rule.left)
   proved require is_reduced(@rules, rule.left), is_reduced(@rules, rule.right)
   claim @rules == old @rules + [old rule] and @order == old @order
@@ -313,11 +275,4 @@ fn widen_gap(take word: Word, next: Size, needed: Size) -> (Word, Size) {
   room = needed + word.size - next
   word.replace_range(next, next, List.filled(room, ' '))
   (word, next + room)
-}
-
-pub spec fn Rewritable.is_real(self, rules: [Pair]) -> Bool {
-  rules.has(@rule)
-    and rules.has(@by)
-    and @rule != @by
-    and not (is_reduced([@by], @rule.left) and is_reduced([@by], @rule.right))
 }

@@ -59,24 +59,3 @@ test "it doesn't matter how the equations are listed" (equations: [(Sample, Samp
   expect RuleSet.simplified(order, pairs_of(turned)).rules
     == RuleSet.simplified(order, pairs_of(equations)).rules
 }
-
-test "simplified rules are taken just as they are" (samples: [(Sample, Sample)], text: Sample) {
-  order = each(plain, weighted())
-  simplified = RuleSet.simplified(order, pairs_of(samples))
-  set = RuleSet.exactly(order, simplified.rules)
-  expect set.rules == simplified.rules
-  expect set.reduce(word_of(text)) == simplified.reduce(word_of(text))
-}
-
-test "rules aren't taken if one can rewrite any part of a side of another" {
-  rules = pairs_from([
-    ("ab", "x"),
-    each(("ab", "y"), ("abc", ""), ("cab", ""), ("cabc", ""), ("zzz", "ab"), ("zzzz", "cabc")),
-  ])
-  _ = RuleSet.exactly(plain, rules) catch e {
-    expect e == Rewritable { rule: rules[1], by: rules[0] }
-    return
-  }
-
-  panic("the rules were taken")
-}
