@@ -11,6 +11,7 @@ import ./rewriting { are_rules, covers, is_reduced }
 import ./rule_set { RuleSet }
 import ./search { Search }
 import ./simplified_rules { are_simplified }
+import ./simplifying { simplify }
 
 // How many rules completion may add, and how much a side of one may weigh, which without weights is
 // its number of characters. The equations themselves are free, but an added rule counts even if a
@@ -52,7 +53,7 @@ pub fn run(order: Order, equations: [Pair], budget: Budget) -> Completion {
 
   claim terminates
 
-  var set = RuleSet.simplified(order, equations), search = Search.new(), added_rules: Size = 0
+  var set = simplify(order, equations), search = Search.new(), added_rules: Size = 0
   spec var added: [Pair] = []
   loop {
     // Each round changes the rules, but never what they make equal.
@@ -95,7 +96,7 @@ pub fn run(order: Order, equations: [Pair], budget: Budget) -> Completion {
       // This isn't the end yet, since the rules that were just added may settle all that's left.
       if budget.refusal(order, added_rules, conflict) is not none { break }
       spec earlier = set.rules
-      if set.equate(order, conflict.equation()) { added_rules += 1 }
+      if set.equate(order, conflict.equation()).is_added { added_rules += 1 }
       proof {
         overlaps.forms_are_equivalent(searched, conflict)
         equivalence.is_inherited(searched, equations, conflict.first_form, conflict.second_form)
@@ -117,7 +118,7 @@ pub fn run(order: Order, equations: [Pair], budget: Budget) -> Completion {
     }
 
     spec grown = set.rules
-    set = RuleSet.simplified(order, set.rules)
+    set = simplify(order, set.rules)
 
     // Simplifying may drop an added rule, but the others can still rewrite its left side.
     proof rewriting.covers_is_transitive(set.rules, grown, equations + added)

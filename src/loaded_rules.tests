@@ -1,8 +1,9 @@
 import ./samples { Sample, pairs_from, pairs_of, plain, weighted, word_of }
+import ./simplifying { simplify }
 
 test "simplified rules are taken just as they are" (samples: [(Sample, Sample)], text: Sample) {
   order = each(plain, weighted())
-  simplified = RuleSet.simplified(order, pairs_of(samples))
+  simplified = simplify(order, pairs_of(samples))
   set = set_of(order, simplified.rules)
   expect set.rules == simplified.rules
   expect set.reduce(word_of(text)) == simplified.reduce(word_of(text))

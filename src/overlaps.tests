@@ -1,4 +1,5 @@
 import ./samples { Sample, equated, pairs_from, pairs_of, plain, spelled, weighted }
+import ./simplifying { simplify }
 
 // Describes each conflict as its word and its two forms. The rules aren't simplified.
 fn conflicts(equations: [(Str, Str)]) -> List<Text> {
@@ -55,14 +56,14 @@ test "a rule for a whole word is only tried against itself" (
 ) {
   marks = boundary.map(mark => if mark == :space { " " } else { "/" }).join("")
   equations = words.map(((a, b)) => (marks + spelled(a) + marks, marks + spelled(b) + marks))
-  set = RuleSet.simplified(plain, pairs_from(equations.map(((a, b)) => (a[..], b[..]))))
+  set = simplify(plain, pairs_from(equations.map(((a, b)) => (a[..], b[..]))))
   for at, rule in set.rules {
     expect overlaps_into(set, at) == [OverlapSite { first: at, second: at, end: rule.left.size }]
   }
 }
 
 test "a maximum size leaves out no overlap that's within it" (equations: [(Sample, Sample)]) {
-  var set = RuleSet.simplified(each(plain, weighted()), pairs_of(equations))
+  var set = simplify(each(plain, weighted()), pairs_of(equations))
   set.sort_index()
   for second in 0..set.rules.size {
     for overlap in overlaps_into(set, second) {

@@ -3,27 +3,22 @@ import ./equivalence
 import ./equivalence { flipped, say_the_same }
 import ./index { Index }
 import ./ordering { Order, precedes, weight }
-import ./pairs { Pair, as_rules, count_heavier, oriented, sorted_rules }
+import ./pairs { Pair, oriented }
 import ./ranks
 import ./ranks { rank }
 import ./rewriting
-import ./rewriting { Step, are_rules, covers, is_reduced, leads_to, occurs_at }
-import ./simplified_rules
-import ./simplified_rules { are_reduced_by_earlier, are_simplified }
-import ./standing_for
-import ./standing_for { stand_for, total_rank }
+import ./rewriting { Step, are_rules, is_reduced, leads_to, occurs_at }
+import ./simplified_rules { are_reduced_by_earlier }
+import ./standing_for { total_rank }
 import ./words { Word, share_end, shared_end }
-import ./worklist
 
 // The index has each rule's left side, under the rule's position. Its margin is the symbols at its
 // end that the rule leaves in place. The order is passed to the calls that need it, since it may be
-// large, and completion makes a new set in each round. `rewrites` counts the steps that `equate`
-// has taken.
+// large, and completion makes a new set in each round.
 pub type RuleSet {
   pub readonly rules: List<Pair>,
   pub readonly index: Index,
   pub readonly order: ProofOnly<Order>,
-  rewrites: Int = 0,
 }
   claim are_rules(@order, @rules) and are_reduced_by_earlier(@rules)
   claim @index.words.size == @rules.size
@@ -37,114 +32,15 @@ pub fn RuleSet.new(order: Order) -> RuleSet {
   RuleSet { rules: [], index: Index.new(), order: proof_only(order) }
 }
 
-// Most tables are simplified in this many passes. One that isn't may need a pass for each rule, so
-// it's handed to the worklist. Passes still have the last word on whether it's simplified.
-const few_passes = 4
-
-// So is one whose pass takes more rewrites than this and one for each symbol of its left sides. Its
-// rules may be forming a chain, which each new one would have to follow to its end.
-const few_rewrites = 100_000
-
-// Returns rules that say just what the equations say, in which no rule can rewrite a side of
-// another. They're in order of their left sides, and don't depend on the equations' order. But a
-// repeat can change them, since the first copy may rewrite the second into a new rule.
-pub fn RuleSet.simplified(order: Order, equations: [Pair]) -> RuleSet {
-  claim result.order == order
-  claim say_the_same(result.rules, equations) and are_simplified(order, result.rules)
-  claim if are_rules(order, equations) { covers(result.rules, equations) }
-  claim result.rules.size <= equations.size
-  claim every cutoff: Size {
-    count_heavier(order, result.rules, cutoff) <= count_heavier(order, equations, cutoff)
-  }
-
-  claim terminates
-
-  var rules = as_rules(order, equations), passes_left: Size = few_passes
-  spec given = rules
-  proof standing_for.is_reflexive(order, rules)
-  loop {
-    invariant stand_for(order, rules, given)
-    decreases (passes_left, total_rank(order, rules))
-
-    // A rule can only apply within a side that's no simpler than its left. So in this order, each
-    // rule meets all that could rewrite it, unless one of them changes on the way.
-    spec unsorted = rules
-    rules = sorted_rules(order, rules)
-    proof {
-      standing_for.in_any_sequence(order, rules, unsorted)
-      standing_for.is_transitive(order, rules, unsorted, given)
-    }
-
-    var (set, taken) = RuleSet.pass(order, rules, may_stop: passes_left > 0)
-    if set.rules == rules {
-      proof {
-        simplified_rules.simplified_if_sorted(order, rules)
-        equivalence.same_if_turned(given, equations)
-        if are_rules(order, equations) {
-          prove every equation in equations { given.has(equation) }
-        }
-      }
-
-      return set
-    }
-
-    proof {
-      standing_for.beside(order, set.rules, rules[..taken], rules[taken..])
-      standing_for.is_transitive(order, set.rules + rules[taken..], rules, given)
-    }
-
-    is_cut_short = taken < rules.size
-    rules = set.rules + rules[taken..]
-    if passes_left > 0 {
-      passes_left = if is_cut_short { 0 } else { passes_left - 1 }
-      if passes_left == 0 { rules = worklist.run(order, rules) }
-    }
-  }
-}
-
-// Adds each rule after reducing it by those before it. Also returns how many it got through, which
-// is all of them unless it `may_stop` and has taken too many rewrites.
-fn RuleSet.pass(order: Order, rules: [Pair], may_stop: Bool) -> (RuleSet, Size) {
-  proved require are_rules(order, rules)
-  claim result.0.order == order and result.1 <= rules.size and (may_stop or result.1 == rules.size)
-  claim stand_for(order, result.0.rules, rules[..result.1])
-  claim result.0.rules == rules[..result.1]
-    or total_rank(order, result.0.rules) < total_rank(order, rules[..result.1])
-
-  var set = RuleSet.new(order), allowed = few_rewrites
-  for at, rule in rules {
-    // The set says just what the rules so far said.
-    invariant say_the_same(set.rules, rules[..at])
-    invariant set.rules.size <= at and covers(set.rules, rules[..at])
-    invariant every cutoff: Size {
-      count_heavier(order, set.rules, cutoff) <= count_heavier(order, rules[..at], cutoff)
-    }
-
-    invariant set.rules == rules[..at]
-      or total_rank(order, set.rules) < total_rank(order, rules[..at])
-
-    if may_stop and set.rewrites > allowed { return (set, at) }
-    allowed.add_capped(rule.left.size)
-    spec earlier = set.rules
-    _ = set.equate(order, rule)
-    proof {
-      equivalence.follow_beside(earlier, rules[..at], [rule])
-      equivalence.follow_beside(rules[..at], earlier, [rule])
-      prove rules[..at + 1] == rules[..at] + [rule]
-      equivalence.same_is_transitive(set.rules, earlier + [rule], rules[..at + 1])
-    }
-  }
-
-  (set, rules.size)
-}
+// Whether an equation needed a rule, and how many rewrites it took to reduce its sides.
+pub data Equated { is_added: Bool, rewrites: Int }
 
 // Adds a rule between the reduced forms of an equation's sides, unless those are the same.
-// Returns whether it added one.
-pub fn RuleSet.equate(edit self, order: Order, equation: Pair) -> Bool {
+pub fn RuleSet.equate(edit self, order: Order, equation: Pair) -> Equated {
   proved require order == @order
   claim @order == order
   claim say_the_same(@rules, old @rules + [equation])
-  claim if result {
+  claim if result.is_added {
     @rules.last() is some(rule)
       and @rules == old @rules + [rule]
       and is_reduced(old @rules, rule.left)
@@ -159,13 +55,13 @@ pub fn RuleSet.equate(edit self, order: Order, equation: Pair) -> Bool {
 
   claim if precedes(order, equation.right, equation.left) { not is_reduced(@rules, equation.left) }
   claim if is_reduced(old @rules, equation.left) and is_reduced(old @rules, equation.right) {
-    result == (equation.left != equation.right)
+    result.is_added == (equation.left != equation.right)
   }
 
-  var rewrites = @rewrites
-  left = @reduce_counting(equation.left, edit rewrites)
-  right = @reduce_counting(equation.right, edit rewrites)
-  @rewrites = rewrites
+  Reduction { form: left, rewrites: left_rewrites } = take @reduction(equation.left)
+  Reduction { form: right, rewrites: right_rewrites } = take @reduction(equation.right)
+  var rewrites = left_rewrites
+  rewrites.add_capped(right_rewrites)
   spec reduced = Pair { left, right }
   spec earlier = @rules
   proof {
@@ -177,12 +73,12 @@ pub fn RuleSet.equate(edit self, order: Order, equation: Pair) -> Bool {
 
   rule = oriented(order, left, right) else {
     proof equivalence.same_if_reduced(earlier, equation, reduced, earlier)
-    return false
+    return Equated { is_added: false, rewrites }
   }
 
   @add(rule)
   proof equivalence.same_if_reduced(earlier, equation, reduced, @rules)
-  true
+  Equated { is_added: true, rewrites }
 }
 
 // Adds a rule that none of the others can rewrite.
@@ -208,21 +104,23 @@ pub fn RuleSet.reduce(self, take word: Word) -> Word {
   claim terminates
   claim never panics
 
-  var rewrites = 0
-  @reduce_counting(word, edit rewrites)
+  @reduction(word).form
 }
 
-fn RuleSet.reduce_counting(self, take word: Word, edit rewrites: Int) -> Word {
-  claim leads_to(@rules, word, result) and is_reduced(@rules, result)
-  claim weight(@order, result) <= weight(@order, word)
-    and (result == word or rank(@order, result) < rank(@order, word))
-  claim if is_reduced(@rules, word) { result == word }
+// A word's reduced form, and how many rewrites led to it.
+type Reduction { form: Word, rewrites: Int }
+
+fn RuleSet.reduction(self, take word: Word) -> Reduction {
+  claim leads_to(@rules, word, result.form) and is_reduced(@rules, result.form)
+  claim weight(@order, result.form) <= weight(@order, word)
+    and (result.form == word or rank(@order, result.form) < rank(@order, word))
+  claim if is_reduced(@rules, word) { result.form == word }
   claim terminates
   claim never panics
 
   // No rule applies within word[..done], and word[next..] is still to be read. A replacement goes
   // in the gap between the two.
-  var done: Size = 0, next: Size = 0
+  var done: Size = 0, next: Size = 0, rewrites = 0
   while next < word.size {
     invariant done <= next <= word.size
 
@@ -263,12 +161,12 @@ fn RuleSet.reduce_counting(self, take word: Word, edit rewrites: Int) -> Word {
 
   word.truncate(done)
   proof ranks.rank_decides(@order, word, old word)
-  word
+  Reduction { form: word, rewrites }
 }
 
 // Makes room in front of word[next..], and returns where that now starts. It has to move all of
 // that part, so it leaves as much room again for later replacements. It takes the word, since
-// editing it would slow down the loop in `reduce`, even where no rule needs this.
+// editing it would slow down the loop in `reduction`, even where no rule needs this.
 fn widen_gap(take word: Word, next: Size, needed: Size) -> (Word, Size) {
   require next <= word.size
 

@@ -32,30 +32,9 @@ test "a reduced word has no left side in it" (equations: [(Sample, Sample)], tex
   expect not set.rules.any(rule => Text.from_chars(form).contains(Text.from_chars(rule.left)))
 }
 
-test "simplifying goes on while a rule that changed can rewrite another" {
-  set = RuleSet.simplified(plain, pairs_from([("", "a".repeat(35)), ("a".repeat(21), "")]))
-  expect set.rules == pairs_from([("aaaaaaa", "")])
-}
-
-test "two rules for one left side become rules for the simplest word" {
-  set = RuleSet.simplified(plain, pairs_from([("c", "b"), ("c", "a")]))
-  expect set.rules == pairs_from([("b", "a"), ("c", "a")])
-}
-
-test "no simplified rule can rewrite a side of another" (equations: [(Sample, Sample)]) {
-  rules = RuleSet.simplified(each(plain, weighted()), pairs_of(equations)).rules
-  for i, rule in rules {
-    left = Text.from_chars(rule.left)
-    for j, other in rules {
-      expect Text.from_chars(other.left).contains(left) == (i == j)
-      expect not Text.from_chars(other.right).contains(left)
-    }
-  }
-}
-
-test "it doesn't matter how the equations are listed" (equations: [(Sample, Sample)]) {
-  turned = equations.reversed().map(((left, right)) => (right, left))
-  order = each(plain, weighted())
-  expect RuleSet.simplified(order, pairs_of(turned)).rules
-    == RuleSet.simplified(order, pairs_of(equations)).rules
+test "equating counts the rewrites of both sides, whether or not it adds a rule" {
+  var set = equated(pairs_from([("aa", "a")]))
+  [same, different] = pairs_from([("aaa", "aa"), ("aab", "c")]) else panic("there are two")
+  expect set.equate(plain, same) == Equated { is_added: false, rewrites: 3 }
+  expect set.equate(plain, different) == Equated { is_added: true, rewrites: 1 }
 }

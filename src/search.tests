@@ -1,13 +1,14 @@
 import random
 import ./pairs { Pair }
 import ./samples { Sample, equated, pairs_from, pairs_of, plain }
+import ./simplifying { simplify }
 
 fn overlap_words(edit search: Search, take set: RuleSet) -> List<Text> {
   search.next(edit set).map(conflict => Text.from_chars(conflict.overlap.word(set)))
 }
 
 test "short conflicts come first, and one that was left open is found again" {
-  set = RuleSet.simplified(plain, pairs_from([("ab", "x"), ("bc", "y"), ("bdd", "z")]))
+  set = simplify(plain, pairs_from([("ab", "x"), ("bc", "y"), ("bdd", "z")]))
   var search = Search.new()
   expect overlap_words(edit search, set) == ["abc"]
   expect overlap_words(edit search, set) == ["abdd"]
@@ -44,7 +45,7 @@ test "a long overlap isn't rewritten while a shorter one is in conflict" (
 }
 
 test "the first conflict is the one that a whole batch starts with" (samples: [(Sample, Sample)]) {
-  var set = RuleSet.simplified(plain, pairs_of(samples)), search = Search.new()
+  var set = simplify(plain, pairs_of(samples)), search = Search.new()
   expect first_conflict(edit set) == search.next(edit set).first()
 }
 
@@ -56,7 +57,7 @@ fn long_conflicts() -> List<Pair> {
 }
 
 test "a batch of long conflicts is smaller" {
-  var set = RuleSet.simplified(plain, long_conflicts()), search = Search.new()
+  var set = simplify(plain, long_conflicts()), search = Search.new()
   expect search.next(edit set).size == 25
 }
 
@@ -69,7 +70,7 @@ test "each batch goes on from where the last ended, though the rules have moved"
 
   for round in 0..4 {
     equations.push(Pair { left: [Char(u8('0' + round))], right: [] })
-    var set = RuleSet.simplified(plain, equations)
+    var set = simplify(plain, equations)
     for conflict in search.next(edit set) {
       short = set.rules[min(conflict.overlap.first, conflict.overlap.second)]
       found.extend(short.left.filter(symbol => symbol != 'a'))
