@@ -9,9 +9,10 @@ import ./pairs { Pair, count_heavier, fit }
 import ./rewriting
 import ./rewriting { are_rules, covers, is_reduced }
 import ./rule_set { RuleSet }
-import ./search { Search }
+import ./search
 import ./simplified_rules { are_simplified }
 import ./simplifying { simplify }
+import ./tried { Tried }
 
 // How many rules completion may add, and how much a side of one may weigh, which without weights is
 // its number of characters. The equations themselves are free, but an added rule counts even if a
@@ -53,7 +54,7 @@ pub fn run(order: Order, equations: [Pair], budget: Budget) -> Completion {
 
   claim terminates
 
-  var set = simplify(order, equations), search = Search.new(), added_rules: Size = 0
+  var set = simplify(order, equations), tried = Tried.new(), added_rules: Size = 0
   spec var added: [Pair] = []
   loop {
     // Each round changes the rules, but never what they make equal.
@@ -63,7 +64,7 @@ pub fn run(order: Order, equations: [Pair], budget: Budget) -> Completion {
 
     decreases budget.added_rules - added_rules
 
-    conflicts = search.next(edit set)
+    conflicts = search.next_conflicts(edit set, edit tried)
     next = conflicts.first()
       else return Completion { set, added_rules, added: proof_only(added), stop: none }
     if budget.refusal(order, added_rules, next) is some(limit) {

@@ -27,6 +27,11 @@ pub fn Conflict.rule_size(self, order: Order) -> Int {
   max(weigh(order, @first_form), weigh(order, @second_form))
 }
 
+// The sequence of the overlaps of one size, as `overlaps_into` lists them for each rule in turn. A
+// search's bookmark goes by this. It's off in one way, which a hint can afford: at one `second` and
+// `end`, the first rules that leave the shared symbols in place are listed ahead of the others.
+pub fn OverlapSite.turn(self) -> (Size, Size, Size) { (@second, @end, @first) }
+
 // Returns the overlaps in which this rule is the second, including those with itself. It leaves out
 // those where both rules leave the shared symbols in place, since neither then gets in the other's
 // way. A table of whole words has one of those for each pair, in the space between them. With a

@@ -7,7 +7,7 @@ import ./overlaps {
 }
 import ./pairs { Pair }
 import ./rule_set { RuleSet }
-import ./words { Word }
+import ./tried { Tried }
 
 // The most conflicts to hold at once, since n rules can have n * n. The rest are found again later.
 pub const batch_size = 10_000
@@ -17,52 +17,29 @@ pub const batch_size = 10_000
 // ones.
 const batch_symbols = 4_000_000
 
+// Each batch costs a round over the whole table, so beside a large table, a small batch would spend
+// most of its time on that. It gets this many more symbols for each one in the table's left sides.
+// The exact number is a matter of tuning, but it can change which rules a budget is spent on.
+const extra_per_table_symbol = 8
+
 // There can be n * n overlaps too, so they're sorted and tried whenever this many are waiting.
 const most_waiting = 100_000
 
-// What's been tried in earlier rounds. That's only a hint, since the rules keep changing, so it
-// never decides that there are no conflicts.
-pub type Search { progress: Map<Word, Progress> = Map(), bookmark: Bookmark? = none }
-
-// The size up to which a left side's overlaps have been tried, and its position among the rules
-// when the bookmark was made.
-type Progress { size: Int = 0, position: Size? = none }
-
-// The overlap at which the latest full batch ended. Without it, each batch of that size would first
-// rewrite all that the batches before it had settled.
-type Bookmark { size: Int, overlap: OverlapSite }
-
-// A Search's hints, with the progress of each rule in a set.
-type Tried { progress: List<Progress>, bookmark: Bookmark? }
-
-pub fn Search.new() -> Search { Search {} }
-
-// Returns some short conflicts. It's empty only if there are none at all.
-pub fn Search.next(edit self, edit set: RuleSet) -> List<Conflict> {
+// Returns some short conflicts, and adds what it tried to `tried`, for the next round. The list is
+// empty only if there are no conflicts at all.
+pub fn next_conflicts(edit set: RuleSet, edit tried: Tried) -> List<Conflict> {
   claim set.rules == old set.rules and set.order == old set.order
   claim every conflict in result { conflict.is_real(set.rules) }
   claim if result.is_empty() { is_complete(set.order, set.rules) }
 
-  progress = set.rules.map(rule => @progress.get(rule.left) else Progress {})
-  tried = Tried { progress, bookmark: @bookmark }
+  tried = tried.carried_to(set)
   var batch = shortest_conflicts(edit set, tried, batch_size)
   if batch.conflicts.is_empty() and not tried.is_nothing() {
     nothing = Tried.nothing(set)
     batch = shortest_conflicts(edit set, nothing, batch_size)
   }
 
-  if batch.conflicts.last() is some(last) {
-    size = last.overlap.size(set)
-    if batch.is_full() { @bookmark = Bookmark { size, overlap: last.overlap } }
-    @progress = Map()
-    for at, rule in set.rules {
-      @progress[rule.left] = Progress {
-        size: max(tried.progress[at].size, size - Int(batch.is_full())),
-        position: if batch.is_full() { at } else { tried.progress[at].position },
-      }
-    }
-  }
-
+  batch.record_in(edit tried, set)
   batch.conflicts
 }
 
@@ -78,32 +55,11 @@ pub fn first_conflict(edit set: RuleSet) -> Conflict? {
   conflict
 }
 
-fn Tried.nothing(set: RuleSet) -> Tried {
-  Tried { progress: List.filled(set.rules.size, Progress {}), bookmark: none }
-}
-
-fn Tried.is_nothing(self) -> Bool { @bookmark is none and @progress.all(each => each.size == 0) }
-
-fn Tried.has(self, overlap: OverlapSite, size: Int) -> Bool {
-  require overlap.first < @progress.size, overlap.second < @progress.size
-
-  (first, second) = (@progress[overlap.first], @progress[overlap.second])
-  if size <= min(first.size, second.size) { return true }
-
-  // Overlaps of one size are tried in this sequence.
-  @bookmark is some(mark)
-    and size == mark.size
-    and first.position is some(first_at)
-    and second.position is some(second_at)
-    and (second_at, overlap.end, first_at)
-      <= (mark.overlap.second, mark.overlap.end, mark.overlap.first)
-}
-
 // Returns up to `room` conflicts whose overlaps are the shortest, of those that haven't been tried.
 // It only edits the set to sort its index, which lets it pass over long overlaps without listing
 // them.
 fn shortest_conflicts(edit set: RuleSet, tried: Tried, room: Size) -> Batch {
-  require tried.progress.size == set.rules.size
+  require tried.sizes.size == set.rules.size
   spec is_fresh = tried.is_nothing()
   claim set.rules == old set.rules and set.order == old set.order
   claim every conflict in result.conflicts { conflict.is_real(set.rules) }
@@ -143,23 +99,29 @@ type Batch {
   symbols: Int = 0,
 } where shortest > 0
 
-// Each batch costs a round over all the rules, so there's more room beside a larger table.
 fn Batch.new(set: RuleSet, room: Size) -> Batch {
   table_size = set.rules.sum(rule => i128(rule.left.size))
-  Batch { room, symbol_room: batch_symbols + 8 * table_size }
+  Batch { room, symbol_room: batch_symbols + extra_per_table_symbol * table_size }
 }
 
 fn Batch.is_full(self) -> Bool { @conflicts.size >= @room or @symbols >= @symbol_room }
 
+// The size up to which the batch misses no conflict. A full one may have had no room for others of
+// its own size, so it can only answer for the shorter ones.
+fn Batch.covered_size(self) -> Size {
+  if @is_full() { @shortest - 1 } else { @shortest }
+}
+
 // The largest size of a conflict that would be kept, or none if any would be.
 fn Batch.longest_wanted(self) -> Size? {
-  if @conflicts.is_empty() { none } else { @shortest - Int(@is_full()) }
+  if @conflicts.is_empty() { none } else { @covered_size() }
 }
 
 fn Batch.wants(self, size: Int) -> Bool { size <= (@longest_wanted() else size) }
 
 // Tries the shortest overlaps first, since the long ones are by far the slowest to rewrite, and
-// aren't wanted once a shorter one is in conflict.
+// aren't wanted once a shorter one is in conflict. The sort is stable, so those of one size stay in
+// the sequence of `OverlapSite.turn`.
 fn Batch.look_through(edit self, set: RuleSet, overlaps: [OverlapSite]) {
   proved require every overlap in overlaps { overlap.is_real(set.rules) }
   proved require every conflict in @conflicts { conflict.is_real(set.rules) }
@@ -188,6 +150,14 @@ fn Batch.look_through(edit self, set: RuleSet, overlaps: [OverlapSite]) {
     @conflicts.push(conflict)
     @shortest = size
   }
+}
+
+fn Batch.record_in(self, edit tried: Tried, set: RuleSet) {
+  require tried.sizes.size == set.rules.size
+
+  last = @conflicts.last() else return
+  tried.record(set, @covered_size())
+  if @is_full() { tried.set_bookmark(last.overlap, @shortest) }
 }
 
 // Each overlap into the first `count` rules is settled, or is still waiting to be tried.
