@@ -5,28 +5,23 @@ pub module
 
 must only panic explicitly
 
+part src/parts/conversions, src/parts/definitions, src/parts/loading, src/parts/printing
+part src/parts/saved_form
+
 import json { Json }
 import ./src/completion
-import ./src/completion { are_gains }
 import ./src/confluence
 import ./src/confluence { is_complete }
 import ./src/equivalence
 import ./src/equivalence { are_equivalent, say_the_same }
-import ./src/loaded_rules
-import ./src/loaded_rules { Rewritable }
 import ./src/normal_form
-import ./src/normal_form { normal }
 import ./src/ordering
 import ./src/ordering { alphabet_of, is_simpler, precedes, weight, weight_list_of }
-import ./src/overlaps { Conflict }
 import ./src/pairs { Pair, count_heavier, distinct_rules, fit, fit_if_none_heavier }
 import ./src/ranks
 import ./src/rewriting { Step, are_rules, is_reduced, leads_to }
 import ./src/rule_set { RuleSet }
-import ./src/search
-import ./src/simplified_rules
 import ./src/simplified_rules { are_simplified }
-import ./src/uniqueness
 import ./src/words { Word, symbols, text_of }
 
 pub type Budget = completion.Budget
@@ -69,16 +64,6 @@ pub type LoadError =
   | rewritable(rule: Rule, by: Rule)
   // A text's form would depend on which rule runs first.
   | unresolved(Overlap)
-
-// A normalizer as it's saved. Each rule is a `from` and a `to`.
-internal data Saved is Json {
-  alphabet: Text,
-  weights: List<(Character, Int)>,
-  rules: List<(Text, Text)>,
-}
-
-// JSON can read a Char, but wouldn't say what's wrong with a longer string.
-internal type Character = Text where it.char_list().size == 1, "must be one character"
 
 // Each equation is two strings that should count as equal wherever they appear in a text. The order
 // says which of two equal texts wins.
@@ -240,294 +225,9 @@ pub fn load(text: [u8]) -> Normalizer fails LoadError {
   saved = json.decode_strict<Saved>(text) catch e { fail LoadError.malformed(e) }
   weights = saved.weight_list()
   order = Order.new(saved.alphabet, weights) catch e { fail LoadError.bad_order(e) }
-  normalizer = checked(order, saved.pairs())
+  normalizer = from_finished_rules(order, saved.pairs())
+
+  // `Saved.gives` takes each weight's character from its text, so this ties those to the order's.
   prove saved.weights.map(entry => (symbols(entry.0)[0], entry.1)) == weights
   normalizer
-}
-
-internal fn Saved.weight_list(self) -> List<(Char, Int)> {
-  claim @has_weights(result)
-
-  @weights.map(((character, given)) => (character.char_list()[0], given))
-}
-
-internal fn Saved.pairs(self) -> List<Pair> {
-  claim @has_rules(result)
-
-  pairs_of(@rules.map(((from, to)) => (from[..], to[..])))
-}
-
-// Makes a normalizer of rules that are finished already. That takes as long as completion's last
-// round, which finds nothing to add.
-fn checked(order: Order, listed: [Pair]) -> Normalizer fails LoadError {
-  claim if succeeds {
-    result.order == order and result.equations == listed and are_same(result.set.rules, listed)
-  }
-
-  claim if fails error { error.is_true_of(order, listed) }
-  claim if is_complete(order, listed) and are_simplified(order, listed) {
-    succeeds and result.set.rules == listed
-  }
-
-  claim terminates
-  claim never panics
-
-  if listed.first_where(rule => not is_simpler(order, rule.right, rule.left)) is some(rule) {
-    fail LoadError.not_simpler(rule_of(rule))
-  }
-
-  rules = distinct_rules(order, listed)
-  prove are_same(rules, listed)
-  proof {
-    equivalence.same_if_turned(rules, listed)
-    if are_simplified(order, listed) { simplified_rules.are_listed_once(order, listed, rules) }
-  }
-
-  var set = loaded_rules.set_of(order, rules) catch rewritable {
-    fail LoadError.rewritable(rule_of(rewritable.rule), rule_of(rewritable.by))
-  }
-
-  if search.first_conflict(edit set) is some(conflict) {
-    fail LoadError.unresolved(overlap_of(set, conflict))
-  }
-
-  Normalizer { set, order, equations: proof_only(listed) }
-}
-
-internal fn pairs_of(equations: [(Str, Str)]) -> List<Pair> {
-  claim result.size == equations.size
-  claim every at, pair in result {
-    pair.left == symbols(equations[at].0) and pair.right == symbols(equations[at].1)
-  }
-
-  equations.map(((a, b)) => Pair { left: a.char_list(), right: b.char_list() })
-}
-
-fn rules_of(pairs: [Pair]) -> List<Rule> {
-  claim rules_as_pairs(result) == pairs
-
-  pairs.map(rule_of)
-}
-
-fn rule_of(pair: Pair) -> Rule {
-  claim result.pair() == pair
-
-  Rule { from: text_of(pair.left), to: text_of(pair.right) }
-}
-
-fn partial_of(order: Order, set: RuleSet, stop: completion.Stop) -> Partial {
-  proved require stop.conflict.is_real(set.rules)
-  claim rules_as_pairs(result.rules) == set.rules
-    and result.limit == stop.limit
-    and result.order == order
-  claim result.overlap.is_unresolved(set.rules)
-  claim result.overlap.rule_size(order)
-    == max(weight(order, stop.conflict.first_form), weight(order, stop.conflict.second_form))
-
-  overlap = overlap_of(set, stop.conflict)
-  Partial { rules: rules_of(set.rules), overlap, limit: stop.limit, order }
-}
-
-fn overlap_of(set: RuleSet, conflict: Conflict) -> Overlap {
-  proved require conflict.is_real(set.rules)
-  claim result.is_unresolved(set.rules)
-  claim symbols(result.first_form) == conflict.first_form
-    and symbols(result.second_form) == conflict.second_form
-
-  Overlap {
-    text: text_of(conflict.overlap.word(set)),
-    first: rule_of(set.rules[conflict.overlap.first]),
-    first_form: text_of(conflict.first_form),
-    second: rule_of(set.rules[conflict.overlap.second]),
-    second_form: text_of(conflict.second_form),
-  }
-}
-
-Rule is Shown {
-  fn text(self) -> Text { "{quoted(@from)} -> {quoted(@to)}" }
-}
-
-Overlap is Shown {
-  fn text(self) -> Text {
-    "{quoted(@text)} becomes {quoted(@first_form)} by {@first}, "
-      + "but {quoted(@second_form)} by {@second}"
-  }
-}
-
-Mismatch is Shown {
-  fn text(self) -> Text {
-    "row {@position}: {quoted(@from)} becomes {quoted(@form)}, not {quoted(@to)}"
-  }
-}
-
-LoadError is Shown {
-  fn text(self) -> Text {
-    match self {
-      :malformed(e) => "the text isn't a saved normalizer: {e.public_message()}"
-      :bad_order(e) => "in the order, {e}"
-      :not_simpler(rule) => "the rule {rule} doesn't make a text simpler"
-      :rewritable(rule, by) => "a side of the rule {rule} can be rewritten by {by}"
-      :unresolved(overlap) => "the rules disagree: {overlap}"
-    }
-  }
-}
-
-// Cleanup tables are often about quotes and line breaks, so those have to be escaped to be seen.
-fn quoted(text: Text) -> Text { json.encode(text) }
-
-// The claims above are written in terms of these definitions, which are never compiled.
-
-internal spec fn Rule.pair(self) -> Pair { Pair { left: symbols(@from), right: symbols(@to) } }
-
-internal spec fn rules_as_pairs(rules: [Rule]) -> [Pair] { rules.map(rule => rule.pair()) }
-
-internal spec fn Outcome.pairs(self) -> [Pair] {
-  match self {
-    :finished(normalizer) => normalizer.set.rules
-    :unfinished(partial) => rules_as_pairs(partial.rules)
-  }
-}
-
-internal spec fn Outcome.order(self) -> Order {
-  match self {
-    :finished(normalizer) => normalizer.order
-    :unfinished(partial) => partial.order
-  }
-}
-
-// It has the normalizer's alphabet, weights and rules, each in turn.
-internal spec fn Saved.is_of(self, normalizer: Normalizer) -> Bool {
-  @alphabet == alphabet_of(normalizer.order)
-    and @has_weights(weight_list_of(normalizer.order))
-    and @has_rules(normalizer.set.rules)
-}
-
-// The normalizer has this alphabet, and these weights and rules in some sequence. The rules are its
-// equations too.
-internal spec fn Saved.gives(self, normalizer: Normalizer) -> Bool {
-  @alphabet == alphabet_of(normalizer.order)
-    and is_permutation(
-      @weights.map(entry => (symbols(entry.0)[0], entry.1)),
-      weight_list_of(normalizer.order),
-    )
-    and @has_rules(normalizer.equations)
-    and are_same(normalizer.set.rules, normalizer.equations)
-}
-
-internal spec fn Saved.has_weights(self, weights: [(Char, Int)]) -> Bool {
-  @weights.size == weights.size and every at, (character, given) in @weights {
-    symbols(character) == [weights[at].0] and given == weights[at].1
-  }
-}
-
-internal spec fn Saved.has_rules(self, rules: [Pair]) -> Bool {
-  @rules.size == rules.size and every at, (from, to) in @rules {
-    symbols(from) == rules[at].left and symbols(to) == rules[at].right
-  }
-}
-
-// Each list has all of the other's rules, the same way around.
-internal spec fn are_same(rules: [Pair], others: [Pair]) -> Bool {
-  (every rule in rules { others.has(rule) }) and every other in others { rules.has(other) }
-}
-
-spec data Listing { rules: List<Pair> }
-
-// The error shows something that really is wrong with these rules.
-internal spec fn LoadError.is_true_of(self, order: Order, listed: [Pair]) -> Bool {
-  match self {
-    :malformed(_) | :bad_order(_) => false
-    :not_simpler(rule) =>
-      listed.has(rule.pair()) and not precedes(order, symbols(rule.to), symbols(rule.from))
-    :rewritable(rule, by) => Rewritable { rule: rule.pair(), by: by.pair() }.is_real(listed)
-    :unresolved(overlap) => any tried: Listing {
-      are_same(tried.rules, listed) and overlap.is_unresolved(tried.rules)
-    }
-  }
-}
-
-spec data Additions { rules: List<Pair> }
-
-// Each added rule was a gain, they're all within the budget, and completion only gave up if the
-// overlap's rule would break the limit that it names.
-internal spec fn Outcome.keeps_to(self, budget: Budget, equations: [Pair], added: [Pair]) -> Bool {
-  are_gains(added, equations, @pairs())
-    and added.size <= budget.added_rules
-    and fit(@order(), added, budget.rule_size)
-    and match self {
-      :finished(_) => true
-      :unfinished(partial) => match partial.limit {
-        :added_rules => added.size == budget.added_rules
-        :rule_size => added.size < budget.added_rules
-          and partial.overlap.rule_size(partial.order) > budget.rule_size
-      }
-    }
-}
-
-internal spec fn Normalizer.form_of(self, word: [Char]) -> [Char] {
-  normal(@order, @set.rules, word)
-}
-
-// The list has just the rows that get another form than they ask for, once each and in turn.
-spec fn Normalizer.lists_mismatches(self, rows: [(Str, Str)], found: [Mismatch]) -> Bool {
-  found.strictly_sorted((a, b) => a.position < b.position)
-    and (every listed in found {
-      rows.get(listed.position) is some((from, to))
-        and listed.from == from
-        and listed.to == to
-        and symbols(listed.form) == @form_of(symbols(from))
-        and listed.form != to
-    })
-    and every position, (from, to) in rows {
-      @form_of(symbols(from)) == symbols(to) or any listed in found { listed.position == position }
-    }
-}
-
-// The two rules apply to the text where they share a symbol, rewrite it differently, and lead to
-// different forms that no rule applies to.
-internal spec fn Overlap.is_unresolved(self, rules: [Pair]) -> Bool {
-  @first_form != @second_form
-    and is_reduced(rules, symbols(@first_form))
-    and is_reduced(rules, symbols(@second_form))
-    and rules.has(@first.pair())
-    and rules.has(@second.pair())
-    and any first: Step {
-      any second: Step { @branches(rules, first, second) }
-    }
-}
-
-// The weight of the heavier side of the rule that would settle the overlap.
-spec fn Overlap.rule_size(self, order: Order) -> Int {
-  max(weight(order, symbols(@first_form)), weight(order, symbols(@second_form)))
-}
-
-spec fn Overlap.branches(self, rules: [Pair], first: Step, second: Step) -> Bool {
-  first.pair == @first.pair()
-    and second.pair == @second.pair()
-    and first.source() == symbols(@text)
-    and second.source() == symbols(@text)
-    and first.target() != second.target()
-    and max(first.before.size, second.before.size) + max(first.after.size, second.after.size)
-      < symbols(@text).size
-    and leads_to(rules, first.target(), symbols(@first_form))
-    and leads_to(rules, second.target(), symbols(@second_form))
-}
-
-internal proof fn Normalizer.decides(self, a: [Char], b: [Char]) {
-  claim (@form_of(a) == @form_of(b)) == are_equivalent(@equations, a, b)
-
-  confluence.normal_decides(@order, @set.rules, a, b)
-
-  // What the equations make equal, so do the rules.
-  if are_equivalent(@equations, a, b) { equivalence.is_inherited(@equations, @set.rules, a, b) }
-
-  // And the rules make nothing else equal.
-  if are_equivalent(@set.rules, a, b) { equivalence.is_inherited(@set.rules, @equations, a, b) }
-}
-
-internal proof fn Normalizer.has_same_rules(self, other: Normalizer) {
-  require say_the_same(@equations, other.equations), @order == other.order
-  claim @set.rules == other.set.rules
-
-  uniqueness.rules_are_unique(@order, @set.rules, other.set.rules)
 }
