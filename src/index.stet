@@ -30,11 +30,11 @@ pub type Index {
   pub readonly margins: ProofOnly<List<Size>>,
   endings: ProofOnly<List<List<Char>>>,
 }
-  claim @words.size == @lengths.size and @margins.size == @lengths.size
+  claim @margins.size == @words.size and @lengths.size == @words.size
   claim spells(@nodes.size, @edges, @endings)
   claim lists_rightly(@nodes, @endings, @words, @margins)
   claim are_shortcuts_right(@nodes, @edges)
-  claim every number in 0..@lengths.size { @nodes[root].lists(number) }
+  claim every number in 0..@words.size { @nodes[root].lists(number) }
   claim every at, node in @nodes {
     every number in node.longer + node.in_margin {
       goes_on(@nodes, @edges, @endings, at, @words[number], number)
@@ -171,11 +171,17 @@ pub fn Index.next_match(self, text: [Char], done: Size = 0) -> Match? {
 
   claim if result is none {
     every word in @words {
-      every end in done + 1..text.size + 1 { not ends_with(text[..end], word) }
+      every at in 0..text.size + 1 { at + word.size <= done or not occurs_at(word, text, at) }
     }
   }
 
   for end in done + 1..text.size + 1 {
+    invariant every word in @words {
+      every at in 0..text.size + 1 {
+        if done < at + word.size < end { not occurs_at(word, text, at) }
+      }
+    }
+
     if @find_ending(text[..end]) is some(number) { return Match { number, end } }
   }
 

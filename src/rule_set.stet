@@ -60,8 +60,7 @@ pub fn RuleSet.equate(edit self, order: Order, equation: Pair) -> Equated {
 
   Reduction { form: left, rewrites: left_rewrites } = take @reduction(equation.left)
   Reduction { form: right, rewrites: right_rewrites } = take @reduction(equation.right)
-  var rewrites = left_rewrites
-  rewrites.add_capped(right_rewrites)
+  rewrites = left_rewrites.saturating_add(right_rewrites)
   spec reduced = Pair { left, right }
   spec earlier = @rules
   proof {

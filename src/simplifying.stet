@@ -131,10 +131,10 @@ fn run_pass(
     }
 
     spec earlier = set.rules
-    rewrites.add_capped(set.equate(order, rule).rewrites)
+    rewrites = rewrites.saturating_add(set.equate(order, rule).rewrites)
     allowed.add_capped(rule.left.size)
     proof {
-      prove stand_for(order, set.rules, earlier + [rule])
+      standing_for.with_rule_equated(order, earlier, rule, set.rules)
       standing_for.beside(order, earlier, sorted[..at], [rule])
       standing_for.is_transitive(order, set.rules, earlier + [rule], sorted[..at + 1])
     }

@@ -2,7 +2,7 @@
 // None of this is compiled.
 import ./equivalence
 import ./equivalence { are_equivalent, flipped, is_among, say_the_same }
-import ./ordering { Order, precedes }
+import ./ordering { Order, precedes, weight }
 import ./pairs { Pair, count_heavier }
 import ./ranks
 import ./ranks { rank }
@@ -61,6 +61,21 @@ pub proof fn beside(order: Order, rules: [Pair], given: [Pair], others: [Pair]) 
 
   equivalence.follow_beside(rules, given, others)
   rewriting.covers_itself(others)
+}
+
+// These are the facts that `RuleSet.equate` claims, when its equation is a rule already.
+pub proof fn with_rule_equated(order: Order, others: [Pair], rule: Pair, grown: [Pair]) {
+  require are_rules(order, grown), precedes(order, rule.right, rule.left)
+  require say_the_same(grown, others + [rule]), not is_reduced(grown, rule.left)
+  require grown == others
+    or (grown.last() is some(added)
+      and grown == others + [added]
+      and weight(order, added.left) <= weight(order, rule.left)
+      and total_rank(order, [added]) <= total_rank(order, [rule]))
+  claim stand_for(order, grown, others + [rule])
+
+  rewriting.covers_itself(grown)
+  prove covers(grown, others + [rule])
 }
 
 // `form` is `word` itself, or else a simpler word that the rules make equal to it.
