@@ -158,31 +158,42 @@ pub fn Index.find_ending(self, text: [Char]) -> Size? {
   @nodes[node].whole.first()
 }
 
-// One of the index's words, where it lies in a text.
+// One of the index's words, and where it ends in a text.
 pub data Match { number: Size, end: Size }
 
-// Returns the match that ends first, of those that end after text[..done].
-pub fn Index.next_match(self, text: [Char], done: Size = 0) -> Match? {
+// Returns the match that ends first, of those that end after text[..done]. It passes over a place
+// if the word that it finds there isn't wanted.
+pub fn Index.next_match(
+  self,
+  text: [Char],
+  done: Size,
+  is_wanted: pure fn(Size) -> Bool,
+) -> Match? {
   claim if result is some(found) {
     found.number < @words.size
-      and done < found.end <= text.size
+      and is_wanted(found.number)
       and occurs_at(@words[found.number], text, found.end - @words[found.number].size)
   }
 
-  claim if result is none {
+  spec wants_all = every number in 0..@words.size { is_wanted(number) }
+  claim if result is none and wants_all {
     every word in @words {
       every at in 0..text.size + 1 { at + word.size <= done or not occurs_at(word, text, at) }
     }
   }
 
   for end in done + 1..text.size + 1 {
-    invariant every word in @words {
-      every at in 0..text.size + 1 {
-        if done < at + word.size < end { not occurs_at(word, text, at) }
+    invariant if wants_all {
+      every word in @words {
+        every at in 0..text.size + 1 {
+          if done < at + word.size < end { not occurs_at(word, text, at) }
+        }
       }
     }
 
-    if @find_ending(text[..end]) is some(number) { return Match { number, end } }
+    if @find_ending(text[..end]) is some(number) and is_wanted(number) {
+      return Match { number, end }
+    }
   }
 
   none

@@ -13,11 +13,11 @@ test "a word is found whenever the text ends with one" (words: [Sample], text: [
   }
 }
 
-test "the next match is the one that ends first" (words: [Sample], text: [Letter]) {
-  (index, done) = (index_of(words), each(0, 2))
-  found = index.next_match(word_of(text), done)
+test "the next match is the wanted one that ends first" (words: [Sample], text: [Letter]) {
+  (index, done, least) = (index_of(words), each(0, 2), each(0, 1))
+  found = index.next_match(word_of(text), done, number => number >= least)
   for end in done + 1..=text.size {
-    if index.find_ending(word_of(text[..end])) is some(number) {
+    if index.find_ending(word_of(text[..end])) is some(number) and number >= least {
       expect found == Match { number, end }
       return
     }

@@ -42,7 +42,7 @@ fn find_rule(set: RuleSet, word: [Char]) -> Size? {
 
   claim if result is none { is_reduced(set.rules, word) }
 
-  set.index.next_match(word)?.number
+  set.index.next_match(word, done: 0, is_wanted: _ => true)?.number
 }
 
 pub spec fn Rewritable.is_real(self, rules: [Pair]) -> Bool {

@@ -223,13 +223,7 @@ fn Worklist.next_match(self, word: [Char], done: Size) -> (Size, Size)? {
     slot < @slots.size and @slots[slot].rule is some(rule) and occurs_at(rule.left, word, start)
   }
 
-  var read = done
-  while @index.next_match(word, read) is some(found) {
-    decreases word.size - read
-
-    if @slots[found.number].rule is some(rule) { return (found.number, found.end - rule.left.size) }
-    read = found.end
-  }
-
-  none
+  found = try @index.next_match(word, done, number => @slots.get(number)?.rule is not none)
+  rule = @slots[found.number].rule else never
+  (found.number, found.end - rule.left.size)
 }
