@@ -1,9 +1,10 @@
 # canonical
-Turns a list of equivalent strings into rewrite rules, so that equivalent texts reduce to one form, in whatever order the rules are applied.
+This Stet package is for programs that clean up text with a table of replacements. You list pairs of strings that should count as equal, and it turns them into rewrite rules. Equal texts then reduce to one form, in whatever order the rules are applied.
 
 A cleanup table with `--` → `–` and `->` → `→` gives two answers for `-->`, depending on which replacement runs first. This package finds such overlaps and adds rules to reconcile them, by Knuth-Bendix completion. Some tables would need rules without end, so it works within a budget.
 
-Add it to a Stet program with `stet add PATH/TO/THIS/FOLDER text/canonical`.
+## Getting started
+Make a program with `stet new cleanup tool empty`, and in its folder run `stet add PATH/TO/THIS/FOLDER text/canonical`. Adding the package takes a minute or so. Then put this in src/main.stet, and run it with `stet run src/main.stet`. It prints `a -→ b`.
 
 ```stet
 import text/canonical
@@ -16,8 +17,9 @@ fn main() {
 }
 ```
 
-demo/main.stet is a longer example, which also shows a table that can't be completed.
+demo/main.stet is a longer example, which also shows a table that can't be completed. Run it from this folder with `stet run demo/main.stet`.
 
+## The calls
 | Call | What it does |
 |-|-|
 | `complete(equations, budget, order)` | Takes pairs of strings that count as equal wherever they appear. Returns `:finished(Normalizer)` or `:unfinished(Partial)`. The budget and the order are optional. |
@@ -58,6 +60,8 @@ fn main() {
 - A **weight** is a whole number from 1 to 100. Any other character weighs 1, and a text weighs the sum of its characters.
 
 One text is simpler than another if it's lighter, or as heavy and earlier at the first character where they differ. So a rule may make a text longer, but never heavier. Any character may be in either part or both, whether or not an equation uses it.
+
+No order can make "colour" beat "color", since a text is heavier than any that's left by taking characters out of it. `mismatches` shows you such rows.
 
 An `OrderError` has the `character` and the `reason` of the first problem, reading the alphabet and then the weights. The reason is `:repeated_in_alphabet`, `:repeated_weight` or `:weight_out_of_range`. An entry that's both repeated and out of range counts as repeated.
 
@@ -101,7 +105,7 @@ Loading never adds, changes or turns around a rule. It checks that the rules are
 For the last three, you can also give the rules to `complete` as equations, and save what it returns.
 
 ## The budget
-`Budget { added_rules: 1000, rule_size: 100 }` is the default. It limits how many rules completion may add, and how much a side of one may weigh. Without weights, that's its number of characters, so raise `rule_size` if you use large ones. Your own equations are free, and so is simplifying them by each other.
+`Budget { added_rules: 1000, rule_size: 100 }` is the default. It limits how many rules completion may add, and how much a side of one may weigh. Without weights, that's its number of characters, so raise `rule_size` if you use large ones. An added rule counts even if a later one makes it unnecessary, so a table can need a larger budget than its finished rules suggest. Your own equations are free, and so is simplifying them by each other. If that leaves no disagreement, completion finishes even on a budget of 0.
 
 If it runs out, the `Partial` has:
 - `rules`, the rules so far. To carry on, pass `partial.rules.map(rule => (rule.from, rule.to))` to `complete`, with a larger `rule_size` if that was the limit.
@@ -112,28 +116,24 @@ If it runs out, the `Partial` has:
 Completion may stop at the first overlap whose rule is too large, even if it could still settle others, and the finished rules would all fit. And a larger budget may stop where a smaller one finished, as it does for about 1 in 400 small random tables.
 
 ## How long it takes
-The budget doesn't limit time, and there's no third outcome for taking too long. Normalizing never fails, but isn't fast on every text. **If strangers write your tables or your texts,** call `complete`, `load` and `normalize` in `tasks.isolated` with a CPU limit, as test/large.stet does.
+Ordinary tables are quick. One of 100,000 equations completes in about half a second if they don't overlap, or are whole words such as `(" colour ", " color ")`. It normalizes about 50 MB of text a second, and an order makes little difference to either.
 
-A table of 100,000 equations completes in about half a second if they have no overlaps, or are whole words such as `(" colour ", " color ")`. It normalizes about 50 MB of text a second. An order makes little difference to either, even one of 10,000 characters.
+The budget limits neither time nor memory, and `load` has no limit of its own. **If strangers write your tables or your texts,** call `complete`, `load` and `normalize` in `tasks.isolated`, and limit memory as well as CPU. Loading one side of 2 MB takes about 0.3 GB. test/large.stet shows both limits.
 
-Tables that interfere can be quick too:
-- 100,000 shortcodes such as `(":word 7:", "[7]")`, which all conflict with each other, run out of the default budget in about a second. `load` refuses them in half that.
-- 20,000 equations that can only be simplified one after another, such as two calendars that one equation joins, finish in under a second. So do 40,000 aliases, however they're numbered.
+Loading checks every overlap, as completion's last round does, so it only saves time on a table that needed many rounds. Some slow tables load no quicker than they complete. With xy = yx for each pair of 300 characters, both take about 2 seconds.
 
-Loading takes about as long as completion's last round, in which it tries every overlap and finds nothing to add. A table of 602 rules that takes 7 seconds to complete loads in half a second. An easy table gains little: saving and loading those 100,000 rules also takes half a second.
-
-These are slower:
-- **Tables that overlap heavily.** Of 12,000 small random tables, about one in a hundred took over a second with the default budget, and the slowest took 10 seconds. Hard groups took up to 20 seconds to finish with a larger one.
-- **Many rules that overlap each other and agree.** Each such overlap has to be tried, in `complete` and in `load`, unless a shorter one is in conflict or both rules leave the shared characters in place. If 3,000 rules each overlap 3,000 others, that takes 10 seconds.
-- **A long side that overlaps many rules.** Each overlap that's tried takes time by its length. With a passage of 104 KB whose last space can start any of 10,000 whole words, a budget of 0 runs out in half a second, and the default in 5 to 10 seconds and 120 MB. Five such passages take 25 seconds. Finishing with one takes a budget of 10,000, and 50 seconds. If such overlaps agree, `load` has to try them all too.
-- **Thousands of added rules that all make the same strings equal,** on a budget that's large enough. 10,000 of them can take 13 seconds.
-- **A large table that needs many rounds of new rules,** since each round goes over all of it. Adding `("xyx", "yxy")` to 100,000 equations makes it take about 40 seconds to give up.
-- **A text in which a rule moves a character along a run.** That takes time by the square of the run's length. With the example's table, 40,000 hyphens in a row take 9 seconds.
-- **A side with a long run of one character.** With a rule for a line break and 1,000 spaces, 1 MB of spaces takes over a second. A side of 20,000 `a`s takes a second to complete.
-- **A table that's built to be slow.** Rewriting always ends, but a table can count down in binary, which takes exponentially long in `complete`, `load` or `normalize`.
+These kinds of input are slow:
+- **A table whose rules overlap heavily** can take 10 or 20 seconds, even if it's small.
+- **Many rules that overlap each other and agree** have to be tried pair by pair, in `complete` and in `load`. Nine million such overlaps take 10 seconds.
+- **A long side that overlaps many rules** takes time by its length for each overlap, in `load` too. A passage of 100 KB beside 10,000 words takes 5 to 10 seconds to spend the default budget, and more passages or a larger budget take longer.
+- **Thousands of added rules that all make the same strings equal** can take over 10 seconds, if the budget allows that many.
+- **A large table that needs many rounds of new rules** is gone over in each round. One endless equation among 100,000 takes about 40 seconds to give up.
+- **A text in which a rule moves a character along a run** takes time by the square of the run's length. With the first example's table, 40,000 hyphens in a row take 9 seconds.
+- **A side with a long run of one character** slows both completing and normalizing. With a rule for a line break and 1,000 spaces, 1 MB of spaces takes over a second.
+- **A table that's built to be slow** can count down in binary. That always ends, but takes exponentially long in `complete`, `load` or `normalize`.
 
 ## What's proved
-These hold for all equations, budgets, orders and texts, given enough memory. The claims are in canonical.stet, proved.stet and src/ordering.stet.
+These hold for all equations, budgets, orders and texts, given enough memory. The claims are in canonical.stet, proved.stet, src/ordering.stet and src/parts/loading.stet.
 
 `complete`, `normalize`, `save` and `load` always end, and never panic. But nothing is proved about how long a call takes, and even a short table or saved text can take longer than you could wait. Nor do the proofs say that a table will finish, or how few rules would have done.
 
@@ -168,11 +168,16 @@ These hold for all equations, budgets, orders and texts, given enough memory. Th
 - The check of a text's rules only refuses them for a fault that they really have. The code in `load` around that check isn't proved to accept an edited text, or to report the right error.
 
 ## What's only tested
-- That completion does finish where it should: on well-known groups, on tables with more conflicts than the search holds at once, and when it carries on from the partial rules of small random tables.
-- The default budget and order, and how rules, overlaps, mismatches and refusals are printed.
-- The saved text's exact spelling, that a sound edited text loads whatever its spacing and sequence, and which error a refused text gets.
-- That the examples above print what they show (test/readme.sh), and that the first can be proved and released in a program that adds the package (test/user.sh). `sh slow/user.sh`, which is run by hand, does that for every call, and waits for all of `stet add`.
-- That large tables complete, save and load in good time, with and without an order, and that a CPU limit stops a table or a text that would take too long (test/large.stet).
-- That tables with a long passage, shortcodes, joined calendars or aliases get their answers within 10 seconds and 500 MB (test/awkward.stet), and so do others of those kinds, with varied numberings, directions and orders (test/drawn.stet). slow/long_passage.stet, which is run by hand, spends the default budget on the longest passage.
+- Completion does finish where it should: on well-known groups, on tables with more conflicts than the search holds at once, and when it carries on from the partial rules of small random tables.
+- The default budget and order are as described, and rules, overlaps, mismatches and refusals print as shown.
+- A saved text has the exact spelling that's shown. A sound edited text loads whatever its spacing and sequence, and a refused text gets the right error.
+- The examples above print what they show (test/readme.sh), and the first can be proved and released in a program that adds the package (test/user.sh).
+- Large tables complete, save and load in good time, with and without an order. A CPU limit stops a table or a text that would take too long, and a memory limit stops a load that would take too much (test/large.stet).
+- Large tables of several awkward kinds get their answers within 10 seconds and 500 MB (test/awkward.stet and test/drawn.stet).
 
-The times were measured with test/large.stet, test/awkward.stet and slow/hard_table.stet, apart from those of the slower cases, which were measured by hand.
+The times for the slow kinds of input were measured by hand, as was the memory for a long side.
+
+## Working on the package
+`stet prove --thorough` proves the claims, and `stet test --thorough --scripts` runs the tests. The three checks in slow/ are run by hand. slow/user.sh adds the package to a program that makes every public call, and the other two time a hard table and a long passage.
+
+canonical.stet has the public calls, and src/parts/ has their helpers. Read src/completion.stet next. In each round it simplifies the rules (src/simplifying.stet), looks for conflicts (src/search.stet), and adds a rule for each (src/rule_set.stet). NOTES.md lists the rules that any change has to keep.
