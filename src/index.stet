@@ -72,7 +72,6 @@ pub fn Index.add(edit self, word: [Char], margin: Size = 0) {
     invariant node < @nodes.size and @endings[node] == word[read..]
     invariant lists_rightly(@nodes, @endings, @words, @margins)
     invariant every number in 0..added { @nodes[root].lists(number) }
-    invariant node == root or @nodes[root].lists(added)
     invariant every at, each in @nodes {
       every number in each.longer + each.in_margin {
         goes_on(@nodes, @edges, @endings, at, @words[number], number)

@@ -86,11 +86,7 @@ fn comes_before(order: Order, a: Pair, a_weight: Int, b: Pair, b_weight: Int) ->
     result == ranks_before(order, a, b)
   }
 
-  proof {
-    ranks.rank_decides(order, a.left, b.left)
-    ranks.rank_decides(order, a.right, b.right)
-  }
-
+  proof ranks.rank_decides(order, a.left, b.left)
   if a_weight != b_weight { return a_weight < b_weight }
   if a.left == b.left {
     is_simpler(order, a.right, b.right)

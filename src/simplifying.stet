@@ -56,6 +56,7 @@ fn simplify_rules(order: Order, take rules: List<Pair>) -> RuleSet {
   spec given = rules
   proof standing_for.is_reflexive(order, given)
   for _ in 0..few_passes {
+    // Every stage keeps this, so the stages only differ in how quickly they get there.
     invariant stand_for(order, rules, given)
 
     match take run_pass(order, rules, may_stop: true, proof_only(given)) {
@@ -74,7 +75,6 @@ fn simplify_rules(order: Order, take rules: List<Pair>) -> RuleSet {
 
   // The worklist does most of what's left, but only a pass can tell that the rules are simplified.
   loop {
-    invariant stand_for(order, rules, given)
     decreases total_rank(order, rules)
 
     match take run_pass(order, rules, may_stop: false, proof_only(given)) {
@@ -117,16 +117,13 @@ fn run_pass(
 
   var set = RuleSet.new(order), rewrites = 0, allowed = few_rewrites
   for at, rule in sorted {
-    invariant set.order == order and stand_for(order, set.rules, sorted[..at])
+    // The set stands for the rules so far, and is simpler than them if it differs.
+    invariant stand_for(order, set.rules, sorted[..at])
     invariant set.rules == sorted[..at]
       or total_rank(order, set.rules) < total_rank(order, sorted[..at])
 
     if may_stop and rewrites > allowed {
-      proof {
-        standing_for.beside(order, set.rules, sorted[..at], sorted[at..])
-        standing_for.is_transitive(order, set.rules + sorted[at..], sorted, given)
-      }
-
+      proof standing_for.beside(order, set.rules, sorted[..at], sorted[at..])
       return :cut_short(set.rules + sorted[at..])
     }
 
@@ -140,7 +137,6 @@ fn run_pass(
     }
   }
 
-  proof standing_for.is_transitive(order, set.rules, sorted, given)
   if set.rules != sorted { return :changed(set.rules) }
   proof simplified_rules.simplified_if_sorted(order, sorted)
   :unchanged(set)

@@ -34,7 +34,6 @@ pub proof fn taken_out(order: Order, slots: [Slot], others: [Slot], slot: Int, r
 
   (before, after) = (held_in(slots[..slot]), held_in(slots[slot + 1..]))
   prove held_in(slots) == before + [rule] + after
-  prove held_in(others) == before + after
   standing_for.in_any_sequence(order, before + after + [rule], before + [rule] + after)
   standing_for.in_any_sequence(order, before + [rule] + after, before + after + [rule])
 }

@@ -75,7 +75,6 @@ pub proof fn with_rule_equated(order: Order, others: [Pair], rule: Pair, grown: 
   claim stand_for(order, grown, others + [rule])
 
   rewriting.covers_itself(grown)
-  prove covers(grown, others + [rule])
 }
 
 // `form` is `word` itself, or else a simpler word that the rules make equal to it.

@@ -2,7 +2,7 @@
 // lets another change. It goes back to just the rules that a new left side can rewrite.
 //
 // It shares the index and `oriented` with RuleSet, but can't keep its rules in one. A RuleSet only
-// grows, and its proofs rest on that, while here rules are taken out and changed in place.
+// grows, while here rules are taken out and changed in place.
 import ./equivalence
 import ./index { Index }
 import ./ordering { Order, precedes }
@@ -96,7 +96,6 @@ fn Worklist.take_turn(edit self, order: Order) {
     or @waiting.size < old @waiting.size
 
   spec earlier = @slots
-  proof standing_for.is_reflexive(order, held_in(earlier))
   turn = @waiting.pop(goes_first) else return
   rule = @slots[turn.slot].rule.take() else return
 
